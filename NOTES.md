@@ -1,0 +1,15 @@
+# Notes
+
+## Open questions
+- **Which rate is "the rate"?** SPEC.md doesn't say. It's the net rate at which one substance, the product, is released, for each unit of enzyme.
+- **Is a state that drains away a reason to refuse?** No. If there's only one trapped group, there's a single steady state, and every state outside that group has a share of 0.
+- **Does "terms cancel only when their symbols and powers match" forbid reducing a ratio?** It's taken to be about sums. A factor that divides both sides of a ratio exactly is still removed, so that a limit reads `k2` and not `k1 k2 / k1`.
+
+## Rules that must always hold
+1. The shares add up to exactly one, whatever the constants and concentrations are.
+2. The shares satisfy every balance equation exactly: as much enzyme enters each state as leaves it.
+3. No term is lost or made up. Terms combine or cancel only when their symbols and powers match.
+4. The rate law is the net rate at which those shares release the product.
+5. The limiting rate is what the rate law tends to as the chosen substance grows.
+6. A mechanism with no single steady state is refused, with its trapped groups shown, and any other is solved.
+7. A line that can't be understood is reported, and never skipped or guessed at.
