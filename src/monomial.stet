@@ -1,0 +1,52 @@
+// Products of symbols, such as k1 k2 [S]^2.
+
+// The number of a rate constant or a concentration. Its name is kept elsewhere.
+pub type Symbol = Size
+
+// A symbol is repeated as many times as its power. The highest symbol comes first, so that equal
+// products are `==`, and `<` is an order that multiplying both sides preserves. Long division
+// depends on that.
+pub type Monomial { pub readonly factors: List<Symbol> }
+
+pub Monomial is Ordered
+
+pub fn Monomial.one() -> Monomial { Monomial { factors: [] } }
+
+pub fn Monomial.of(symbols: [Symbol]) -> Monomial {
+  Monomial { factors: symbols.sorted_by(symbol => -symbol) }
+}
+
+pub fn Monomial.times(self, other: Monomial) -> Monomial {
+  var factors = List<Symbol>(), mine = 0, theirs = 0
+  factors.reserve(@factors.size + other.factors.size)
+  while mine < @factors.size or theirs < other.factors.size {
+    if theirs == other.factors.size
+        or (mine < @factors.size and @factors[mine] >= other.factors[theirs]) {
+      factors.push(@factors[mine])
+      mine += 1
+    } else {
+      factors.push(other.factors[theirs])
+      theirs += 1
+    }
+  }
+
+  Monomial { factors }
+}
+
+test "a product has each factor of both sides, in one order" (
+  left: List<Symbol>,
+  right: List<Symbol>,
+) {
+  expect Monomial.of(left).times(Monomial.of(right)) == Monomial.of(right + left)
+}
+
+test "multiplying both sides keeps their order" (
+  a: List<Symbol>,
+  b: List<Symbol>,
+  by: List<Symbol>,
+) {
+  left = Monomial.of(a)
+  right = Monomial.of(b)
+  factor = Monomial.of(by)
+  expect (left < right) == (left.times(factor) < right.times(factor))
+}

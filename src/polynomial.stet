@@ -1,0 +1,65 @@
+// Exact polynomials in many symbols, with whole coefficients of any size.
+import big { Integer }
+import ./monomial { Monomial, Symbol }
+
+pub data Term { coefficient: Integer, monomial: Monomial }
+
+pub fn Term.times(self, other: Term) -> Term {
+  Term {
+    coefficient: @coefficient.mul(other.coefficient),
+    monomial: @monomial.times(other.monomial),
+  }
+}
+
+// The terms are in ascending order of their monomials, and none is zero, so equal polynomials are
+// `==`.
+pub type Polynomial { pub readonly terms: List<Term> }
+
+// Adds up the terms. This is the only place where terms combine or cancel.
+pub fn Polynomial.of(take terms: List<Term>) -> Polynomial {
+  terms.sort_with((a, b) => a.monomial < b.monomial)
+
+  var collected = List<Term>()
+  for term in take terms {
+    if collected.last() is some(last) and last.monomial == term.monomial {
+      coefficient = last.coefficient.add(term.coefficient)
+      _ = collected.pop()
+      if not coefficient.is_zero() { collected.push(Term { ..term, coefficient }) }
+    } else if not term.coefficient.is_zero() {
+      collected.push(term)
+    }
+  }
+
+  Polynomial { terms: collected }
+}
+
+pub fn Polynomial.zero() -> Polynomial { Polynomial { terms: [] } }
+
+pub fn Polynomial.number(n: Int) -> Polynomial {
+  Polynomial.of([Term { coefficient: Integer.from_int(n), monomial: Monomial.one() }])
+}
+
+pub fn Polynomial.sum(parts: [Polynomial]) -> Polynomial {
+  var terms = List<Term>()
+  for part in parts { terms.extend(part.terms) }
+  Polynomial.of(terms)
+}
+
+pub fn Polynomial.is_zero(self) -> Bool { @terms.is_empty() }
+
+pub fn Polynomial.plus(self, other: Polynomial) -> Polynomial {
+  Polynomial.of(@terms + other.terms)
+}
+
+pub fn Polynomial.minus(self, other: Polynomial) -> Polynomial { @plus(other.negated()) }
+
+pub fn Polynomial.negated(self) -> Polynomial { @times(Polynomial.number(-1)) }
+
+pub fn Polynomial.times(self, other: Polynomial) -> Polynomial {
+  var products = List<Term>()
+  for factor in other.terms {
+    for term in @terms { products.push(term.times(factor)) }
+  }
+
+  Polynomial.of(products)
+}

@@ -1,0 +1,38 @@
+import ./samples { Sample, evaluate, polynomial_of, symbol }
+
+test "terms cancel when their symbols and powers match, and only then" {
+  (x, y) = (symbol(0), symbol(1))
+  expect x.times(y).minus(y.times(x)).is_zero()
+  expect x.minus(y).terms.size == 2
+  expect x.times(x).minus(x).terms.size == 2
+  expect x.times(x).times(y).minus(x.times(y).times(y)).terms.size == 2
+  expect x.plus(y).times(x.minus(y)) == x.times(x).minus(y.times(y))
+}
+
+test "a term that has canceled can come back" {
+  x = symbol(0)
+  expect Polynomial.sum([x, x.negated(), x]) == x
+}
+
+test "coefficients grow past 64 bits" {
+  large = Polynomial.number(1 << 62)
+  expect "{large.times(large).terms[0].coefficient}" == "21267647932558653966460912964485513216"
+}
+
+test "arithmetic agrees with the arithmetic of numbers" (a: Sample, b: Sample, values: [Int; 3]) {
+  (left, right) = (polynomial_of(a), polynomial_of(b))
+  (left_value, right_value) = (evaluate(left, values), evaluate(right, values))
+  expect evaluate(left.plus(right), values) == left_value.add(right_value)
+  expect evaluate(left.minus(right), values) == left_value.sub(right_value)
+  expect evaluate(left.times(right), values) == left_value.mul(right_value)
+}
+
+test "equal polynomials have the same terms, however they were made" (
+  a: Sample,
+  b: Sample,
+  c: Sample,
+) {
+  (p, q, r) = (polynomial_of(a), polynomial_of(b), polynomial_of(c))
+  expect p.times(q.plus(r)) == r.times(p).plus(q.times(p))
+  expect p.minus(p) == Polynomial.zero()
+}
