@@ -1,0 +1,16 @@
+// Finds where an enzyme can end up.
+import graph
+import ./mechanism { Mechanism, State }
+
+// Returns the groups of states that all lead to each other, and that no step leaves. There's always
+// at least one. Groups and their states are in the order in which the states were listed.
+pub fn trapped_groups(mechanism: Mechanism) -> List<List<State>> {
+  states = List<State>.filled_by(mechanism.states.size, state => state)
+  edges = mechanism.steps.map(step => (step.from, step.to))
+  groups = graph.strongly_connected_components(states, edges).map(group => group.sorted())
+  groups.sorted().filter(group => has_no_exit(mechanism, group))
+}
+
+fn has_no_exit(mechanism: Mechanism, group: [State]) -> Bool {
+  mechanism.steps.all(step => group.has(step.to) or not group.has(step.from))
+}
