@@ -29,3 +29,14 @@ pub data Mechanism {
   steps: List<Step>,
   product: Symbol,  // The substance whose release is the enzyme's rate.
 }
+
+// Adds up how fast each step runs, times its `count`, if `weights` are the amounts in the states.
+pub fn Mechanism.flow(self, weights: [Polynomial], count: fn(Step) -> Int) -> Polynomial {
+  var parts = List<Polynomial>()
+  for step in @steps {
+    factor = step.rate.times(Polynomial.number(count(step)))
+    parts.push(weights[step.from].times(factor))
+  }
+
+  Polynomial.sum(parts)
+}

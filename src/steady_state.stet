@@ -1,0 +1,67 @@
+// Works out how an enzyme is shared among its states, once nothing changes any more.
+import ./elimination { Equation }
+import ./mechanism { Mechanism, State }
+import ./polynomial { Polynomial }
+import ./trapping
+
+// A state's share of the enzyme is its weight divided by `total`.
+pub data SteadyState { weights: List<Polynomial>, total: Polynomial }
+
+// Where the enzyme ends up depends on where it starts.
+pub data NoSingleSteadyState { groups: List<List<State>> }
+
+pub fn solve(mechanism: Mechanism) -> SteadyState {
+  groups = trapping.trapped_groups(mechanism)
+  [group] = groups else fail NoSingleSteadyState { groups }
+
+  weights = weights_within(mechanism, group)
+  total = Polynomial.sum(weights)
+  if total.is_zero() or not is_balanced(mechanism, weights) {
+    panic("the shares that were found aren't a steady state")
+  }
+
+  SteadyState { weights, total }
+}
+
+// The states outside the trapped group drain into it, so their weights are zero.
+fn weights_within(mechanism: Mechanism, group: [State]) -> List<Polynomial> {
+  // The first state's equation follows from the others, since the enzyme is conserved.
+  solution = elimination.solve(group[1..].map(state => balance_equation(mechanism, group, state)))
+
+  // Every term of the solution has the same sign.
+  is_negative = solution[0].terms[0].coefficient.negative
+  var weights = List.filled(mechanism.states.size, Polynomial.zero())
+  for unknown, weight in take solution {
+    weights[group[unknown]] = if is_negative { weight.negated() } else { weight }
+  }
+
+  weights
+}
+
+// What enters `state`, minus what leaves it. The unknowns are the weights of the group's states.
+fn balance_equation(mechanism: Mechanism, group: [State], state: State) -> Equation {
+  var equation: Equation = Map()
+  for step in mechanism.steps {
+    if (step.to == state) == (step.from == state) { continue }
+    unknown = group.find(step.from) else continue
+    edit coefficient = equation.get_or_insert(unknown, Polynomial.zero())
+    coefficient = if step.to == state {
+      coefficient.plus(step.rate)
+    } else {
+      coefficient.minus(step.rate)
+    }
+  }
+
+  equation
+}
+
+// Puts the weights back into every state's balance, including those that weren't solved.
+fn is_balanced(mechanism: Mechanism, weights: [Polynomial]) -> Bool {
+  for state in 0..mechanism.states.size {
+    entering = mechanism.flow(weights, step => if step.to == state { 1 } else { 0 })
+    leaving = mechanism.flow(weights, step => if step.from == state { 1 } else { 0 })
+    if entering != leaving { return false }
+  }
+
+  true
+}
