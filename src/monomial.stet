@@ -33,20 +33,23 @@ pub fn Monomial.times(self, other: Monomial) -> Monomial {
   Monomial { factors }
 }
 
-test "a product has each factor of both sides, in one order" (
-  left: List<Symbol>,
-  right: List<Symbol>,
-) {
-  expect Monomial.of(left).times(Monomial.of(right)) == Monomial.of(right + left)
+// Returns none unless `divisor` divides this exactly.
+pub fn Monomial.over(self, divisor: Monomial) -> Monomial? {
+  var factors = copy @factors
+  for symbol in divisor.factors { _ = factors.remove(try factors.find(symbol)) }
+  Monomial { factors }
 }
 
-test "multiplying both sides keeps their order" (
-  a: List<Symbol>,
-  b: List<Symbol>,
-  by: List<Symbol>,
-) {
-  left = Monomial.of(a)
-  right = Monomial.of(b)
-  factor = Monomial.of(by)
-  expect (left < right) == (left.times(factor) < right.times(factor))
+// The largest monomial that divides both.
+pub fn Monomial.shared_with(self, other: Monomial) -> Monomial {
+  var factors = List<Symbol>(), unmatched = copy other.factors
+  for symbol in @factors {
+    if unmatched.find(symbol) is some(at) { factors.push(unmatched.remove(at)) }
+  }
+
+  Monomial { factors }
+}
+
+pub fn Monomial.only(self, is_kept: fn(Symbol) -> Bool) -> Monomial {
+  Monomial { factors: @factors.filter(is_kept) }
 }

@@ -11,6 +11,26 @@ pub fn Term.times(self, other: Term) -> Term {
   }
 }
 
+// Returns none unless `divisor` divides this exactly.
+pub fn Term.over(self, divisor: Term) -> Term? {
+  division = try @coefficient.div_rem_truncated(divisor.coefficient)
+  if not division.remainder.is_zero() { return none }
+  Term { coefficient: division.quotient, monomial: try @monomial.over(divisor.monomial) }
+}
+
+// The largest positive term that divides all of these.
+pub fn common_term(terms: [Term]) -> Term {
+  require not terms.is_empty()
+
+  var magnitude = big.Nat.zero(), monomial = terms[0].monomial
+  for term in terms {
+    magnitude = magnitude.gcd(term.coefficient.magnitude)
+    monomial = monomial.shared_with(term.monomial)
+  }
+
+  Term { coefficient: magnitude.to_integer(), monomial }
+}
+
 // The terms are in ascending order of their monomials, and none is zero, so equal polynomials are
 // `==`.
 pub type Polynomial { pub readonly terms: List<Term> }
@@ -62,4 +82,23 @@ pub fn Polynomial.times(self, other: Polynomial) -> Polynomial {
   }
 
   Polynomial.of(products)
+}
+
+// Takes out a term that divides every one of this polynomial's.
+pub fn Polynomial.without_factor(self, factor: Term) -> Polynomial {
+  Polynomial.of(@terms.map(term => term.over(factor) else panic("it isn't a common factor")))
+}
+
+// Collects terms by their powers of the chosen symbols. Each key is a product of chosen symbols,
+// and its value is what that product is multiplied by.
+pub fn Polynomial.collect(self, is_chosen: fn(Symbol) -> Bool) -> Map<Monomial, Polynomial> {
+  var groups = Map<Monomial, Polynomial>()
+  for powers, terms in @terms.group_by(term => term.monomial.only(is_chosen)) {
+    groups[powers] = Polynomial.of(terms.map(term => Term {
+      ..term,
+      monomial: term.monomial.only(symbol => not is_chosen(symbol)),
+    }))
+  }
+
+  groups
 }

@@ -36,3 +36,25 @@ test "equal polynomials have the same terms, however they were made" (
   expect p.times(q.plus(r)) == r.times(p).plus(q.times(p))
   expect p.minus(p) == Polynomial.zero()
 }
+
+test "takes out the number and the symbols that every term has" {
+  (x, y) = (symbol(0), symbol(1))
+  factor = Polynomial.number(2).times(x)
+  rest = Polynomial.number(3).times(x).minus(Polynomial.number(2).times(y))
+  product = factor.times(rest)
+  expect common_term(product.terms) == factor.terms[0]
+  expect product.without_factor(factor.terms[0]) == rest
+}
+
+test "collecting terms loses none" (sample: Sample) {
+  whole = polynomial_of(sample)
+  var rebuilt = Polynomial.zero()
+  for powers, multiplier in whole.collect(factor => factor != 1) {
+    expect not powers.factors.has(1)
+    expect multiplier.terms.all(term => term.monomial.factors.all(factor => factor == 1))
+    key = Polynomial.of([Term { coefficient: Integer.from_int(1), monomial: powers }])
+    rebuilt = rebuilt.plus(key.times(multiplier))
+  }
+
+  expect rebuilt == whole
+}
