@@ -40,16 +40,12 @@ fn weights_within(mechanism: Mechanism, group: [State]) -> List<Polynomial> {
 
 // What enters `state`, minus what leaves it. The unknowns are the weights of the group's states.
 fn balance_equation(mechanism: Mechanism, group: [State], state: State) -> Equation {
+  crossing = mechanism.steps.filter(step => (step.to == state) != (step.from == state))
   var equation: Equation = Map()
-  for step in mechanism.steps {
-    if (step.to == state) == (step.from == state) { continue }
-    unknown = group.find(step.from) else continue
-    edit coefficient = equation.get_or_insert(unknown, Polynomial.zero())
-    coefficient = if step.to == state {
-      coefficient.plus(step.rate)
-    } else {
-      coefficient.minus(step.rate)
-    }
+  for unknown, source in group {
+    outflow = Polynomial.sum(crossing.filter(step => step.from == source).map(step => step.rate))
+    if outflow.is_zero() { continue }
+    equation[unknown] = if source == state { outflow.negated() } else { outflow }
   }
 
   equation

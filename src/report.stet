@@ -1,0 +1,80 @@
+// Words and lays out what the command prints.
+import unicode
+import ./mechanism { Mechanism, Quantity, State }
+import ./notation { Formula }
+import ./polynomial { Polynomial }
+import ./rate_law { Ratio }
+import ./steady_state { SteadyState }
+
+const page_width = 80
+
+pub fn derivation(mechanism: Mechanism) -> Text {
+  steady = steady_state.solve(mechanism)
+  law = rate_law.rate_law(mechanism, steady)
+  [law_section(mechanism, law), shares_section(mechanism, steady)].join("\n")
+}
+
+pub fn refusal(mechanism: Mechanism, groups: [List<State>]) -> Text {
+  var text = "no single steady state: the enzyme can't leave any of these groups of states"
+  for index, group in groups {
+    text.add("\n  group {index + 1}: {group.map(state => mechanism.states[state]).join(", ")}")
+  }
+
+  text
+}
+
+fn law_section(mechanism: Mechanism, law: Ratio) -> Text {
+  product = mechanism.symbols[mechanism.product].label()
+  "Rate law (v is the net release of {product}, and [E]t is the total enzyme)\n\n"
+    + fraction("  v/[E]t = ", law, mechanism.symbols)
+}
+
+fn shares_section(mechanism: Mechanism, steady: SteadyState) -> Text {
+  total = name_for_total(mechanism)
+  widest = (mechanism.states + [total]).map(name => unicode.display_width(name)).max()
+    else panic("the list isn't empty")
+
+  var text = "Share of the enzyme in each state\n\n"
+  for state, weight in steady.weights {
+    formula = Formula.of(weight, mechanism.symbols)
+    share = if weight.is_zero() { formula } else { formula.over(total) }
+    text.add(equation("  {unicode.pad_end(mechanism.states[state], widest)} = ", share))
+  }
+
+  text.add("\n")
+  text
+    + equation("  {unicode.pad_end(total, widest)} = ", Formula.of(steady.total, mechanism.symbols))
+}
+
+// The shares' denominator is called D, unless the mechanism already uses that name.
+fn name_for_total(mechanism: Mechanism) -> Text {
+  var name = "D"
+  while mechanism.states.has(name) or mechanism.symbols.has(:constant(name)) { name.add("'") }
+  name
+}
+
+// Puts the numerator over the denominator, with `label` beside the bar between them.
+fn fraction(label: Str, ratio: Ratio, symbols: [Quantity]) -> Text {
+  numerator = Formula.of(ratio.numerator, symbols)
+  if ratio.numerator.is_zero() or ratio.denominator == Polynomial.number(1) {
+    return equation(label, numerator)
+  }
+
+  above = numerator.lines(width_after(label))
+  below = Formula.of(ratio.denominator, symbols).lines(width_after(label))
+  widest = (above + below).map(line => unicode.display_width(line)).max()
+    else panic("a formula has a line")
+  indented(label, above) + "{label}{"-".repeat(widest)}\n" + indented(label, below)
+}
+
+fn equation(label: Str, formula: Formula) -> Text {
+  lines = formula.lines(width_after(label))
+  "{label}{lines[0]}\n" + indented(label, lines[1..])
+}
+
+fn indented(label: Str, lines: [Text]) -> Text {
+  margin = " ".repeat(unicode.display_width(label))
+  lines.map(line => "{margin}{line}\n").join("")
+}
+
+fn width_after(label: Str) -> Int { page_width - unicode.display_width(label) }
