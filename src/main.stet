@@ -1,6 +1,8 @@
-// ratelaw [FILE]
+// ratelaw [FILE] [--plentiful SUBSTANCE]
 import cli
 import io
+import ./mechanism { Mechanism }
+import ./monomial { Symbol }
 import ./parse
 import ./report
 
@@ -11,9 +13,10 @@ import ./report
 //   ES -> E + P  : k2
 data Options {
   file: cli.FileOrDash?,  // the mechanism (standard input if it's left out)
+  plentiful: Text?,       // give the limiting rate for this substance, not for each that binds
 }
 
-Options is cli.Cli { file as "FILE" }
+Options is cli.Cli { file as "FILE", plentiful as "-p --plentiful SUBSTANCE" }
 
 // Each way that a run can fail holds its message.
 type Failure = refused(Text) | bad_input(Text) | output_lost(Text)
@@ -23,12 +26,20 @@ fn read_text(file: cli.FileOrDash?) -> Text {
   bytes.into_text() else fail Failure.bad_input("the mechanism isn't UTF-8 text")
 }
 
+fn choose_plentiful(mechanism: Mechanism, choice: Text?) -> List<Symbol> {
+  name = choice else return mechanism.binding_substances()
+  substance = mechanism.substance_named(name)
+    else fail Failure.bad_input("--plentiful: {name} isn't a substance in any step")
+  [substance]
+}
+
 fn run(options: Options) {
   mechanism = parse.parse(read_text(options.file)) catch parse.ParseError(e) {
     fail Failure.bad_input(e.text())
   }
 
-  derivation = report.derivation(mechanism) catch e {
+  plentiful = choose_plentiful(mechanism, options.plentiful)
+  derivation = report.derivation(mechanism, plentiful) catch e {
     fail Failure.refused(report.refusal(mechanism, e.groups))
   }
 

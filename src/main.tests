@@ -17,6 +17,12 @@ const michaelis_menten_output = """
 
     D  = (k-1 + k2) + k1 [S]
 
+  Limiting rate when S is plentiful
+
+              k1 k2
+    v/[E]t -> -----
+              k1
+
   """
 
 fn with_tool(scene: fn()) {
@@ -33,6 +39,25 @@ test "derives the Michaelis-Menten law, from a file or standard input" with scen
     expect run_command("in") == expected
     expect run_command("", input: michaelis_menten) == expected
     expect run_command("-", input: michaelis_menten) == expected
+  })
+}
+
+test "gives the limit for the chosen substance, or else for each that binds" with scenarios {
+  input = "{michaelis_menten}states: EI\nE + I <-> EI : k3, k-3"
+  with_tool(() => {
+    expect run_command("", input: input).stdout.count("Limiting rate") == 2
+    chosen = run_command("--plentiful I", input: input).stdout
+    expect chosen.count("Limiting rate") == 1
+    expect chosen.ends_with("Limiting rate when I is plentiful\n\n  v/[E]t -> 0\n")
+    expect run_command("in -p ES") == bad_input("--plentiful: ES isn't a substance in any step")
+  })
+}
+
+test "says so if the rate has no limit" with scenarios {
+  with_tool(() => {
+    expect run_command("", input: "states: E\nE + S -> E + P : k").stdout.ends_with(
+      "  There is none, since S never saturates the enzyme. The rate grows as\n\n  v/[E]t ~ k [S]\n"
+    )
   })
 }
 

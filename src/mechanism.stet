@@ -30,6 +30,13 @@ pub data Mechanism {
   product: Symbol,  // The substance whose release is the enzyme's rate.
 }
 
+pub fn Mechanism.substance_named(self, name: Str) -> Symbol? { @symbols.find(:concentration(name)) }
+
+// The substances that bind in some step. No other concentration can affect the rate.
+pub fn Mechanism.binding_substances(self) -> List<Symbol> {
+  Set.of(@steps.flat_map(step => step.bound)).keys()
+}
+
 // Adds up how fast each step runs, times its `count`, if `weights` are the amounts in the states.
 pub fn Mechanism.flow(self, weights: [Polynomial], count: fn(Step) -> Int) -> Polynomial {
   var parts = List<Polynomial>()

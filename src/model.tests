@@ -111,3 +111,16 @@ fn diagrams(steps: [SampleStep], point: Point, root: Int, next: [Int]) -> Intege
 
   total
 }
+
+// The net release of p, for each unit of enzyme.
+pub fn rate(sample: SampleMechanism, point: Point) -> Fraction? {
+  amounts = try shares(sample, point)
+  var top = Integer.from_int(0)
+  for step in sample.steps() {
+    flow = speed(step, point).mul(amounts[step.from].top)
+    if step.releases == :p { top = top.add(flow) }
+    if step.binds == :p { top = top.sub(flow) }
+  }
+
+  Fraction { top, bottom: amounts[0].bottom }
+}

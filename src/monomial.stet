@@ -53,3 +53,7 @@ pub fn Monomial.shared_with(self, other: Monomial) -> Monomial {
 pub fn Monomial.only(self, is_kept: fn(Symbol) -> Bool) -> Monomial {
   Monomial { factors: @factors.filter(is_kept) }
 }
+
+pub fn Monomial.power_of(self, symbol: Symbol) -> Size {
+  @factors.count(factor => factor == symbol)
+}

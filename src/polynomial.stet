@@ -59,6 +59,11 @@ pub fn Polynomial.number(n: Int) -> Polynomial {
   Polynomial.of([Term { coefficient: Integer.from_int(n), monomial: Monomial.one() }])
 }
 
+pub fn Polynomial.power(symbol: Symbol, exponent: Size) -> Polynomial {
+  monomial = Monomial.of(List.filled(exponent, symbol))
+  Polynomial.of([Term { coefficient: Integer.from_int(1), monomial }])
+}
+
 pub fn Polynomial.sum(parts: [Polynomial]) -> Polynomial {
   var terms = List<Term>()
   for part in parts { terms.extend(part.terms) }
@@ -101,4 +106,20 @@ pub fn Polynomial.collect(self, is_chosen: fn(Symbol) -> Bool) -> Map<Monomial, 
   }
 
   groups
+}
+
+// The highest power of `symbol` in any term.
+pub fn Polynomial.degree(self, symbol: Symbol) -> Size {
+  var highest = 0
+  for term in @terms { highest = max(highest, term.monomial.power_of(symbol)) }
+  highest
+}
+
+// What `symbol` to this power is multiplied by.
+pub fn Polynomial.coefficient(self, symbol: Symbol, power: Size) -> Polynomial {
+  terms = @terms.filter(term => term.monomial.power_of(symbol) == power)
+  Polynomial.of(terms.map(term => Term {
+    ..term,
+    monomial: term.monomial.only(other => other != symbol),
+  }))
 }

@@ -1,6 +1,7 @@
 // Words and lays out what the command prints.
 import unicode
 import ./mechanism { Mechanism, Quantity, State }
+import ./monomial { Symbol }
 import ./notation { Formula }
 import ./polynomial { Polynomial }
 import ./rate_law { Ratio }
@@ -8,10 +9,12 @@ import ./steady_state { SteadyState }
 
 const page_width = 80
 
-pub fn derivation(mechanism: Mechanism) -> Text {
+// Ends with a limiting rate for each substance in `plentiful`.
+pub fn derivation(mechanism: Mechanism, plentiful: [Symbol]) -> Text {
   steady = steady_state.solve(mechanism)
   law = rate_law.rate_law(mechanism, steady)
-  [law_section(mechanism, law), shares_section(mechanism, steady)].join("\n")
+  limits = plentiful.map(substance => limit_section(mechanism, law, substance))
+  ([law_section(mechanism, law), shares_section(mechanism, steady)] + limits).join("\n")
 }
 
 pub fn refusal(mechanism: Mechanism, groups: [List<State>]) -> Text {
@@ -44,6 +47,18 @@ fn shares_section(mechanism: Mechanism, steady: SteadyState) -> Text {
   text.add("\n")
   text
     + equation("  {unicode.pad_end(total, widest)} = ", Formula.of(steady.total, mechanism.symbols))
+}
+
+fn limit_section(mechanism: Mechanism, law: Ratio, substance: Symbol) -> Text {
+  name = mechanism.symbols[substance].label()
+  body = match rate_law.limit(law, substance) {
+    :finite(ratio) => fraction("  v/[E]t -> ", ratio, mechanism.symbols)
+    :unbounded(ratio) =>
+      "  There is none, since {name} never saturates the enzyme. The rate grows as\n\n"
+        + fraction("  v/[E]t ~ ", ratio, mechanism.symbols)
+  }
+
+  "Limiting rate when {name} is plentiful\n\n{body}"
 }
 
 // The shares' denominator is called D, unless the mechanism already uses that name.

@@ -19,9 +19,7 @@ pub fn polynomial_of(sample: [SampleTerm]) -> Polynomial {
   }))
 }
 
-pub fn symbol(number: Symbol) -> Polynomial {
-  Polynomial.of([Term { coefficient: Integer.from_int(1), monomial: Monomial.of([number]) }])
-}
+pub fn symbol(number: Symbol) -> Polynomial { Polynomial.power(number, 1) }
 
 // `values` has a value for each symbol.
 pub fn evaluate(polynomial: Polynomial, values: [Int]) -> Integer {

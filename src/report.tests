@@ -1,0 +1,82 @@
+// These tests read the printed formulas back, and compare their values with the model's.
+import arrays
+import big { Integer }
+import ./model { Fraction, Point, SampleMechanism, Substance }
+import ./parse { parse }
+import ./readback { evaluate_text }
+
+// Returns what's printed, split at its blank lines.
+fn paragraphs(text: Str, plentiful: Str) -> List<Text> {
+  mechanism = parse(text)
+  substance = mechanism.substance_named(plentiful) else panic("no such substance")
+  derivation(mechanism, [substance]).split_text("\n\n").map(paragraph => copy paragraph)
+}
+
+fn value_at(point: Point, formula: Str) -> Integer {
+  evaluate_text(formula, name => Integer.from_int(point.value_of(name)))
+}
+
+// Reads a paragraph that has one formula, or two with a bar between them.
+fn read_fraction(paragraph: Str, point: Point) -> Fraction {
+  body = paragraph.replace("v/[E]t =", "").replace("v/[E]t ->", "").replace("v/[E]t ~", "")
+  match body.lines().split_where(line => line.trim().trim_chars("-").is_empty()) {
+    [above] => Fraction { top: value_at(point, above.join(" ")), bottom: Integer.from_int(1) }
+    [above, below] => Fraction {
+      top: value_at(point, above.join(" ")),
+      bottom: value_at(point, below.join(" ")),
+    }
+    else => panic("too many bars")
+  }
+}
+
+test "the printed rate law and shares match the model" (sample: SampleMechanism, point: Point) {
+  expected_shares = model.shares(sample, point) else {
+    expect paragraphs(sample.text(), "s") fails steady_state.NoSingleSteadyState { .. }
+    return
+  }
+
+  [_, law, _, shares, total, ..] = paragraphs(sample.text(), "s") else panic("too few paragraphs")
+  expect model.rate(sample, point) is some(rate) and read_fraction(law, point).equals(rate)
+
+  bottom = value_at(point, total.replace("D  =", ""))
+  for state, expected in expected_shares {
+    share = shares.cut_text("E{state} = ").1 else panic("a state is missing")
+    top = value_at(point, share.cut('E').0.replace("/ D", ""))
+    expect Fraction { top, bottom }.equals(expected)
+  }
+}
+
+type Small = Int where 1 <= it <= 5
+
+test "the printed limit is what the model's rate approaches" (
+  sample: SampleMechanism,
+  constants: [Small; 5],
+  concentrations: [Small; 3],
+) {
+  substance = each(Substance.s, Substance.p)
+  var point = Point {
+    constants: arrays.map(constants, n => n),
+    concentrations: arrays.map(concentrations, n => n),
+  }
+
+  point.concentrations[Int(substance)] = 1_000_000_000_000_000_000
+  rate = model.rate(sample, point) else return
+
+  printed = paragraphs(sample.text(), substance.name)
+  limit = read_fraction(printed[printed.size - 1], point)
+
+  // They differ by less than a billionth, of 1 or of the limit if that's larger.
+  gap = rate.top.mul(limit.bottom).sub(limit.top.mul(rate.bottom)).abs()
+  scale = rate.bottom.mul(limit.bottom.add(limit.top.abs()))
+  expect gap.mul_int(1_000_000_000).compare(scale) < 0
+
+  // A finite limit doesn't depend on the concentration, and any other does.
+  last = printed[printed.size - 1]
+  expect last.contains("[{substance.name}]") == last.contains("v/[E]t ~")
+}
+
+test "the shares' denominator gets a name that isn't taken" {
+  printed = paragraphs("states: C, D\nC + S -> D : k\nD -> C + P : D'", "S")
+  expect printed[3] == "  C   = D' / D''\n  D   = k [S] / D''"
+  expect printed[4] == "  D'' = D' + k [S]"
+}
