@@ -1,0 +1,35 @@
+// Long division of polynomials.
+import big { Integer }
+import sorted { SortedMap }
+import ./monomial { Monomial }
+import ./polynomial { Polynomial, Term }
+
+// Returns none unless `divisor` divides `dividend` with nothing left over.
+pub fn quotient(dividend: Polynomial, divisor: Polynomial) -> Polynomial? {
+  leading = try divisor.terms.last()
+  var remainder = SortedMap<Monomial, Integer>.new(), found = List<Term>()
+  for term in dividend.terms { _ = remainder.put(term.monomial, term.coefficient) }
+
+  while remainder.pop_last() is some(highest) {
+    if highest.value.is_zero() { continue }
+    next = try Term { coefficient: highest.value, monomial: highest.key }.over(leading)
+    for term in divisor.terms[..divisor.terms.size - 1] {
+      product = term.times(next)
+      edit left = remainder.get_or_insert(product.monomial, Integer.from_int(0))
+      left = left.sub(product.coefficient)
+    }
+
+    found.push(next)
+  }
+
+  Polynomial.of(found)
+}
+
+// Divides by a known factor, and multiplies back to be sure that nothing was lost.
+pub fn cancel(dividend: Polynomial, factor: Polynomial) -> Polynomial {
+  if factor == Polynomial.number(1) { return dividend }
+
+  rest = quotient(dividend, factor) else panic("it isn't a factor")
+  if rest.times(factor) != dividend { panic("the quotient is wrong") }
+  rest
+}
