@@ -1,0 +1,54 @@
+import ./samples { Sample, polynomial_of, symbol }
+
+test "finds numbers, symbols and sums that are shared" {
+  (x, y, z) = (symbol(0), symbol(1), symbol(2))
+  factor = Polynomial.number(2).times(z).times(x.plus(y))
+  left = factor.times(Polynomial.number(-3)).times(x.plus(z))
+  right = factor.times(z).times(y.plus(z))
+  expect greatest([left, Polynomial.zero(), right]) == factor
+}
+
+test "polynomials in the same symbols needn't share anything" {
+  (x, y) = (symbol(0), symbol(1))
+  expect greatest([x.times(x).plus(y.times(y)), x.plus(y)]) == Polynomial.number(1)
+}
+
+// None of these can be factored, and the highest term of each is positive.
+fn irreducibles() -> List<Polynomial> {
+  (x, y, z, one) = (symbol(0), symbol(1), symbol(2), Polynomial.number(1))
+  [
+    Polynomial.number(2),
+    x,
+    y.minus(x),
+    y.plus(x),
+    z.times(x).plus(y),
+    x.plus(one),
+    z.times(z).plus(x.times(y)),
+  ]
+}
+
+type Power = Int where 0 <= it <= 2
+
+fn product_of(power_at: fn(Int) -> Int) -> Polynomial {
+  var product = Polynomial.number(1)
+  for at, factor in irreducibles() {
+    for _ in 0..power_at(at) { product = product.times(factor) }
+  }
+
+  product
+}
+
+test "the factor has the lower power of each irreducible" (a: [Power; 7], b: [Power; 7]) {
+  expect greatest([product_of(at => a[at]), product_of(at => b[at]).negated()])
+    == product_of(at => min(a[at], b[at]))
+}
+
+test "the factor divides both, and has any that was put in" (a: Sample, b: Sample, common: Sample) {
+  planted = polynomial_of(common)
+  (left, right) = (polynomial_of(a).times(planted), polynomial_of(b).times(planted))
+  if left.is_zero() { return }
+
+  found = greatest([left, right])
+  expect division.quotient(left, found) is not none and division.quotient(right, found) is not none
+  expect division.quotient(found, planted) is not none
+}
