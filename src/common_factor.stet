@@ -61,15 +61,11 @@ fn greatest_free_of(polynomials: [Polynomial], symbols: Set<Symbol>) -> Polynomi
 
 // The product of the common factors that do have `symbol`.
 fn euclid(a: Polynomial, b: Polynomial, symbol: Symbol) -> Polynomial {
-  var dividend = a, divisor = b
-  if dividend.degree(symbol) < divisor.degree(symbol) { swap(edit dividend, edit divisor) }
+  if a.degree(symbol) < b.degree(symbol) { return euclid(b, a, symbol) }
 
-  loop {
-    divisor = division.cancel(divisor, greatest_free_of([divisor], Set.of([symbol])))
-    if division.quotient(dividend, divisor) is not none { return without_common_term(divisor) }
-    dividend = scaled_remainder(dividend, divisor, symbol)
-    swap(edit dividend, edit divisor)
-  }
+  divisor = division.cancel(b, greatest_free_of([b], Set.of([symbol])))
+  if division.quotient(a, divisor) is not none { return without_common_term(divisor) }
+  euclid(divisor, scaled_remainder(a, divisor, symbol), symbol)
 }
 
 // The remainder of a division in `symbol`, times whatever it takes to avoid fractions.

@@ -19,9 +19,7 @@ const michaelis_menten_output = """
 
   Limiting rate when S is plentiful
 
-              k1 k2
-    v/[E]t -> -----
-              k1
+    v/[E]t -> k2
 
   """
 

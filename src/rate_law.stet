@@ -1,10 +1,20 @@
 // The rate at which an enzyme in its steady state makes its product.
+import ./common_factor
+import ./division
 import ./mechanism { Mechanism }
 import ./monomial { Symbol }
 import ./polynomial { Polynomial }
 import ./steady_state { SteadyState }
 
 pub data Ratio { numerator: Polynomial, denominator: Polynomial }
+
+fn lowest_terms(numerator: Polynomial, denominator: Polynomial) -> Ratio {
+  factor = common_factor.greatest([numerator, denominator])
+  Ratio {
+    numerator: division.cancel(numerator, factor),
+    denominator: division.cancel(denominator, factor),
+  }
+}
 
 // How fast the product is released, less how fast it binds again, for each unit of enzyme.
 pub fn rate_law(mechanism: Mechanism, steady: SteadyState) -> Ratio {
@@ -14,7 +24,7 @@ pub fn rate_law(mechanism: Mechanism, steady: SteadyState) -> Ratio {
       - step.bound.count(substance => substance == product)
   })
 
-  Ratio { numerator: net_release, denominator: steady.total }
+  lowest_terms(net_release, steady.total)
 }
 
 // What a rate tends to as one concentration grows, while the others stay as they are.
@@ -28,9 +38,9 @@ pub fn limit(law: Ratio, substance: Symbol) -> Limit {
   denominator = law.denominator.coefficient(substance, power)
   excess = law.numerator.degree(substance) - power
   if excess <= 0 {
-    return :finite(Ratio { numerator: law.numerator.coefficient(substance, power), denominator })
+    return :finite(lowest_terms(law.numerator.coefficient(substance, power), denominator))
   }
 
   leading = law.numerator.coefficient(substance, power + excess)
-  :unbounded(Ratio { numerator: leading.times(Polynomial.power(substance, excess)), denominator })
+  :unbounded(lowest_terms(leading.times(Polynomial.power(substance, excess)), denominator))
 }

@@ -71,9 +71,7 @@ fn name_for_total(mechanism: Mechanism) -> Text {
 // Puts the numerator over the denominator, with `label` beside the bar between them.
 fn fraction(label: Str, ratio: Ratio, symbols: [Quantity]) -> Text {
   numerator = Formula.of(ratio.numerator, symbols)
-  if ratio.numerator.is_zero() or ratio.denominator == Polynomial.number(1) {
-    return equation(label, numerator)
-  }
+  if ratio.denominator == Polynomial.number(1) { return equation(label, numerator) }
 
   above = numerator.lines(width_after(label))
   below = Formula.of(ratio.denominator, symbols).lines(width_after(label))

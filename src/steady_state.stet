@@ -1,4 +1,6 @@
 // Works out how an enzyme is shared among its states, once nothing changes any more.
+import ./common_factor
+import ./division
 import ./elimination { Equation }
 import ./mechanism { Mechanism, State }
 import ./polynomial { Polynomial }
@@ -28,13 +30,12 @@ fn weights_within(mechanism: Mechanism, group: [State]) -> List<Polynomial> {
   // The first state's equation follows from the others, since the enzyme is conserved.
   solution = elimination.solve(group[1..].map(state => balance_equation(mechanism, group, state)))
 
-  // Every term of the solution has the same sign.
-  is_negative = solution[0].terms[0].coefficient.negative
-  var weights = List.filled(mechanism.states.size, Polynomial.zero())
-  for unknown, weight in take solution {
-    weights[group[unknown]] = if is_negative { weight.negated() } else { weight }
-  }
+  // Every term of the solution has the same sign, which cancels along with the common factor.
+  var factor = common_factor.greatest(solution)
+  if solution[0].terms[0].coefficient.negative { factor = factor.negated() }
 
+  var weights = List.filled(mechanism.states.size, Polynomial.zero())
+  for unknown, weight in solution { weights[group[unknown]] = division.cancel(weight, factor) }
   weights
 }
 

@@ -1,0 +1,64 @@
+// Rate laws that are known from textbooks, as the command prints them.
+import ./parse { parse }
+import ./report
+
+const michaelis_menten: [u8] = embed "../examples/michaelis-menten.txt"
+const competitive_inhibition: [u8] = embed "../examples/competitive-inhibition.txt"
+const ordered_bi_bi: [u8] = embed "../examples/ordered-bi-bi.txt"
+const ping_pong: [u8] = embed "../examples/ping-pong.txt"
+const two_sites: [u8] = embed "../examples/two-sites.txt"
+
+// Returns the output on one line, with a slash for each fraction's bar.
+fn derive(file: [u8], more_lines: Str = "") -> Text {
+  mechanism = parse(file.utf8_lossy() + more_lines)
+  lines = report.derivation(mechanism, mechanism.binding_substances()).lines()
+  lines.map(line => if line.ends_with("-") { "/" } else { line }).join(" ").words().list().join(" ")
+}
+
+test "enough substrate overcomes a competitive inhibitor" {
+  text = derive(competitive_inhibition)
+  expect text.contains("k1 k2 k-3 [S] / k-3 (k-1 + k2) + k1 k-3 [S] + k3 (k-1 + k2) [I] Share")
+  expect text.contains("S is plentiful v/[E]t -> k2 Limiting")
+  expect text.ends_with("I is plentiful v/[E]t -> 0")
+}
+
+test "an uncompetitive inhibitor lowers the limiting rate" {
+  text = derive(michaelis_menten, "states: ESI\nES + I <-> ESI : k3, k-3")
+  expect text.contains("S is plentiful k2 k-3 / k-3 + k3 [I] Limiting")
+}
+
+test "too much substrate stops an enzyme that binds it twice" {
+  text = derive(michaelis_menten, "states: ESS\nES + S <-> ESS : k3, k-3")
+  expect text.contains("/ k-3 (k-1 + k2) + k1 k-3 [S] + k1 k3 [S]^2 Share")
+  expect text.ends_with("v/[E]t -> 0")
+}
+
+test "a rival substrate's constants cancel from the limit" {
+  text = derive(michaelis_menten, "states: ET\nE + T <-> ET : k3, k-3\nET -> E + P : k4")
+  expect text.contains("S is plentiful v/[E]t -> k2 Limiting")
+  expect text.ends_with("T is plentiful v/[E]t -> k4")
+}
+
+test "an enzyme that's trapped for good makes nothing" {
+  text = derive(michaelis_menten, "states: X\nES -> X : k3")
+  expect text.contains("v/[E]t = 0 Share of the enzyme in each state E = 0 ES = 0 X = 1 / D D = 1 ")
+}
+
+test "the ordered bi bi law has Cleland's eleven terms" {
+  expect derive(ordered_bi_bi).contains(
+    "k1 k2 k3 k4 [A] [B] - k-1 k-2 k-3 k-4 [P] [Q] / k-1 k4 (k-2 + k3) + k1 k4 (k-2 + k3) [A]"
+      + " + k2 k3 k4 [B] + k-1 k-2 k-3 [P] + k-1 k-4 (k-2 + k3) [Q] + k1 k2 (k3 + k4) [A] [B]"
+      + " + k1 k-2 k-3 [A] [P] + k2 k3 k-4 [B] [Q] + k-3 k-4 (k-1 + k-2) [P] [Q]"
+      + " + k1 k2 k-3 [A] [B] [P] + k2 k-3 k-4 [B] [P] [Q] Share"
+  )
+}
+
+test "the ping-pong law has no constant term" {
+  expect derive(ping_pong).contains(
+    "k1 k2 k3 k4 [A] [B] / k1 k2 (k-3 + k4) [A] + k3 k4 (k-1 + k2) [B] + k1 k3 (k2 + k4) [A] [B] Share"
+  )
+}
+
+test "two independent sites act as twice one site" {
+  expect derive(two_sites).contains("enzyme) 2 k1 k2 [S] / (k-1 + k2) + k1 [S] Share")
+}
