@@ -32,19 +32,19 @@ fn greatest_of_two(a: Polynomial, b: Polynomial) -> Polynomial {
 
   (in_a, in_b) = (symbols_in(a), symbols_in(b))
   unshared = in_a.union(in_b).difference(in_a.intersection(in_b))
-  if not unshared.is_empty() { return greatest_free_of([a, b], unshared) }
+  if not unshared.is_empty() { return greatest_free_of(a, b, unshared) }
 
   // Euclid's algorithm is slow on long polynomials, so it's the last resort. It's given the symbol
   // whose power has the least way to come down.
   var candidates = List<(Int, Symbol)>()
   for symbol in in_a {
     bound = shared_degree.upper_bound(a, b, symbol)
-    if bound == 0 { return greatest_free_of([a, b], Set.of([symbol])) }
+    if bound == 0 { return greatest_free_of(a, b, Set.of([symbol])) }
     candidates.push((min(a.degree(symbol), b.degree(symbol)) - bound, symbol))
   }
 
   (_, symbol) = candidates.min() else panic("without symbols both are 1, and 1 divides 1")
-  greatest_free_of([a, b], Set.of([symbol])).times(euclid(a, b, symbol))
+  greatest_free_of(a, b, Set.of([symbol])).times(euclid(a, b, symbol))
 }
 
 fn symbols_in(whole: Polynomial) -> Set<Symbol> {
@@ -55,17 +55,24 @@ fn symbols_in(whole: Polynomial) -> Set<Symbol> {
 
 // The greatest common factor that has none of `symbols`. It has to divide whatever each product of
 // them is multiplied by.
-fn greatest_free_of(polynomials: [Polynomial], symbols: Set<Symbol>) -> Polynomial {
-  greatest(polynomials.flat_map(each => each.collect(symbol => symbols.has(symbol)).values()))
+fn greatest_free_of(a: Polynomial, b: Polynomial, symbols: Set<Symbol>) -> Polynomial {
+  from_a = a.collect(symbol => symbols.has(symbol)).values()
+  from_b = b.collect(symbol => symbols.has(symbol)).values()
+  greatest(from_a + from_b)
 }
 
 // The product of the common factors that do have `symbol`.
 fn euclid(a: Polynomial, b: Polynomial, symbol: Symbol) -> Polynomial {
-  if a.degree(symbol) < b.degree(symbol) { return euclid(b, a, symbol) }
+  var dividend = a, divisor = b
+  if dividend.degree(symbol) < divisor.degree(symbol) { swap(edit dividend, edit divisor) }
 
-  divisor = division.cancel(b, greatest_free_of([b], Set.of([symbol])))
-  if division.quotient(a, divisor) is not none { return without_common_term(divisor) }
-  euclid(divisor, scaled_remainder(a, divisor, symbol), symbol)
+  loop {
+    content = greatest(divisor.collect(other => other == symbol).values())
+    divisor = division.cancel(divisor, content)
+    if division.quotient(dividend, divisor) is not none { return without_common_term(divisor) }
+    dividend = scaled_remainder(dividend, divisor, symbol)
+    swap(edit dividend, edit divisor)
+  }
 }
 
 // The remainder of a division in `symbol`, times whatever it takes to avoid fractions.

@@ -26,7 +26,7 @@ pub fn quotient(dividend: Polynomial, divisor: Polynomial) -> Polynomial? {
 }
 
 // Divides by a known factor, and multiplies back to be sure that nothing was lost.
-pub fn cancel(dividend: Polynomial, factor: Polynomial) -> Polynomial {
+pub fn cancel(take dividend: Polynomial, factor: Polynomial) -> Polynomial {
   if factor == Polynomial.number(1) { return dividend }
 
   rest = quotient(dividend, factor) else panic("it isn't a factor")

@@ -41,9 +41,9 @@ fn new_unknown_count(equation: Equation, seen: Set<Unknown>) -> Int {
 
 // Expands each determinant that's one size larger along its last row, which is `equation`. No later
 // equation mentions the unknowns in `eliminated`.
-fn extend(minors: Minors, equation: Equation, eliminated: [Unknown]) -> Minors {
-  var parts = Map<List<Unknown>, List<Polynomial>>()
-  for columns, minor in minors {
+fn extend(take minors: Minors, equation: Equation, eliminated: [Unknown]) -> Minors {
+  var extended: Minors = Map()
+  for columns, minor in take minors {
     for unknown, coefficient in equation {
       if columns.has(unknown) { continue }
       position = columns.partition_point(column => column < unknown)
@@ -54,14 +54,9 @@ fn extend(minors: Minors, equation: Equation, eliminated: [Unknown]) -> Minors {
       if eliminated.count(gone => not wider.has(gone)) > 1 { continue }
 
       signed = if (columns.size + position) % 2 == 0 { coefficient } else { coefficient.negated() }
-      parts.get_or_insert(wider, []).push(minor.times(signed))
+      sum = (extended.swap_remove(wider) else Polynomial.zero()).plus(minor.times(signed))
+      if not sum.is_zero() { extended[wider] = sum }
     }
-  }
-
-  var extended: Minors = Map()
-  for columns, products in take parts {
-    minor = Polynomial.sum(products)
-    if not minor.is_zero() { extended[columns] = minor }
   }
 
   extended

@@ -72,11 +72,13 @@ pub fn Polynomial.sum(parts: [Polynomial]) -> Polynomial {
 
 pub fn Polynomial.is_zero(self) -> Bool { @terms.is_empty() }
 
-pub fn Polynomial.plus(self, other: Polynomial) -> Polynomial {
-  Polynomial.of(@terms + other.terms)
+pub fn Polynomial.plus(take self, take other: Polynomial) -> Polynomial {
+  var terms = take @terms
+  terms.append(take other.terms)
+  Polynomial.of(terms)
 }
 
-pub fn Polynomial.minus(self, other: Polynomial) -> Polynomial { @plus(other.negated()) }
+pub fn Polynomial.minus(take self, other: Polynomial) -> Polynomial { @plus(other.negated()) }
 
 pub fn Polynomial.negated(self) -> Polynomial { @times(Polynomial.number(-1)) }
 

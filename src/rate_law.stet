@@ -8,7 +8,7 @@ import ./steady_state { SteadyState }
 
 pub data Ratio { numerator: Polynomial, denominator: Polynomial }
 
-fn lowest_terms(numerator: Polynomial, denominator: Polynomial) -> Ratio {
+fn lowest_terms(take numerator: Polynomial, take denominator: Polynomial) -> Ratio {
   factor = common_factor.greatest([numerator, denominator])
   Ratio {
     numerator: division.cancel(numerator, factor),

@@ -35,7 +35,7 @@ fn weights_within(mechanism: Mechanism, group: [State]) -> List<Polynomial> {
   if solution[0].terms[0].coefficient.negative { factor = factor.negated() }
 
   var weights = List.filled(mechanism.states.size, Polynomial.zero())
-  for unknown, weight in solution { weights[group[unknown]] = division.cancel(weight, factor) }
+  for unknown, weight in take solution { weights[group[unknown]] = division.cancel(weight, factor) }
   weights
 }
 
