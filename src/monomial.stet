@@ -10,6 +10,17 @@ pub type Monomial { pub readonly factors: List<Symbol> }
 
 pub Monomial is Ordered
 
+// A whole number of any size for each symbol. An equation between polynomials that holds for all of
+// these is an identity.
+pub spec data Values { numbers: List<Int> }
+
+pub spec fn Monomial.value(self, at: Values) -> Int { product(@factors, at) }
+
+pub spec fn product(symbols: [Symbol], at: Values) -> Int {
+  last = symbols.last() else return 1
+  product(symbols[..symbols.size - 1], at) * (at.numbers.get(last) else 0)
+}
+
 pub fn Monomial.one() -> Monomial { Monomial { factors: [] } }
 
 pub fn Monomial.of(symbols: [Symbol]) -> Monomial {
@@ -17,9 +28,16 @@ pub fn Monomial.of(symbols: [Symbol]) -> Monomial {
 }
 
 pub fn Monomial.times(self, other: Monomial) -> Monomial {
+  claim every at: Values { result.value(at) == @value(at) * other.value(at) }
+
   var factors = List<Symbol>(), mine = 0, theirs = 0
   factors.reserve(@factors.size + other.factors.size)
   while mine < @factors.size or theirs < other.factors.size {
+    invariant 0 <= mine <= @factors.size and 0 <= theirs <= other.factors.size
+    invariant every at: Values {
+      product(factors, at) == product(@factors[..mine], at) * product(other.factors[..theirs], at)
+    }
+
     if theirs == other.factors.size
         or (mine < @factors.size and @factors[mine] >= other.factors[theirs]) {
       factors.push(@factors[mine])

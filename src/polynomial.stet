@@ -1,10 +1,14 @@
 // Exact polynomials in many symbols, with whole coefficients of any size.
 import big { Integer }
-import ./monomial { Monomial, Symbol }
+import ./monomial { Monomial, Symbol, Values }
 
 pub data Term { coefficient: Integer, monomial: Monomial }
 
+pub spec fn Term.value(self, at: Values) -> Int { @coefficient.value() * @monomial.value(at) }
+
 pub fn Term.times(self, other: Term) -> Term {
+  claim every at: Values { result.value(at) == @value(at) * other.value(at) }
+
   Term {
     coefficient: @coefficient.mul(other.coefficient),
     monomial: @monomial.times(other.monomial),
@@ -35,12 +39,37 @@ pub fn common_term(terms: [Term]) -> Term {
 // `==`.
 pub type Polynomial { pub readonly terms: List<Term> }
 
-// Adds up the terms. This is the only place where terms combine or cancel.
+pub spec fn Polynomial.value(self, at: Values) -> Int { total_value(@terms, at) }
+
+pub spec fn total_value(terms: [Term], at: Values) -> Int { terms.sum(term => term.value(at)) }
+
+// The sum of the coefficients of the terms that have exactly these symbols and powers.
+pub spec fn total_coefficient(terms: [Term], monomial: Monomial) -> Int {
+  terms.sum(term => if term.monomial == monomial { term.coefficient.value() } else { 0 })
+}
+
+// Adds up the terms.
 pub fn Polynomial.of(take terms: List<Term>) -> Polynomial {
+  // Terms combine or cancel only with those whose symbols and powers match.
+  claim every monomial: Monomial {
+    total_coefficient(result.terms, monomial) == total_coefficient(old terms, monomial)
+  }
+
+  claim every at: Values { result.value(at) == total_value(old terms, at) }
+
   terms.sort_with((a, b) => a.monomial < b.monomial)
 
   var collected = List<Term>()
-  for term in take terms {
+  spec ordered = terms
+  for done, term in take terms {
+    invariant every monomial: Monomial {
+      total_coefficient(collected, monomial) == total_coefficient(ordered[..done], monomial)
+    }
+
+    invariant every at: Values {
+      total_value(collected, at) == total_value(ordered[..done], at)
+    }
+
     if collected.last() is some(last) and last.monomial == term.monomial {
       coefficient = last.coefficient.add(term.coefficient)
       _ = collected.pop()
@@ -56,6 +85,8 @@ pub fn Polynomial.of(take terms: List<Term>) -> Polynomial {
 pub fn Polynomial.zero() -> Polynomial { Polynomial { terms: [] } }
 
 pub fn Polynomial.number(n: Int) -> Polynomial {
+  claim every at: Values { result.value(at) == n }
+
   Polynomial.of([Term { coefficient: Integer.from_int(n), monomial: Monomial.one() }])
 }
 
@@ -65,14 +96,27 @@ pub fn Polynomial.power(symbol: Symbol, exponent: Size) -> Polynomial {
 }
 
 pub fn Polynomial.sum(parts: [Polynomial]) -> Polynomial {
+  claim every at: Values { result.value(at) == parts.sum(part => part.value(at)) }
+
   var terms = List<Term>()
-  for part in parts { terms.extend(part.terms) }
+  for done, part in parts {
+    invariant every at: Values {
+      total_value(terms, at) == parts[..done].sum(each => each.value(at))
+    }
+
+    terms.extend(part.terms)
+  }
+
   Polynomial.of(terms)
 }
 
 pub fn Polynomial.is_zero(self) -> Bool { @terms.is_empty() }
 
 pub fn Polynomial.plus(take self, take other: Polynomial) -> Polynomial {
+  claim every at: Values {
+    result.value(at) == (old self).value(at) + (old other).value(at)
+  }
+
   var terms = take @terms
   terms.append(take other.terms)
   Polynomial.of(terms)
@@ -83,9 +127,23 @@ pub fn Polynomial.minus(take self, other: Polynomial) -> Polynomial { @plus(othe
 pub fn Polynomial.negated(self) -> Polynomial { @times(Polynomial.number(-1)) }
 
 pub fn Polynomial.times(self, other: Polynomial) -> Polynomial {
+  claim every at: Values { result.value(at) == @value(at) * other.value(at) }
+
   var products = List<Term>()
-  for factor in other.terms {
-    for term in @terms { products.push(term.times(factor)) }
+  for row, factor in other.terms {
+    invariant every at: Values {
+      total_value(products, at) == @value(at) * total_value(other.terms[..row], at)
+    }
+
+    for column, term in @terms {
+      invariant every at: Values {
+        total_value(products, at)
+          == @value(at) * total_value(other.terms[..row], at)
+            + total_value(@terms[..column], at) * factor.value(at)
+      }
+
+      products.push(term.times(factor))
+    }
   }
 
   Polynomial.of(products)
