@@ -7,6 +7,9 @@ pub type Symbol = Size
 // products are `==`, and `<` is an order that multiplying both sides preserves. Long division
 // depends on that.
 pub type Monomial { pub readonly factors: List<Symbol> }
+  claim every i in 0..@factors.size {
+    every j in 0..i { @factors[j] >= @factors[i] }
+  }
 
 pub Monomial is Ordered
 
@@ -65,7 +68,7 @@ pub fn Monomial.shared_with(self, other: Monomial) -> Monomial {
     if unmatched.find(symbol) is some(at) { factors.push(unmatched.remove(at)) }
   }
 
-  Monomial { factors }
+  Monomial.of(factors)
 }
 
 pub fn Monomial.only(self, is_kept: fn(Symbol) -> Bool) -> Monomial {

@@ -38,6 +38,12 @@ pub fn common_term(terms: [Term]) -> Term {
 // The terms are in ascending order of their monomials, and none is zero, so equal polynomials are
 // `==`.
 pub type Polynomial { pub readonly terms: List<Term> }
+  claim is_collected(@terms)
+
+spec fn is_collected(terms: [Term]) -> Bool {
+  (every i in 1..terms.size { terms[i - 1].monomial < terms[i].monomial })
+    and (every term in terms { term.coefficient.value() != 0 })
+}
 
 pub spec fn Polynomial.value(self, at: Values) -> Int { total_value(@terms, at) }
 
@@ -61,7 +67,10 @@ pub fn Polynomial.of(take terms: List<Term>) -> Polynomial {
 
   var collected = List<Term>()
   spec ordered = terms
+  prove every i in 1..ordered.size { ordered[i - 1].monomial <= ordered[i].monomial }
   for done, term in take terms {
+    invariant is_collected(collected)
+    invariant done == ordered.size or ends_by(collected, ordered[done].monomial)
     invariant every monomial: Monomial {
       total_coefficient(collected, monomial) == total_coefficient(ordered[..done], monomial)
     }
@@ -70,16 +79,36 @@ pub fn Polynomial.of(take terms: List<Term>) -> Polynomial {
       total_value(collected, at) == total_value(ordered[..done], at)
     }
 
-    if collected.last() is some(last) and last.monomial == term.monomial {
-      coefficient = last.coefficient.add(term.coefficient)
-      _ = collected.pop()
-      if not coefficient.is_zero() { collected.push(Term { ..term, coefficient }) }
-    } else if not term.coefficient.is_zero() {
-      collected.push(term)
-    }
+    add_highest(edit collected, term)
+    prove ends_by(collected, ordered[done].monomial)
+    prove done + 1 == ordered.size or ordered[done].monomial <= ordered[done + 1].monomial
   }
 
   Polynomial { terms: collected }
+}
+
+spec fn ends_by(terms: [Term], bound: Monomial) -> Bool {
+  terms.size == 0 or terms[terms.size - 1].monomial <= bound
+}
+
+// Adds a term that's at least as high as any that the list has.
+fn add_highest(edit terms: List<Term>, take term: Term) {
+  proved require is_collected(terms), ends_by(terms, term.monomial)
+  claim is_collected(terms), ends_by(terms, (old term).monomial)
+  claim every monomial: Monomial {
+    total_coefficient(terms, monomial) == total_coefficient(old terms + [old term], monomial)
+  }
+
+  claim every at: Values {
+    total_value(terms, at) == total_value(old terms, at) + (old term).value(at)
+  }
+
+  if terms.last() is some(last) and last.monomial == term.monomial {
+    term.coefficient = last.coefficient.add(term.coefficient)
+    _ = terms.pop()
+  }
+
+  if not term.coefficient.is_zero() { terms.push(term) }
 }
 
 pub fn Polynomial.zero() -> Polynomial { Polynomial { terms: [] } }
