@@ -1,7 +1,7 @@
 // Long division of polynomials.
 import big { Integer }
 import sorted { SortedMap }
-import ./monomial { Monomial }
+import ./monomial { Monomial, Values }
 import ./polynomial { Polynomial, Term }
 
 // Returns none unless `divisor` divides `dividend` with nothing left over.
@@ -27,6 +27,10 @@ pub fn quotient(dividend: Polynomial, divisor: Polynomial) -> Polynomial? {
 
 // Divides by a known factor, and multiplies back to be sure that nothing was lost.
 pub fn cancel(take dividend: Polynomial, factor: Polynomial) -> Polynomial {
+  claim every at: Values {
+    result.value(at) * factor.value(at) == (old dividend).value(at)
+  }
+
   if factor == Polynomial.number(1) { return dividend }
 
   rest = quotient(dividend, factor) else panic("it isn't a factor")

@@ -1,5 +1,5 @@
 // An enzyme's states, and the steps between them.
-import ./monomial { Symbol }
+import ./monomial { Symbol, Values }
 import ./polynomial { Polynomial }
 
 // A position in a Mechanism's `states`.
@@ -23,6 +23,12 @@ pub data Step {
   released: List<Symbol>,
 }
 
+// How fast the step runs, if `weights` are the amounts of enzyme in the states.
+pub spec fn Step.speed(self, weights: [Polynomial], at: Values) -> Int {
+  weight = weights.get(@from) else return 0
+  weight.value(at) * @rate.value(at)
+}
+
 pub data Mechanism {
   states: List<Text>,
   symbols: List<Quantity>,  // These are in the order in which they were first written.
@@ -37,10 +43,19 @@ pub fn Mechanism.binding_substances(self) -> List<Symbol> {
   Set.of(@steps.flat_map(step => step.bound)).keys()
 }
 
-// Adds up how fast each step runs, times its `count`, if `weights` are the amounts in the states.
-pub fn Mechanism.flow(self, weights: [Polynomial], count: fn(Step) -> Int) -> Polynomial {
+// Adds up each step's speed, times its `count`.
+pub fn Mechanism.flow(self, weights: [Polynomial], count: pure fn(Step) -> Int) -> Polynomial {
+  claim every at: Values {
+    result.value(at) == @steps.sum(step => count(step) * step.speed(weights, at))
+  }
+
   var parts = List<Polynomial>()
-  for step in @steps {
+  for done, step in @steps {
+    invariant every at: Values {
+      parts.sum(part => part.value(at))
+        == @steps[..done].sum(each => count(each) * each.speed(weights, at))
+    }
+
     factor = step.rate.times(Polynomial.number(count(step)))
     parts.push(weights[step.from].times(factor))
   }

@@ -2,13 +2,24 @@
 import ./common_factor
 import ./division
 import ./mechanism { Mechanism }
-import ./monomial { Symbol }
+import ./monomial { Symbol, Values }
 import ./polynomial { Polynomial }
 import ./steady_state { SteadyState }
 
 pub data Ratio { numerator: Polynomial, denominator: Polynomial }
 
+// The ratio has the value `top / bottom`, unless that divides by zero.
+spec fn Ratio.equals(self, top: Int, bottom: Int, at: Values) -> Bool {
+  bottom == 0
+    or (@denominator.value(at) != 0
+      and @numerator.value(at) * bottom == top * @denominator.value(at))
+}
+
 fn lowest_terms(take numerator: Polynomial, take denominator: Polynomial) -> Ratio {
+  claim every at: Values {
+    result.equals((old numerator).value(at), (old denominator).value(at), at)
+  }
+
   factor = common_factor.greatest([numerator, denominator])
   Ratio {
     numerator: division.cancel(numerator, factor),
@@ -16,15 +27,31 @@ fn lowest_terms(take numerator: Polynomial, take denominator: Polynomial) -> Rat
   }
 }
 
-// How fast the product is released, less how fast it binds again, for each unit of enzyme.
+// How fast the product is released, less how fast it binds again.
+spec fn net_release(mechanism: Mechanism, weights: [Polynomial], at: Values) -> Int {
+  mechanism.steps.sum(step => {
+    (step.released.count_of(mechanism.product) - step.bound.count_of(mechanism.product))
+      * step.speed(weights, at)
+  })
+}
+
+// The net release of the product, for each unit of enzyme.
 pub fn rate_law(mechanism: Mechanism, steady: SteadyState) -> Ratio {
+  claim every at: Values {
+    result.equals(net_release(mechanism, steady.weights, at), steady.total.value(at), at)
+  }
+
   product = mechanism.product
-  net_release = mechanism.flow(steady.weights, step => {
+  release = mechanism.flow(steady.weights, step => {
     step.released.count(substance => substance == product)
       - step.bound.count(substance => substance == product)
   })
 
-  lowest_terms(net_release, steady.total)
+  prove every at: Values {
+    release.value(at) == net_release(mechanism, steady.weights, at)
+  }
+
+  lowest_terms(release, steady.total)
 }
 
 // What a rate tends to as one concentration grows, while the others stay as they are.

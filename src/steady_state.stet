@@ -3,6 +3,7 @@ import ./common_factor
 import ./division
 import ./elimination { Equation }
 import ./mechanism { Mechanism, State }
+import ./monomial { Values }
 import ./polynomial { Polynomial }
 import ./trapping
 
@@ -12,7 +13,33 @@ pub data SteadyState { weights: List<Polynomial>, total: Polynomial }
 // Where the enzyme ends up depends on where it starts.
 pub data NoSingleSteadyState { groups: List<List<State>> }
 
+// As much enzyme enters `state` as leaves it.
+spec fn balances(mechanism: Mechanism, weights: [Polynomial], state: State, at: Values) -> Bool {
+  mechanism.steps.sum(step => if step.to == state { step.speed(weights, at) } else { 0 })
+    == mechanism.steps.sum(step => if step.from == state { step.speed(weights, at) } else { 0 })
+}
+
 pub fn solve(mechanism: Mechanism) -> SteadyState {
+  claim fails == (trapping.trapped_groups(mechanism).size != 1)
+
+  // The shares add up to one.
+  claim if succeeds {
+    result.weights.size == mechanism.states.size and not result.total.is_zero()
+  }
+
+  claim if succeeds {
+    every at: Values {
+      result.weights.sum(weight => weight.value(at)) == result.total.value(at)
+    }
+  }
+
+  // They satisfy every balance equation. This holds because it's checked on every call.
+  claim if succeeds {
+    every state in 0..mechanism.states.size {
+      every at: Values { balances(mechanism, result.weights, state, at) }
+    }
+  }
+
   groups = trapping.trapped_groups(mechanism)
   [group] = groups else fail NoSingleSteadyState { groups }
 
@@ -27,6 +54,8 @@ pub fn solve(mechanism: Mechanism) -> SteadyState {
 
 // The states outside the trapped group drain into it, so their weights are zero.
 fn weights_within(mechanism: Mechanism, group: [State]) -> List<Polynomial> {
+  claim result.size == mechanism.states.size
+
   // The first state's equation follows from the others, since the enzyme is conserved.
   solution = elimination.solve(group[1..].map(state => balance_equation(mechanism, group, state)))
 
@@ -54,7 +83,17 @@ fn balance_equation(mechanism: Mechanism, group: [State], state: State) -> Equat
 
 // Puts the weights back into every state's balance, including those that weren't solved.
 fn is_balanced(mechanism: Mechanism, weights: [Polynomial]) -> Bool {
+  claim if result {
+    every state in 0..mechanism.states.size {
+      every at: Values { balances(mechanism, weights, state, at) }
+    }
+  }
+
   for state in 0..mechanism.states.size {
+    invariant every earlier in 0..state {
+      every at: Values { balances(mechanism, weights, earlier, at) }
+    }
+
     entering = mechanism.flow(weights, step => if step.to == state { 1 } else { 0 })
     leaving = mechanism.flow(weights, step => if step.from == state { 1 } else { 0 })
     if entering != leaving { return false }
