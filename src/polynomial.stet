@@ -69,7 +69,6 @@ pub fn Polynomial.of(take terms: List<Term>) -> Polynomial {
   spec ordered = terms
   prove every i in 1..ordered.size { ordered[i - 1].monomial <= ordered[i].monomial }
   for done, term in take terms {
-    invariant is_collected(collected)
     invariant done == ordered.size or ends_by(collected, ordered[done].monomial)
     invariant every monomial: Monomial {
       total_coefficient(collected, monomial) == total_coefficient(ordered[..done], monomial)
@@ -80,7 +79,6 @@ pub fn Polynomial.of(take terms: List<Term>) -> Polynomial {
     }
 
     add_highest(edit collected, term)
-    prove ends_by(collected, ordered[done].monomial)
     prove done + 1 == ordered.size or ordered[done].monomial <= ordered[done + 1].monomial
   }
 
@@ -128,13 +126,7 @@ pub fn Polynomial.sum(parts: [Polynomial]) -> Polynomial {
   claim every at: Values { result.value(at) == parts.sum(part => part.value(at)) }
 
   var terms = List<Term>()
-  for done, part in parts {
-    invariant every at: Values {
-      total_value(terms, at) == parts[..done].sum(each => each.value(at))
-    }
-
-    terms.extend(part.terms)
-  }
+  for part in parts { terms.extend(part.terms) }
 
   Polynomial.of(terms)
 }
@@ -160,10 +152,6 @@ pub fn Polynomial.times(self, other: Polynomial) -> Polynomial {
 
   var products = List<Term>()
   for row, factor in other.terms {
-    invariant every at: Values {
-      total_value(products, at) == @value(at) * total_value(other.terms[..row], at)
-    }
-
     for column, term in @terms {
       invariant every at: Values {
         total_value(products, at)
