@@ -13,3 +13,15 @@
 5. The limiting rate is what the rate law tends to as the chosen substance grows.
 6. A mechanism with no single steady state is refused, with its trapped groups shown, and any other is solved.
 7. A line that can't be understood is reported, and never skipped or guessed at.
+
+## Other rules
+- Every constant and concentration is taken to be above zero, so every step that's written can happen.
+- A state with no steps to or from another is a trapped group of its own.
+- Two steps between the same states both count, even if they're written alike. A step may also lead from a state to itself.
+- The rate law and each limit are in lowest terms. The shares keep one denominator, and lose only the factors that they all have.
+- That denominator is called D, with primes added if a state or a constant has that name.
+- If the rate grows without bound, the output says so, and gives what it grows as. A negative rate means that the product is being used up.
+- Lines may come in any order, and there may be several `states:` lines. Only the first mistake found is reported.
+- Names start with a letter, and case matters. They may have digits, `_` and `'`. A state or a substance may also have `*`, `.`, `·` and `-`, and end with plus signs. A constant may have a sign before its number, as in `k-1`.
+- `<=>` and `⇌` mean the same as `<->`, and `→` the same as `->`.
+- Output is wrapped between terms at 80 columns. A longer term isn't split.
