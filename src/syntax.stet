@@ -38,6 +38,11 @@ pub fn parse_line(line: Str) -> Line {
 }
 
 fn parse_reaction(equation: Str, constants: Str) -> Reaction {
+  // Otherwise `S--> ES` would be read as binding a substance called `S-`.
+  if equation.contains("-->") {
+    fail Mistake { message: "an arrow has one dash, as in -> or <->" }
+  }
+
   arrow = find_arrow(equation) else fail Mistake {
     message: "expected `states`, `product` or a step with -> or <-> before the colon",
   }

@@ -30,6 +30,12 @@ test "tells a charge from the plus between two names" {
   expect reaction("NAD++E -> X : k").left == ["NAD+", "E"]
 }
 
+test "a long arrow isn't taken for a charge" {
+  expect mistake_in(each("E + S--> ES : k", "E + S <--> ES : k, j"))
+    .starts_with("an arrow has one dash")
+  expect reaction("E + Cl- -> X : k").left == ["E", "Cl-"]
+}
+
 test "a rate constant can be a product" {
   expect reaction("E -> F : 2 * α*k_off' * 3").forward
     == Rate { multiplier: Integer.from_int(6), constants: ["α", "k_off'"] }
