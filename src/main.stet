@@ -1,6 +1,7 @@
 // ratelaw [FILE] [--plentiful SUBSTANCE]
 import cli
 import io
+import printf
 import ./mechanism { Mechanism }
 import ./monomial { Symbol }
 import ./parse
@@ -53,7 +54,7 @@ fn main() -> u8 {
   run(options) catch failure {
     (exit_code, message) = match failure {
       :refused(message) => (1, message)
-      :bad_input(message) => (2, message)
+      :bad_input(message) => (2, printf.replace_control_chars(message))
       :output_lost(message) => (3, message)
     }
 

@@ -83,6 +83,13 @@ test "reports input that can't be read or understood" with scenarios {
   })
 }
 
+test "a message doesn't pass the input's escape codes to the terminal" with scenarios {
+  with_tool(() => {
+    expect run_command("", input: "states: E\u{1b}[8m")
+      == bad_input("line 1: `E\u{fffd}[8m` isn't the name of a state or a substance")
+  })
+}
+
 test "the help shows how to write a mechanism" with scenarios {
   with_tool(() => {
     expect run_command("--help").stdout.contains("E + S <-> ES : k1, k-1")
