@@ -1,5 +1,4 @@
 // These tests read the printed formulas back, and compare their values with the model's.
-import arrays
 import big { Integer }
 import ./model { Fraction, Point, SampleMechanism, Substance }
 import ./parse { parse }
@@ -54,10 +53,9 @@ test "the printed limit is what the model's rate approaches" (
   concentrations: [Small; 3],
 ) {
   substance = each(Substance.s, Substance.p)
-  var point = Point {
-    constants: arrays.map(constants, n => n),
-    concentrations: arrays.map(concentrations, n => n),
-  }
+  var point = Point { constants: [1; 5], concentrations: [1; 3] }
+  for at, n in constants { point.constants[at] = n }
+  for at, n in concentrations { point.concentrations[at] = n }
 
   point.concentrations[Int(substance)] = 1_000_000_000_000_000_000
   rate = model.rate(sample, point) else return
