@@ -50,6 +50,10 @@ fn run(options: Options) {
 }
 
 fn main() -> u8 {
+  // A derivation that's cut short could pass for a whole one, so the exit code has to tell.
+  claim if io.with_stdout failed _ { result == 3 }
+  claim if result == 0 { io.with_stdout returned _ or cli.report called }
+
   options = cli.read<Options>("ratelaw") catch e { return cli.report(e) }
   run(options) catch failure {
     (exit_code, message) = match failure {

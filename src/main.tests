@@ -90,6 +90,13 @@ test "a message doesn't pass the input's escape codes to the terminal" with scen
   })
 }
 
+test "a mistake in the options exits with 2, and nothing is derived" with scenarios {
+  with_tool(() => {
+    outcome = run_command(each("in --plenty S", "in --plentiful", "in in"))
+    expect outcome.exit_code == 2 and outcome.stdout == "" and outcome.stderr != ""
+  })
+}
+
 test "the help shows how to write a mechanism" with scenarios {
   with_tool(() => {
     expect run_command("--help").stdout.contains("E + S <-> ES : k1, k-1")

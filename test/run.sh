@@ -30,5 +30,17 @@ expect_text err 'group 2: X'
 expect_exit 2 "$PROGRAM" missing
 expect_text err 'no such file or folder'
 
+# Output is lost if the disk is full or standard output is closed. A short derivation is lost when
+# it's flushed, and a long one while it's being written.
+{ cat simple; for n in $(seq 2000); do echo "ES -> E + P : long_name_for_a_constant_$n"; done; } > long
+for file in simple long; do
+  expect_exit 3 sh -c '"$PROGRAM" "$1" >&-' sh "$file"
+  expect_text err 'the output is incomplete'
+  if [ -c /dev/full ]; then
+    expect_exit 3 sh -c '"$PROGRAM" "$1" > /dev/full' sh "$file"
+    expect_text err 'the output is incomplete'
+  fi
+done
+
 expect_exit 0 "$PROGRAM" --help
 expect_text out usage
