@@ -20,7 +20,7 @@
 - Two steps between the same states both count, even if they're written alike. A step may also lead from a state to itself.
 - The rate law and each limit are in lowest terms. The shares keep one denominator, and lose only the factors that they all have.
 - That denominator is called D, with primes added if a state or a constant has that name.
-- If the rate grows without bound, the output says so, and gives what it grows as. A negative rate means that the product is being used up.
+- If the rate grows without bound, the output says so, and gives what it grows as. At values that make that formula zero, the rate grows more slowly, or not at all. A negative rate means that the product is being used up.
 - Lines may come in any order, and there may be several `states:` lines. Only the first mistake found is reported.
 - Names start with a letter, and case matters. They may have digits, `_` and `'`. A state or a substance may also have `*`, `.`, `·` and `-`, and end with plus signs. A constant may have a sign before its number, as in `k-1`.
 - `<=>` and `⇌` mean the same as `<->`, and `→` the same as `->`.

@@ -2,79 +2,126 @@
 // numbers and King and Altman's diagrams, and calls none of the program's code.
 import big { Integer }
 
-const state_count = 4
-type Position = Int where 0 <= it < state_count
+type StateCount = Int where 1 <= it <= 6
 type Multiplier = Int where 1 <= it <= 3
 
-// With so few names, steps often share a constant or a substance.
+// With so few names, a name often comes twice in a step, and steps often share one.
 pub type Constant = a | b | c | d | e
 pub type Substance = s | i | p
 
-pub data SampleStep {
-  from: Position,
-  to: Position,
-  multiplier: Multiplier,
-  constant: Constant,
-  binds: Substance?,
-  releases: Substance?,
+// The state's number wraps around at the mechanism's number of states, and `state_at` is where it's
+// written among the substances.
+pub data SampleSide { state: u8, substances: Substances = [], state_at: u8 = 0 }
+type Substances = List<Substance> where it.size <= 3
+
+pub data SampleRate { multiplier: Multiplier = 1, constants: Constants }
+type Constants = List<Constant> where it.size <= 3
+
+pub data SampleLine {
+  left: SampleSide,
+  right: SampleSide,
+  forward: SampleRate,
+  backward: SampleRate? = none,
 }
 
-// `shape` adds steps that join the states, which random ones seldom do.
-pub data SampleMechanism { shape: Shape, extra_steps: ExtraSteps }
+// `shape` adds lines that join the states, which random ones seldom do.
+pub data SampleMechanism { state_count: StateCount, shape: Shape, extra_lines: ExtraLines }
 type Shape = loose | cycle | chain
-type ExtraSteps = List<SampleStep> where it.size <= 8
+type ExtraLines = List<SampleLine> where it.size <= 8
 
-pub fn SampleMechanism.steps(self) -> List<SampleStep> {
-  var steps: List<SampleStep> = [
-    SampleStep { ..plain_step(0, 1, :a), binds: :s },
-    SampleStep { ..plain_step(1, 0, :b), releases: :p },
-  ]
+fn SampleMechanism.lines(self) -> List<SampleLine> {
+  var lines: List<SampleLine> = [plain_line(0, 1, :a), plain_line(1, 0, :b)]
+  lines[0].left.substances = [:s]
+  lines[1].right.substances = [:p]
 
-  steps.append(match @shape {
-    :loose => []
-    :cycle => [plain_step(1, 2, :c), plain_step(2, 3, :d), plain_step(3, 0, :e)]
-    :chain => [
-      plain_step(1, 2, :c),
-      plain_step(2, 1, :d),
-      plain_step(2, 3, :c),
-      plain_step(3, 2, :d),
-    ]
-  })
+  for state in 1..@state_count {
+    match @shape {
+      :loose => {}
+      :cycle => lines.push(plain_line(state, state + 1, Constant.all[(state + 1) % 5]))
+      :chain => if state > 1 {
+        backward = SampleRate { constants: [:d] }
+        lines.push(SampleLine { ..plain_line(state - 1, state, :c), backward })
+      }
+    }
+  }
 
-  steps + @extra_steps
+  lines + @extra_lines
 }
 
-fn plain_step(from: Position, to: Position, constant: Constant) -> SampleStep {
-  SampleStep { from, to, multiplier: 1, constant, binds: none, releases: none }
+fn plain_line(from: Int, to: Int, constant: Constant) -> SampleLine {
+  SampleLine {
+    left: SampleSide { state: u8(from) },
+    right: SampleSide { state: u8(to) },
+    forward: SampleRate { constants: [constant] },
+  }
 }
+
+fn SampleMechanism.state_of(self, side: SampleSide) -> Int { Int(side.state) % @state_count }
 
 pub fn SampleMechanism.text(self) -> Text {
-  var text = "states: E0, E1, E2, E3\nproduct: p\n"
-  for step in @steps() {
-    left = "E{step.from}{plus(step.binds)}"
-    right = "E{step.to}{plus(step.releases)}"
-    text.add("{left} -> {right} : {step.multiplier}*{step.constant.name}\n")
+  states = List.filled_by(@state_count, state => "E{state}")
+  var text = "states: {states.join(", ")}\nproduct: p\n"
+  for line in @lines() {
+    (left, right) = (@side_text(line.left), @side_text(line.right))
+    text.add(match line.backward {
+      none => "{left} -> {right} : {line.forward.text()}\n"
+      some(backward) => "{left} <-> {right} : {line.forward.text()}, {backward.text()}\n"
+    })
   }
 
   text
 }
 
-fn plus(substance: Substance?) -> Text { substance.map(each => " + {each.name}") else "" }
-
-// A value for each constant and each concentration.
-pub data Point { constants: [Value; 5], concentrations: [Value; 3] }
-type Value = Int where 1 <= it <= 1_000_000_000_000_000_000
-
-pub fn Point.value_of(self, name: Str) -> Int {
-  if Constant.from_name(name) is some(constant) { return @constants[Int(constant)] }
-  @concentrations[Int(Substance.from_name(name) else panic("unknown name"))]
+fn SampleMechanism.side_text(self, side: SampleSide) -> Text {
+  var names = side.substances.map(substance => copy substance.name)
+  names.insert(Int(side.state_at) % (names.size + 1), "E{@state_of(side)}")
+  names.join(" + ")
 }
 
-fn speed(step: SampleStep, point: Point) -> Integer {
-  concentration = step.binds.map(substance => point.value_of(substance.name)) else 1
-  Integer.from_int(step.multiplier)
-    .mul_int(point.value_of(step.constant.name))
-    .mul_int(concentration)
+fn SampleRate.text(self) -> Text {
+  (["{@multiplier}"] + @constants.map(constant => copy constant.name)).join("*")
+}
+
+// A value for each constant and each concentration, except that a `plentiful` one is 10^150.
+pub data Point { constants: [Value; 5], concentrations: [Value; 3], plentiful: Substance? }
+type Value = Int where 1 <= it <= 1_000_000_000_000_000_000
+
+pub fn Point.value_of(self, name: Str) -> Integer {
+  if Constant.from_name(name) is some(constant) {
+    return Integer.from_int(@constants[Int(constant)])
+  }
+
+  substance = Substance.from_name(name) else panic("unknown name")
+  if substance == @plentiful { return Integer.from_int(10).pow(150) }
+  Integer.from_int(@concentrations[Int(substance)])
+}
+
+// One direction of a line, at some point. `gain` is how many molecules of p it makes.
+type Move { from: Int, to: Int, speed: Integer, gain: Int }
+
+fn SampleMechanism.moves(self, point: Point) -> List<Move> {
+  var moves = List<Move>()
+  for line in @lines() {
+    moves.push(@move(line.left, line.right, line.forward, point))
+    if line.backward is some(backward) { moves.push(@move(line.right, line.left, backward, point)) }
+  }
+
+  moves
+}
+
+fn SampleMechanism.move(
+  self,
+  from: SampleSide,
+  to: SampleSide,
+  constant: SampleRate,
+  point: Point,
+) -> Move {
+  var speed = Integer.from_int(constant.multiplier)
+  for factor in constant.constants { speed = speed.mul(point.value_of(factor.name)) }
+  for substance in from.substances { speed = speed.mul(point.value_of(substance.name)) }
+
+  gain = to.substances.count(each => each == :p) - from.substances.count(each => each == :p)
+  Move { from: @state_of(from), to: @state_of(to), speed, gain }
 }
 
 pub data Fraction { top: Integer, bottom: Integer }
@@ -87,39 +134,46 @@ pub fn Fraction.equals(self, other: Fraction) -> Bool {
 
 // Returns each state's share, or none if there's no single steady state.
 pub fn shares(sample: SampleMechanism, point: Point) -> List<Fraction>? {
-  weights = List.filled_by(state_count, root => diagrams(sample.steps(), point, root, []))
+  moves = sample.moves(point)
+  weights =
+    List.filled_by(sample.state_count, root => diagrams(moves, sample.state_count, root, []))
   var total = Integer.from_int(0)
   for weight in weights { total = total.add(weight) }
   if total.is_zero() { return none }
   weights.map(weight => Fraction { top: weight, bottom: total })
 }
 
-// Adds up the product of the speeds, for each way to choose one step out of every state but `root`
+// Adds up the product of the speeds, for each way to choose one move out of every state but `root`
 // so that they all lead to it. `next` has where the choices so far lead.
-fn diagrams(steps: [SampleStep], point: Point, root: Int, next: [Int]) -> Integer {
+fn diagrams(moves: [Move], state_count: Int, root: Int, next: [Int]) -> Integer {
   if next.size == state_count {
-    return Integer.from_int(if next.all(state => next[next[state]] == root) { 1 } else { 0 })
+    return Integer.from_int(if next.all(state => end_of(next, state) == root) { 1 } else { 0 })
   }
 
-  if next.size == root { return diagrams(steps, point, root, next + [root]) }
+  if next.size == root { return diagrams(moves, state_count, root, next + [root]) }
 
   var total = Integer.from_int(0)
-  for step in steps {
-    if step.from != next.size { continue }
-    total = total.add(speed(step, point).mul(diagrams(steps, point, root, next + [Int(step.to)])))
+  for move in moves {
+    if move.from != next.size { continue }
+    total = total.add(move.speed.mul(diagrams(moves, state_count, root, next + [move.to])))
   }
 
   total
+}
+
+// Where the enzyme is after as many moves as there are states.
+fn end_of(next: [Int], start: Int) -> Int {
+  var state = start
+  for _ in next { state = next[state] }
+  state
 }
 
 // The net release of p, for each unit of enzyme.
 pub fn rate(sample: SampleMechanism, point: Point) -> Fraction? {
   amounts = try shares(sample, point)
   var top = Integer.from_int(0)
-  for step in sample.steps() {
-    flow = speed(step, point).mul(amounts[step.from].top)
-    if step.releases == :p { top = top.add(flow) }
-    if step.binds == :p { top = top.sub(flow) }
+  for move in sample.moves(point) {
+    top = top.add(move.speed.mul(amounts[move.from].top).mul_int(move.gain))
   }
 
   Fraction { top, bottom: amounts[0].bottom }

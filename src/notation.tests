@@ -40,12 +40,11 @@ test "a sum of groups is put in parentheses before it's divided" {
   expect Formula.of(k1.plus(k2), symbols).over("D").lines(80) == ["(k1 + k2) / D"]
 }
 
-test "what's written has the polynomial's value" (sample: Sample, values: [Int; 3], width: u8) {
+test "what's written has the polynomial's value" (sample: Sample, numbers: [Int; 3], width: u8) {
+  values = numbers.map(number => Integer.from_int(number))
   polynomial = polynomial_of(sample)
   value = evaluate_text(written(polynomial, width), name => {
-    Integer.from_int(
-      values[symbols.find_where(quantity => quantity.label() == name) else panic("unknown name")]
-    )
+    values[symbols.find_where(quantity => quantity.label() == name) else panic("unknown name")]
   })
 
   expect value == evaluate(polynomial, values)

@@ -19,7 +19,8 @@ test "coefficients grow past 64 bits" {
   expect "{large.times(large).terms[0].coefficient}" == "21267647932558653966460912964485513216"
 }
 
-test "arithmetic agrees with the arithmetic of numbers" (a: Sample, b: Sample, values: [Int; 3]) {
+test "arithmetic agrees with the arithmetic of numbers" (a: Sample, b: Sample, numbers: [Int; 3]) {
+  values = numbers.map(number => Integer.from_int(number))
   (left, right) = (polynomial_of(a), polynomial_of(b))
   (left_value, right_value) = (evaluate(left, values), evaluate(right, values))
   expect evaluate(left.plus(right), values) == left_value.add(right_value)

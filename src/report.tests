@@ -12,7 +12,7 @@ fn paragraphs(text: Str, plentiful: Str) -> List<Text> {
 }
 
 fn value_at(point: Point, formula: Str) -> Integer {
-  evaluate_text(formula, name => Integer.from_int(point.value_of(name)))
+  evaluate_text(formula, name => point.value_of(name))
 }
 
 // Reads a paragraph that has one formula, or two with a bar between them.
@@ -53,24 +53,42 @@ test "the printed limit is what the model's rate approaches" (
   concentrations: [Small; 3],
 ) {
   substance = each(Substance.s, Substance.p)
-  var point = Point { constants: [1; 5], concentrations: [1; 3] }
+  var point = Point { constants: [1; 5], concentrations: [1; 3], plentiful: substance }
   for at, n in constants { point.constants[at] = n }
   for at, n in concentrations { point.concentrations[at] = n }
 
-  point.concentrations[Int(substance)] = 1_000_000_000_000_000_000
   rate = model.rate(sample, point) else return
 
   printed = paragraphs(sample.text(), substance.name)
-  limit = read_fraction(printed[printed.size - 1], point)
-
-  // They differ by less than a billionth, of 1 or of the limit if that's larger.
-  gap = rate.top.mul(limit.bottom).sub(limit.top.mul(rate.bottom)).abs()
-  scale = rate.bottom.mul(limit.bottom.add(limit.top.abs()))
-  expect gap.mul_int(1_000_000_000).compare(scale) < 0
+  last = printed[printed.size - 1]
+  limit = read_fraction(last, point)
 
   // A finite limit doesn't depend on the concentration, and any other does.
-  last = printed[printed.size - 1]
-  expect last.contains("[{substance.name}]") == last.contains("v/[E]t ~")
+  power = power_in(last, substance)
+  expect (power > 0) == last.contains("v/[E]t ~")
+
+  // They differ by less than 10^-60 of the limit, or of the concentration's power. The second is
+  // for a limit that's zero at this point.
+  gap = rate.top.mul(limit.bottom).sub(limit.top.mul(rate.bottom)).abs()
+  size = if limit.top.is_zero() {
+    limit.bottom.mul(point.value_of(substance.name).pow(power))
+  } else {
+    limit.top.abs()
+  }
+
+  expect gap.mul(Integer.from_int(10).pow(60)).compare(rate.bottom.mul(size)) < 0
+}
+
+// The power to which the formula first raises the substance's concentration, or 0 if it hasn't it.
+fn power_in(formula: Str, substance: Substance) -> Size {
+  word = formula.words().first_where(word => word.starts_with("[{substance.name}]")) else return 0
+  (word.cut('^').1 else "1").to_int() else panic("not a power")
+}
+
+test "the growth is given for all values, though at some it's zero and lower terms take over" {
+  printed = paragraphs("states: E\nproduct: P\nE -> E + P : b\nE + S <-> E + S + P : 1, 1", "S")
+  expect printed[1] == "  v/[E]t = b + [S] - [P] [S]"
+  expect printed[printed.size - 1] == "  v/[E]t ~ [S] - [P] [S]\n"
 }
 
 test "the shares' denominator gets a name that isn't taken" {

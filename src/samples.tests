@@ -22,11 +22,11 @@ pub fn polynomial_of(sample: [SampleTerm]) -> Polynomial {
 pub fn symbol(number: Symbol) -> Polynomial { Polynomial.power(number, 1) }
 
 // `values` has a value for each symbol.
-pub fn evaluate(polynomial: Polynomial, values: [Int]) -> Integer {
+pub fn evaluate(polynomial: Polynomial, values: [Integer]) -> Integer {
   var total = Integer.from_int(0)
   for term in polynomial.terms {
     var product = term.coefficient
-    for factor in term.monomial.factors { product = product.mul_int(values[factor]) }
+    for factor in term.monomial.factors { product = product.mul(values[factor]) }
     total = total.add(product)
   }
 

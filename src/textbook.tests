@@ -62,3 +62,15 @@ test "the ping-pong law has no constant term" {
 test "two independent sites act as twice one site" {
   expect derive(two_sites).contains("enzyme) 2 k1 k2 [S] / (k-1 + k2) + k1 [S] Share")
 }
+
+test "every molecule that a step releases or binds counts toward the rate" {
+  expect derive("states: E, ES\nE + S -> ES : k1\nES -> E + P + P : k2")
+    .contains("enzyme) 2 k1 k2 [S] / k2 + k1 [S] Share")
+  expect derive("states: E\nE + S <-> E + P + P : k, j")
+    .contains("v/[E]t = 2 k [S] - 2 j [P]^2 Share")
+  expect derive("states: E\nE + P + P -> E + P : k").contains("v/[E]t = - k [P]^2 Share")
+}
+
+test "a constant that's written twice is squared" {
+  expect derive("states: E\nE + S -> E + P : a*a*k").contains("v/[E]t = a^2 k [S] Share")
+}
