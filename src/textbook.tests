@@ -74,3 +74,8 @@ test "every molecule that a step releases or binds counts toward the rate" {
 test "a constant that's written twice is squared" {
   expect derive("states: E\nE + S -> E + P : a*a*k").contains("v/[E]t = a^2 k [S] Share")
 }
+
+test "a rate with no limit grows as the right power, in lowest terms" {
+  expect derive("states: E\nE + S + S -> E + P : k").ends_with("v/[E]t ~ k [S]^2")
+  expect derive(michaelis_menten, "ES + S -> ES + P : k3").ends_with("v/[E]t ~ k3 [S]")
+}
