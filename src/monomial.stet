@@ -17,16 +17,30 @@ pub Monomial is Ordered
 // these is an identity.
 pub spec data Values { numbers: List<Int> }
 
+pub spec fn Values.of(self, symbol: Symbol) -> Int { @numbers.get(symbol) else 0 }
+
 pub spec fn Monomial.value(self, at: Values) -> Int { product(@factors, at) }
 
 pub spec fn product(symbols: [Symbol], at: Values) -> Int {
   last = symbols.last() else return 1
-  product(symbols[..symbols.size - 1], at) * (at.numbers.get(last) else 0)
+  product(symbols[..symbols.size - 1], at) * at.of(last)
+}
+
+// The value of all the factors other than `symbol`.
+pub spec fn Monomial.value_without(self, symbol: Symbol, at: Values) -> Int {
+  product(@factors.filter(factor => factor != symbol), at)
+}
+
+pub proof fn product_of_repeats(symbols: [Symbol], symbol: Symbol, at: Values) {
+  require every each in symbols { each == symbol }
+  claim product(symbols, at) == at.of(symbol).power(symbols.size)
 }
 
 pub fn Monomial.one() -> Monomial { Monomial { factors: [] } }
 
 pub fn Monomial.of(symbols: [Symbol]) -> Monomial {
+  claim is_permutation(result.factors, symbols)
+
   Monomial { factors: symbols.sorted_by(symbol => -symbol) }
 }
 
@@ -76,5 +90,7 @@ pub fn Monomial.only(self, is_kept: fn(Symbol) -> Bool) -> Monomial {
 }
 
 pub fn Monomial.power_of(self, symbol: Symbol) -> Size {
+  claim result == @factors.count_of(symbol)
+
   @factors.count(factor => factor == symbol)
 }

@@ -1,10 +1,16 @@
 // Exact polynomials in many symbols, with whole coefficients of any size.
 import big { Integer }
-import ./monomial { Monomial, Symbol, Values }
+import ./monomial { Monomial, Symbol, Values, product_of_repeats }
 
 pub data Term { coefficient: Integer, monomial: Monomial }
 
 pub spec fn Term.value(self, at: Values) -> Int { @coefficient.value() * @monomial.value(at) }
+
+pub spec fn Term.power(self, symbol: Symbol) -> Int { @monomial.factors.count_of(symbol) }
+
+pub spec fn Term.value_without(self, symbol: Symbol, at: Values) -> Int {
+  @coefficient.value() * @monomial.value_without(symbol, at)
+}
 
 pub fn Term.times(self, other: Term) -> Term {
   claim every at: Values { result.value(at) == @value(at) * other.value(at) }
@@ -52,6 +58,11 @@ pub spec fn total_value(terms: [Term], at: Values) -> Int { terms.sum(term => te
 // The sum of the coefficients of the terms that have exactly these symbols and powers.
 pub spec fn total_coefficient(terms: [Term], monomial: Monomial) -> Int {
   terms.sum(term => if term.monomial == monomial { term.coefficient.value() } else { 0 })
+}
+
+// The value of what `symbol` to this power is multiplied by.
+pub spec fn multiplier_of(terms: [Term], symbol: Symbol, power: Int, at: Values) -> Int {
+  terms.sum(term => if term.power(symbol) == power { term.value_without(symbol, at) } else { 0 })
 }
 
 // Adds up the terms.
@@ -118,7 +129,13 @@ pub fn Polynomial.number(n: Int) -> Polynomial {
 }
 
 pub fn Polynomial.power(symbol: Symbol, exponent: Size) -> Polynomial {
+  claim every at: Values { result.value(at) == at.of(symbol).power(exponent) }
+
   monomial = Monomial.of(List.filled(exponent, symbol))
+  prove every at: Values { monomial.value(at) == at.of(symbol).power(exponent) } by {
+    product_of_repeats(monomial.factors, symbol, at)
+  }
+
   Polynomial.of([Term { coefficient: Integer.from_int(1), monomial }])
 }
 
@@ -187,6 +204,9 @@ pub fn Polynomial.collect(self, is_chosen: fn(Symbol) -> Bool) -> Map<Monomial, 
 
 // The highest power of `symbol` in any term.
 pub fn Polynomial.degree(self, symbol: Symbol) -> Size {
+  claim every term in @terms { term.power(symbol) <= result }
+  claim result == 0 or any term in @terms { term.power(symbol) == result }
+
   var highest = 0
   for term in @terms { highest = max(highest, term.monomial.power_of(symbol)) }
   highest
@@ -194,6 +214,8 @@ pub fn Polynomial.degree(self, symbol: Symbol) -> Size {
 
 // What `symbol` to this power is multiplied by.
 pub fn Polynomial.coefficient(self, symbol: Symbol, power: Size) -> Polynomial {
+  claim every at: Values { result.value(at) == multiplier_of(@terms, symbol, power, at) }
+
   terms = @terms.filter(term => term.monomial.power_of(symbol) == power)
   Polynomial.of(terms.map(term => Term {
     ..term,

@@ -3,7 +3,7 @@ import ./common_factor
 import ./division
 import ./mechanism { Mechanism }
 import ./monomial { Symbol, Values }
-import ./polynomial { Polynomial }
+import ./polynomial { Polynomial, multiplier_of }
 import ./steady_state { SteadyState }
 
 pub data Ratio { numerator: Polynomial, denominator: Polynomial }
@@ -59,7 +59,34 @@ pub type Limit =
   | finite(Ratio)
   | unbounded(Ratio)  // The rate grows as this does, which is a power of the concentration.
 
+spec fn Limit.ratio(self) -> Ratio {
+  match self {
+    :finite(ratio) | :unbounded(ratio) => ratio
+  }
+}
+
+// The value of what the highest power of `symbol` is multiplied by.
+spec fn leading_value(whole: Polynomial, symbol: Symbol, at: Values) -> Int {
+  multiplier_of(whole.terms, symbol, whole.degree(symbol), at)
+}
+
 pub fn limit(law: Ratio, substance: Symbol) -> Limit {
+  spec excess_power = law.numerator.degree(substance) - law.denominator.degree(substance)
+  claim (result is :unbounded(_)) == (excess_power > 0)
+
+  // Either way, it's the ratio of the highest terms, or zero if the denominator's is higher.
+  claim every at: Values {
+    result.ratio().equals(
+      if excess_power < 0 {
+        0
+      } else {
+        leading_value(law.numerator, substance, at) * at.of(substance).power(excess_power)
+      },
+      leading_value(law.denominator, substance, at),
+      at,
+    )
+  }
+
   // Only the terms with the highest power matter, once the concentration is large enough.
   power = law.denominator.degree(substance)
   denominator = law.denominator.coefficient(substance, power)
