@@ -1,9 +1,11 @@
 // The rate at which an enzyme in its steady state makes its product.
+part proofs/limit
+
 import ./common_factor
 import ./division
 import ./mechanism { Mechanism }
-import ./monomial { Symbol, Values }
-import ./polynomial { Polynomial, multiplier_of }
+import ./monomial { Symbol, Values, product }
+import ./polynomial { Polynomial, Term, multiplier_of, total_value }
 import ./steady_state { SteadyState }
 
 pub data Ratio { numerator: Polynomial, denominator: Polynomial }
@@ -70,21 +72,86 @@ spec fn leading_value(whole: Polynomial, symbol: Symbol, at: Values) -> Int {
   multiplier_of(whole.terms, symbol, whole.degree(symbol), at)
 }
 
-pub fn limit(law: Ratio, substance: Symbol) -> Limit {
-  spec excess_power = law.numerator.degree(substance) - law.denominator.degree(substance)
-  claim (result is :unbounded(_)) == (excess_power > 0)
-
-  // Either way, it's the ratio of the highest terms, or zero if the denominator's is higher.
-  claim every at: Values {
-    result.ratio().equals(
-      if excess_power < 0 {
+// The limit is the ratio of the law's highest terms, or zero if the denominator's is the higher.
+spec fn is_ratio_of_highest_terms(limit: Limit, law: Ratio, substance: Symbol) -> Bool {
+  excess = law.numerator.degree(substance) - law.denominator.degree(substance)
+  (limit is :unbounded(_)) == (excess > 0) and every at: Values {
+    limit.ratio().equals(
+      if excess < 0 {
         0
       } else {
-        leading_value(law.numerator, substance, at) * at.of(substance).power(excess_power)
+        leading_value(law.numerator, substance, at) * at.of(substance).power(excess)
       },
       leading_value(law.denominator, substance, at),
       at,
     )
+  }
+}
+
+// Where a highest term is zero, lower ones take over. A finite limit only needs the denominator's.
+spec fn keeps_highest_terms(law: Ratio, limit: Limit, substance: Symbol, at: Values) -> Bool {
+  leading_value(law.denominator, substance, at) != 0
+    and (limit is :finite(_) or leading_value(law.numerator, substance, at) != 0)
+}
+
+// A whole number of any size.
+spec data Large { number: Int }
+
+// `far` has the same values as `at`, except that the substance's is above `threshold`.
+spec fn is_beyond(far: Values, at: Values, substance: Symbol, threshold: Int) -> Bool {
+  far.of(substance) > threshold
+    and every other: Symbol { other == substance or far.of(other) == at.of(other) }
+}
+
+// At `far`, the law is as near to the limit as `precision` asks. It's within 1 / precision of a
+// finite one. Otherwise it's within that part of what it grows as, and larger than `precision`.
+spec fn is_near(law: Ratio, limit: Limit, precision: Int, at: Values, far: Values) -> Bool {
+  (top, bottom) = (law.numerator.value(far), law.denominator.value(far))
+  match limit {
+    :finite(ratio) => {
+      (above, below) = (ratio.numerator.value(at), ratio.denominator.value(at))
+      (top * below - above * bottom).abs() * precision < (bottom * below).abs()
+    }
+    :unbounded(ratio) => {
+      (above, below) = (ratio.numerator.value(far), ratio.denominator.value(far))
+      (top * below - above * bottom).abs() * precision < (above * bottom).abs()
+        and top.abs() > precision * bottom.abs()
+    }
+  }
+}
+
+spec fn stays_near(
+  law: Ratio,
+  limit: Limit,
+  substance: Symbol,
+  at: Values,
+  precision: Large,
+  threshold: Large,
+) -> Bool {
+  every far: Values {
+    if is_beyond(far, at, substance, threshold.number) {
+      is_near(law, limit, precision.number, at, far)
+    }
+  }
+}
+
+// However near the law is asked to be, it stays that near once there's enough of the substance.
+spec fn tends_to(law: Ratio, limit: Limit, substance: Symbol, at: Values) -> Bool {
+  every precision: Large {
+    if precision.number >= 1 {
+      any threshold: Large { stays_near(law, limit, substance, at, precision, threshold) }
+    }
+  }
+}
+
+pub fn limit(law: Ratio, substance: Symbol) -> Limit {
+  claim is_ratio_of_highest_terms(result, law, substance)
+
+  // The law really does tend to it, at any values for which the highest terms aren't zero.
+  claim every at: Values {
+    if keeps_highest_terms(law, result, substance, at) { tends_to(law, result, substance, at) }
+  } by {
+    highest_terms_give_limit(law, result, substance, at)
   }
 
   // Only the terms with the highest power matter, once the concentration is large enough.
