@@ -1,0 +1,256 @@
+// Why the groups that are found are exactly the trapped ones.
+part of trapping
+
+spec fn has_step(mechanism: Mechanism, from: Int, to: Int) -> Bool {
+  any step in mechanism.steps { step.from == from and step.to == to }
+}
+
+spec fn is_graph_of(steps: Graph, mechanism: Mechanism) -> Bool {
+  steps.node_count == mechanism.states.size
+    and (every step in mechanism.steps {
+      step.from < steps.node_count
+        and step.to < steps.node_count
+        and steps.successors(step.from).has(u32(step.to))
+    })
+    and every from in 0..steps.node_count {
+      every to in steps.successors(from) { has_step(mechanism, from, to) }
+    }
+}
+
+spec fn is_closed(mechanism: Mechanism, states: [State]) -> Bool {
+  every step in mechanism.steps {
+    if states.has(step.from) { states.has(step.to) }
+  }
+}
+
+spec fn lists_destinations(mechanism: Mechanism, start: Int, states: [State]) -> Bool {
+  is_closed(mechanism, states)
+    and (every state in states {
+      state < mechanism.states.size and leads_to(mechanism, start, state)
+    })
+    and every state in 0..mechanism.states.size {
+      if leads_to(mechanism, start, state) { states.has(state) }
+    }
+}
+
+// All that `start` leads to leads back to it, and none of that is listed before it.
+spec fn is_first_trapped(mechanism: Mechanism, start: Int) -> Bool {
+  every state in 0..mechanism.states.size {
+    if leads_to(mechanism, start, state) { state >= start and leads_to(mechanism, state, start) }
+  }
+}
+
+spec fn is_group_of(mechanism: Mechanism, first: Int, group: [State]) -> Bool {
+  is_first_trapped(mechanism, first) and lists_destinations(mechanism, first, group)
+}
+
+proof fn leads_to_itself(mechanism: Mechanism, state: Int) {
+  claim leads_to(mechanism, state, state)
+
+  here = Distance { steps: 0 }
+  prove leads_within(mechanism, state, state, here.steps)
+}
+
+proof fn step_extends(mechanism: Mechanism, start: Int, from: Int, to: Int) {
+  require leads_to(mechanism, start, from), has_step(mechanism, from, to)
+  claim leads_to(mechanism, start, to)
+
+  prove every distance: Distance {
+    if leads_within(mechanism, start, from, distance.steps) { leads_to(mechanism, start, to) }
+  } by {
+    longer = Distance { steps: max(distance.steps, 0) + 1 }
+    prove leads_within(mechanism, start, to, longer.steps)
+  }
+}
+
+proof fn steps_extend(mechanism: Mechanism, start: Int, from: Int, to: Int, steps: Int) {
+  require leads_to(mechanism, start, from), leads_within(mechanism, from, to, steps)
+  claim leads_to(mechanism, start, to)
+  decreases max(steps, 0)
+
+  if from != to {
+    prove every step in mechanism.steps {
+      if step.to == to and leads_within(mechanism, from, step.from, steps - 1) {
+        leads_to(mechanism, start, to)
+      }
+    } by {
+      steps_extend(mechanism, start, from, step.from, steps - 1)
+      step_extends(mechanism, start, step.from, to)
+    }
+  }
+}
+
+proof fn leads_on(mechanism: Mechanism, start: Int, from: Int, to: Int) {
+  require leads_to(mechanism, start, from), leads_to(mechanism, from, to)
+  claim leads_to(mechanism, start, to)
+
+  prove every distance: Distance {
+    if leads_within(mechanism, from, to, distance.steps) { leads_to(mechanism, start, to) }
+  } by {
+    steps_extend(mechanism, start, from, to, distance.steps)
+  }
+}
+
+proof fn steps_stay_inside(
+  mechanism: Mechanism,
+  states: [State],
+  from: State,
+  to: State,
+  steps: Int,
+) {
+  require is_closed(mechanism, states), states.has(from), leads_within(mechanism, from, to, steps)
+  claim states.has(to)
+  decreases max(steps, 0)
+
+  if from != to {
+    prove every step in mechanism.steps {
+      if step.to == to and leads_within(mechanism, from, step.from, steps - 1) { states.has(to) }
+    } by {
+      steps_stay_inside(mechanism, states, from, step.from, steps - 1)
+    }
+  }
+}
+
+proof fn stays_inside(mechanism: Mechanism, states: [State], from: State, to: State) {
+  require is_closed(mechanism, states), states.has(from), leads_to(mechanism, from, to)
+  claim states.has(to)
+
+  prove every distance: Distance {
+    if leads_within(mechanism, from, to, distance.steps) { states.has(to) }
+  } by {
+    steps_stay_inside(mechanism, states, from, to, distance.steps)
+  }
+}
+
+spec fn is_search_from(mechanism: Mechanism, start: Int, states: [State]) -> Bool {
+  every at in 0..states.size {
+    states[at] == start or any earlier in 0..at { has_step(mechanism, states[earlier], states[at]) }
+  }
+}
+
+proof fn search_is_sound(mechanism: Mechanism, start: Int, states: [State], at: Int) {
+  require is_search_from(mechanism, start, states), 0 <= at < states.size
+  claim leads_to(mechanism, start, states[at])
+  decreases at
+
+  leads_to_itself(mechanism, start)
+  prove every earlier in 0..at {
+    if has_step(mechanism, states[earlier], states[at]) { leads_to(mechanism, start, states[at]) }
+  } by {
+    search_is_sound(mechanism, start, states, earlier)
+    step_extends(mechanism, start, states[earlier], states[at])
+  }
+}
+
+proof fn search_is_exact(mechanism: Mechanism, start: State, states: [State]) {
+  require is_search_from(mechanism, start, states), is_closed(mechanism, states), states.has(start)
+  require every state in states { state < mechanism.states.size }
+  claim lists_destinations(mechanism, start, states)
+
+  prove every at in 0..states.size { leads_to(mechanism, start, states[at]) } by {
+    search_is_sound(mechanism, start, states, at)
+  }
+
+  prove every state in 0..mechanism.states.size {
+    if leads_to(mechanism, start, state) { states.has(state) }
+  } by {
+    stays_inside(mechanism, states, start, state)
+  }
+}
+
+// Where the enzyme ends up if, for each state from the last down to `lowest`, it goes there if it
+// can.
+spec fn settle(mechanism: Mechanism, start: Int, lowest: Int) -> Int {
+  decreases max(mechanism.states.size - lowest, 0)
+
+  if lowest >= mechanism.states.size { return start }
+  before = settle(mechanism, start, lowest + 1)
+  if leads_to(mechanism, before, lowest) { lowest } else { before }
+}
+
+proof fn settles(mechanism: Mechanism, start: Int, lowest: Int) {
+  require 0 <= start < mechanism.states.size, 0 <= lowest <= mechanism.states.size
+  claim 0 <= settle(mechanism, start, lowest) < mechanism.states.size
+  claim leads_to(mechanism, start, settle(mechanism, start, lowest))
+  claim every state in lowest..mechanism.states.size {
+    if leads_to(mechanism, settle(mechanism, start, lowest), state) {
+      state >= settle(mechanism, start, lowest)
+        and leads_to(mechanism, state, settle(mechanism, start, lowest))
+    }
+  }
+
+  decreases mechanism.states.size - lowest
+
+  leads_to_itself(mechanism, start)
+  if lowest < mechanism.states.size {
+    settles(mechanism, start, lowest + 1)
+    before = settle(mechanism, start, lowest + 1)
+    if leads_to(mechanism, before, lowest) {
+      leads_on(mechanism, start, before, lowest)
+      prove every state in lowest + 1..mechanism.states.size {
+        if leads_to(mechanism, lowest, state) { leads_to(mechanism, state, lowest) }
+      } by {
+        leads_on(mechanism, before, lowest, state)
+        leads_on(mechanism, state, before, lowest)
+      }
+    }
+  }
+}
+
+proof fn groups_are_complete(mechanism: Mechanism, groups: [List<State>]) {
+  require every group in groups { group.size > 0 and is_group_of(mechanism, group[0], group) }
+  require every later in 0..groups.size {
+    every earlier in 0..later { groups[earlier][0] < groups[later][0] }
+  }
+
+  require every state in 0..mechanism.states.size {
+    if is_first_trapped(mechanism, state) {
+      any group in groups { group[0] == state }
+    }
+  }
+
+  claim every group in groups {
+    every from in group {
+      every to in group { leads_to(mechanism, from, to) }
+    }
+  }
+
+  claim every start in 0..mechanism.states.size {
+    any group in groups {
+      any state in group { leads_to(mechanism, start, state) }
+    }
+  }
+
+  claim every later in 0..groups.size {
+    every earlier in 0..later {
+      every state in groups[earlier] { not groups[later].has(state) }
+    }
+  }
+
+  prove every group in groups {
+    every from in group {
+      every to in group { leads_to(mechanism, from, to) }
+    }
+  } by {
+    leads_on(mechanism, from, group[0], to)
+  }
+
+  prove every start in 0..mechanism.states.size {
+    any group in groups {
+      any state in group { leads_to(mechanism, start, state) }
+    }
+  } by {
+    settles(mechanism, start, 0)
+    prove is_first_trapped(mechanism, settle(mechanism, start, 0))
+  }
+
+  prove every later in 0..groups.size {
+    every earlier in 0..later {
+      every state in groups[earlier] {
+        if groups[later].has(state) { false }
+      }
+    }
+  } by {
+    leads_on(mechanism, groups[later][0], state, groups[earlier][0])
+  }
+}
