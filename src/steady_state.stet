@@ -21,6 +21,13 @@ spec fn balances(mechanism: Mechanism, weights: [Polynomial], state: State, at: 
 
 pub fn solve(mechanism: Mechanism) -> SteadyState {
   claim fails == (trapping.trapped_groups(mechanism).size != 1)
+  claim if fails NoSingleSteadyState { groups: shown } {
+    shown == trapping.trapped_groups(mechanism)
+  }
+
+  // It's never refused if there's a state that the enzyme can get to from everywhere, and never
+  // solved if there isn't.
+  claim succeeds == trapping.has_common_destination(mechanism)
 
   // The shares add up to one.
   claim if succeeds {

@@ -23,6 +23,15 @@ pub spec fn leads_to(mechanism: Mechanism, from: Int, to: Int) -> Bool {
   any distance: Distance { leads_within(mechanism, from, to, distance.steps) }
 }
 
+spec fn is_common_destination(mechanism: Mechanism, state: Int) -> Bool {
+  every start in 0..mechanism.states.size { leads_to(mechanism, start, state) }
+}
+
+// There's a state that the enzyme can get to, wherever it starts.
+pub spec fn has_common_destination(mechanism: Mechanism) -> Bool {
+  any state in 0..mechanism.states.size { is_common_destination(mechanism, state) }
+}
+
 // Returns the groups of states that all lead to each other, and that no step leaves. There's always
 // at least one. Groups and their states are in the order in which the states were listed.
 pub fn trapped_groups(mechanism: Mechanism) -> List<List<State>> {
@@ -54,6 +63,8 @@ pub fn trapped_groups(mechanism: Mechanism) -> List<List<State>> {
     }
   }
 
+  claim (result.size == 1) == has_common_destination(mechanism)
+
   edges = mechanism.steps.map(step => (Int(step.from), Int(step.to)))
   steps = Graph.from_edges(mechanism.states.size, edges) else panic("a step's states are listed")
   prove is_graph_of(steps, mechanism)
@@ -78,6 +89,7 @@ pub fn trapped_groups(mechanism: Mechanism) -> List<List<State>> {
   }
 
   proof groups_are_complete(mechanism, groups)
+  proof one_group_is_common(mechanism, groups)
   groups
 }
 

@@ -254,3 +254,32 @@ proof fn groups_are_complete(mechanism: Mechanism, groups: [List<State>]) {
     leads_on(mechanism, groups[later][0], state, groups[earlier][0])
   }
 }
+
+proof fn one_group_is_common(mechanism: Mechanism, groups: [List<State>]) {
+  require every group in groups { group.size > 0 and is_group_of(mechanism, group[0], group) }
+  require every start in 0..mechanism.states.size {
+    any group in groups {
+      any state in group { leads_to(mechanism, start, state) }
+    }
+  }
+
+  require groups.size < 2 or every state in groups[0] { not groups[1].has(state) }
+  claim (groups.size == 1) == has_common_destination(mechanism)
+
+  if groups.size == 1 {
+    first = groups[0][0]
+    prove every start in 0..mechanism.states.size {
+      every state in groups[0] {
+        if leads_to(mechanism, start, state) { leads_to(mechanism, start, first) }
+      }
+    } by {
+      leads_on(mechanism, start, state, first)
+    }
+
+    prove is_common_destination(mechanism, first)
+  } else if groups.size > 1 {
+    prove every state in 0..mechanism.states.size {
+      not leads_to(mechanism, groups[0][0], state) or not leads_to(mechanism, groups[1][0], state)
+    }
+  }
+}
