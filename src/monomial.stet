@@ -36,10 +36,37 @@ pub proof fn product_of_repeats(symbols: [Symbol], symbol: Symbol, at: Values) {
   claim product(symbols, at) == at.of(symbol).power(symbols.size)
 }
 
+proof fn factor_comes_out(symbols: [Symbol], position: Int, at: Values) {
+  require 0 <= position < symbols.size
+  claim product(symbols, at) == product(symbols.without(position), at) * at.of(symbols[position])
+
+  if position < symbols.size - 1 {
+    factor_comes_out(symbols[..symbols.size - 1], position, at)
+    prove symbols.without(position)[..symbols.size - 2]
+      == symbols[..symbols.size - 1].without(position)
+  }
+}
+
+proof fn order_is_ignored(a: [Symbol], b: [Symbol], at: Values) {
+  require is_permutation(a, b)
+  claim product(a, at) == product(b, at)
+
+  if a.last() is some(last) {
+    prove b.has(last)
+    if b.find(last) is some(position) {
+      order_is_ignored(a[..a.size - 1], b.without(position), at)
+      factor_comes_out(b, position, at)
+    }
+  }
+}
+
 pub fn Monomial.one() -> Monomial { Monomial { factors: [] } }
 
 pub fn Monomial.of(symbols: [Symbol]) -> Monomial {
   claim is_permutation(result.factors, symbols)
+  claim every at: Values { result.value(at) == product(symbols, at) } by {
+    order_is_ignored(result.factors, symbols, at)
+  }
 
   Monomial { factors: symbols.sorted_by(symbol => -symbol) }
 }

@@ -1,4 +1,10 @@
 // Reads a whole mechanism, and tells its states from its substances.
+part proofs/parse
+
+import ./meaning {
+  Direction, are_steps_for, are_symbols_for, directions_in, directions_of, is_described_by,
+  is_named_product, states_in, has_rate, is_side, is_step_for, runs_at,
+}
 import ./mechanism { Mechanism, Quantity, State, Step }
 import ./monomial { Monomial, Symbol }
 import ./polynomial { Polynomial, Term }
@@ -14,13 +20,38 @@ ParseError is Shown {
 }
 
 pub fn parse(text: Str) -> Mechanism {
-  var lines = List<Line>(), draft = Draft {}
+  claim if succeeds { is_described_by(result, read_lines(text)) }
+
+  assemble(read_lines(text))
+}
+
+fn read_lines(text: Str) -> List<Line> {
+  // No line is skipped, so one that can't be understood is always reported.
+  spec written = text.trim_prefix("\u{feff}").lines()
+  claim if succeeds {
+    result.size == written.size
+      and every at, line in written { syntax.parse_line(line) == result[at] }
+  }
+
+  var lines = List<Line>()
   for index, line in text.trim_prefix("\u{feff}").lines() {
     lines.push(on_line(index, () => syntax.parse_line(line)))
   }
 
+  lines
+}
+
+fn assemble(lines: [Line]) -> Mechanism {
+  claim if succeeds { is_described_by(result, lines) }
+
+  var draft = Draft {}
+
   // The states are read first, so that the lines can come in any order.
   for index, line in lines {
+    invariant draft.states == states_in(lines[..index])
+      and draft.steps.is_empty()
+      and draft.product is none
+
     if line is :states(names) { on_line(index, () => draft.add_states(names)) }
   }
 
@@ -29,10 +60,23 @@ pub fn parse(text: Str) -> Mechanism {
   }
 
   for index, line in lines {
+    invariant draft.states == states_in(lines) and draft.product is none
+    invariant are_steps_for(draft.steps, directions_in(lines[..index]), draft.states, draft.symbols)
+
+    spec before = draft
     if line is :reaction(reaction) { on_line(index, () => draft.add_reaction(reaction)) }
+    proof steps_stay(
+      before.steps,
+      directions_in(lines[..index]),
+      draft.states,
+      before.symbols,
+      draft.symbols,
+    )
   }
 
   for index, line in lines {
+    invariant is_named_product(draft.product, lines[..index], draft.symbols)
+
     if line is :product(name) { on_line(index, () => draft.choose_product(name)) }
   }
 
@@ -68,16 +112,39 @@ fn Draft.add_states(edit self, names: [Text]) {
 }
 
 fn Draft.add_reaction(edit self, reaction: Reaction) {
+  claim @states == old @states and @product == old @product
+  claim (old @symbols).is_prefix_of(@symbols) and (old @steps).is_prefix_of(@steps)
+  claim if succeeds {
+    are_steps_for(@steps[(old @steps).size..], directions_of(reaction), @states, @symbols)
+  }
+
   left = @read_side(reaction.left)
+  spec after_left = @symbols
   right = @read_side(reaction.right)
+  spec after_right = @symbols
   for substance in right.substances { @right_of_arrows.push_unique(substance) }
 
   @add_step(left, right, reaction.forward)
+  spec after_forward = @symbols
+  spec forward = @steps[@steps.size - 1]
   if reaction.backward is some(backward) { @add_step(right, left, backward) }
+
+  proof side_stays(left, reaction.left, @states, after_left, @symbols)
+  proof side_stays(right, reaction.right, @states, after_right, @symbols)
+  proof rate_stays(forward, reaction.forward, after_forward, @symbols)
+  prove is_step_for(forward, directions_of(reaction)[0], @states, @symbols)
+  prove if reaction.backward is not none {
+    is_step_for(@steps[@steps.size - 1], directions_of(reaction)[1], @states, @symbols)
+  }
 }
 
 // With exactly one state on each side, the enzyme is conserved and the equations are linear.
 fn Draft.read_side(edit self, names: [Text]) -> Side {
+  claim self == Draft { ..old self, symbols: @symbols } and (old @symbols).is_prefix_of(@symbols)
+  claim if succeeds {
+    is_side(result.state, result.substances, names, @states, @symbols)
+  }
+
   states = names.filter_map(name => @states.find(name))
   [state] = states else {
     amount = if states.is_empty() { "none" } else { "more than one" }
@@ -87,11 +154,22 @@ fn Draft.read_side(edit self, names: [Text]) -> Side {
   }
 
   substances = names.filter(name => not @states.has(name))
-  Side { state, substances: substances.map(name => @symbol_for(:concentration(name))) }
+  Side { state, substances: @symbols_for(substances.map(name => Quantity.concentration(name))) }
 }
 
 fn Draft.add_step(edit self, from: Side, to: Side, rate: Rate) {
-  constants = rate.constants.map(name => @symbol_for(:constant(name)))
+  claim self == Draft { ..old self, symbols: @symbols, steps: @steps }
+    and (old @symbols).is_prefix_of(@symbols)
+  claim @steps.last() is some(step)
+    and @steps == old @steps + [step]
+    and step.from == from.state
+    and step.to == to.state
+    and step.bound == from.substances
+    and step.released == to.substances
+    and has_rate(step, rate, @symbols)
+
+  constants = @symbols_for(rate.constants.map(name => Quantity.constant(name)))
+  spec named = constants
   monomial = Monomial.of(constants + from.substances)
   @steps.push(Step {
     from: from.state,
@@ -100,6 +178,24 @@ fn Draft.add_step(edit self, from: Side, to: Side, rate: Rate) {
     bound: from.substances,
     released: to.substances,
   })
+
+  prove runs_at(@steps[@steps.size - 1], rate, named, @symbols)
+}
+
+fn Draft.symbols_for(edit self, quantities: [Quantity]) -> List<Symbol> {
+  claim self == Draft { ..old self, symbols: @symbols } and (old @symbols).is_prefix_of(@symbols)
+  claim are_symbols_for(result, quantities, @symbols)
+
+  var found = List<Symbol>()
+  for done, quantity in quantities {
+    invariant self == Draft { ..old self, symbols: @symbols }
+      and (old @symbols).is_prefix_of(@symbols)
+    invariant are_symbols_for(found, quantities[..done], @symbols)
+
+    found.push(@symbol_for(quantity))
+  }
+
+  found
 }
 
 fn Draft.symbol_for(edit self, quantity: Quantity) -> Symbol {
