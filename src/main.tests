@@ -51,6 +51,21 @@ test "gives the limit for the chosen substance, or else for each that binds" wit
   })
 }
 
+test "each substance that binds gets one limit, in the order in which they bind" with scenarios {
+  input = "states: E\nproduct: Q\nE + B + A + B -> E + P + Q : k\nE + A -> E : j"
+  with_tool(() => {
+    headings = run_command("", input: input).stdout
+      .lines()
+      .filter(line => line.starts_with("Rate law") or line.starts_with("Limiting"))
+      .join("\n")
+    expect headings == """
+      Rate law (v is the net release of Q, and [E]t is the total enzyme)
+      Limiting rate when B is plentiful
+      Limiting rate when A is plentiful
+      """
+  })
+}
+
 test "says so if the rate has no limit" with scenarios {
   with_tool(() => {
     expect run_command("", input: "states: E\nE + S -> E + P : k").stdout.ends_with(
@@ -69,6 +84,14 @@ test "refuses a mechanism with no single steady state, and shows its groups" wit
     """
   with_tool(() => {
     expect run_command("", input: input) == CommandResult { exit_code: 1, stderr }
+  })
+}
+
+test "a refusal shows every state of every group" with scenarios {
+  input = "states: A, B, C, D, E, F\nA <-> F + P : k, j\nC <-> F : k, j\nB -> E : k"
+  with_tool(() => {
+    expect run_command("", input: input).stderr
+      .ends_with("states\n  group 1: A, C, F\n  group 2: D\n  group 3: E\n")
   })
 }
 

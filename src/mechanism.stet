@@ -40,6 +40,10 @@ pub fn Mechanism.substance_named(self, name: Str) -> Symbol? { @symbols.find(:co
 
 // The substances that bind in some step. No other concentration can affect the rate.
 pub fn Mechanism.binding_substances(self) -> List<Symbol> {
+  claim every substance: Symbol {
+    result.has(substance) == @steps.any(step => step.bound.has(substance))
+  }
+
   Set.of(@steps.flat_map(step => step.bound)).keys()
 }
 

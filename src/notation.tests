@@ -38,6 +38,8 @@ test "a sum of groups is put in parentheses before it's divided" {
   (s, k1, k2) = (symbol(0), symbol(1), symbol(2))
   expect Formula.of(k1.plus(s), symbols).over("D").lines(80) == ["(k1 + [S]) / D"]
   expect Formula.of(k1.plus(k2), symbols).over("D").lines(80) == ["(k1 + k2) / D"]
+  expect Formula.of(k1.plus(s).plus(s.times(s)), symbols).over("D").lines(80)
+    == ["(k1 + [S] + [S]^2) / D"]
 }
 
 test "what's written has the polynomial's value" (sample: Sample, numbers: [Int; 3], width: u8) {

@@ -40,8 +40,10 @@ test "the printed rate law and shares match the model" (sample: SampleMechanism,
   bottom = value_at(point, total.replace("D  =", ""))
   for state, expected in expected_shares {
     share = shares.cut_text("E{state} = ").1 else panic("a state is missing")
-    top = value_at(point, share.cut('E').0.replace("/ D", ""))
-    expect Fraction { top, bottom }.equals(expected)
+
+    // Multiplying by 2 in place of dividing by D shows whether that applies to the whole share.
+    doubled = value_at(point, share.cut('E').0.replace("/ D", "2"))
+    expect Fraction { top: doubled, bottom: bottom.mul_int(2) }.equals(expected)
   }
 }
 

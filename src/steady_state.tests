@@ -10,6 +10,16 @@ test "solves the Michaelis-Menten mechanism" {
     == SteadyState { weights: [free, bound], total: free.plus(bound) }
 }
 
+test "the shares lose a factor that they all have" {
+  (j, one) = (symbol(2), Polynomial.number(1))
+  mechanism = parse("states: E, F\nE -> F + P : 2*k*j\nF -> E : 2*k")
+  expect solve(mechanism) == SteadyState { weights: [one, j], total: one.plus(j) }
+
+  // The same goes for a sum, which here is k + j.
+  expect solve(parse("states: E, F\nE <-> F : k, k\nE <-> F : j, j\nE -> E + P : k")).weights
+    == [one, one]
+}
+
 test "a dead end takes all of the enzyme" {
   (zero, one) = (Polynomial.zero(), Polynomial.number(1))
   expect solve(parse("{michaelis_menten}states: X\nES -> X : k3"))

@@ -79,3 +79,8 @@ test "a rate with no limit grows as the right power, in lowest terms" {
   expect derive("states: E\nE + S + S -> E + P : k").ends_with("v/[E]t ~ k [S]^2")
   expect derive(michaelis_menten, "ES + S -> ES + P : k3").ends_with("v/[E]t ~ k3 [S]")
 }
+
+test "a number of any size is printed in full" {
+  expect derive("states: E\nE + S -> E + P : 18446744073709551616*k*100000000000000000000")
+    .contains("v/[E]t = 1844674407370955161600000000000000000000 k [S] Share")
+}
