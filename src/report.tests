@@ -98,3 +98,39 @@ test "the shares' denominator gets a name that isn't taken" {
   expect printed[3] == "  C   = D' / D''\n  D   = k [S] / D''"
   expect printed[4] == "  D'' = D' + k [S]"
 }
+
+// A Greek letter is one column wide, and takes two bytes.
+test "wraps between terms, and lines things up by their width" {
+  var text = "states: Eα, EαS\nEα + S -> EαS : k\n"
+  for n in 0..8 { text.add("EαS -> Eα + P : κ{n}\nEαS -> Eα : λ{n}\n") }
+
+  printed = paragraphs(text, "S")
+  expect "\n{printed[1]}\n{printed[3]}" == """
+
+               k (κ0 + κ1 + κ2 + κ3 + κ4 + κ5 + κ6 + κ7) [S]
+      v/[E]t = --------------------------------------------------------------------
+               (κ0 + λ0 + κ1 + λ1 + κ2 + λ2 + κ3 + λ3 + κ4 + λ4 + κ5 + λ5 + κ6 + λ6
+                   + κ7 + λ7)
+               + k [S]
+      Eα  = (κ0 + λ0 + κ1 + λ1 + κ2 + λ2 + κ3 + λ3 + κ4 + λ4 + κ5 + λ5 + κ6 + λ6
+                + κ7 + λ7) / D
+      EαS = k [S] / D
+    """
+}
+
+fn law_with(constant: Str) -> Text {
+  paragraphs("states: E\nE -> E + P : {constant}\nE + S -> E + P : k", "S")[1]
+}
+
+test "a line may fill 80 columns, and only a single term goes past them" {
+  fits = "κ".repeat(80 - "  v/[E]t =  + k [S]".size)
+  expect law_with(fits) == "  v/[E]t = {fits} + k [S]"
+
+  longer = "κ".repeat(each(fits.char_count() + 1, 100))
+  expect law_with(longer) == "  v/[E]t = {longer}\n           + k [S]"
+}
+
+test "the bar is as wide as the numerator, if that's the wider" {
+  expect paragraphs("states: E, F\nE <-> F : a, b\nE + S -> E + P : kcat", "S")[1]
+    == "           b kcat [S]\n  v/[E]t = ----------\n           (a + b)"
+}
