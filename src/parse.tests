@@ -41,6 +41,7 @@ test "a name is the same symbol wherever it's used, and case matters" {
 test "the product has to be named if there's a choice" {
   two_products = michaelis_menten + "ES -> E + Q : k3\n"
   expect error_in(two_products) == "the product could be P or Q, so add a line such as `product: P`"
+  expect error_in("states: E\nE + S -> E + P + Q : k").starts_with("the product could be P or Q")
   mechanism = parse("product: Q\n" + two_products)
   expect mechanism.symbols[mechanism.product] == :concentration("Q")
 }

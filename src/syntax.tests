@@ -15,6 +15,7 @@ fn mistake_in(line: Str) -> Text {
 test "reads comments, states and the product" {
   expect parse_line(each("", " \t", "# E -> ES : k1")) == :blank
   expect parse_line("states: E, E*, E-P , E·NAD+ # four") == :states(["E", "E*", "E-P", "E·NAD+"])
+  expect parse_line("states: E.P # one # E, F") == :states(["E.P"])
   expect parse_line(" product : P") == :product("P")
 }
 
@@ -39,6 +40,7 @@ test "a long arrow isn't taken for a charge" {
 test "a rate constant can be a product" {
   expect reaction("E -> F : 2 * α*k_off' * 3").forward
     == Rate { multiplier: Integer.from_int(6), constants: ["α", "k_off'"] }
+  expect reaction("E -> F : a*a*k").forward.constants == ["a", "a", "k"]
 }
 
 test "says what's wrong with a line" {
@@ -47,7 +49,8 @@ test "says what's wrong with a line" {
     .starts_with("expected `states`")
   expect mistake_in(each("A -> B -> C : k", "A -> B <-> C : k, j"))
     .starts_with("a step has one arrow")
-  expect mistake_in("E <-> ES : k1").starts_with("a reversible step takes two")
+  expect mistake_in(each("E <-> ES : k1", "E <-> ES : k1, k2, k3"))
+    .starts_with("a reversible step takes two")
   expect mistake_in("E -> ES : k1, k2").starts_with("a one-way step takes one")
   expect mistake_in(each("E -> ES :", "E -> ES : 2*")) == "a rate constant is missing"
   expect mistake_in(each("-> ES : k", "+ E -> ES : k", "states: E,", "product:"))
@@ -56,12 +59,13 @@ test "says what's wrong with a line" {
 }
 
 test "refuses a name that could be misread" {
-  side = each("E S", "E +", "E + + S", "[S]", "E --")
+  side = each("E S", "E +", "E + + S", "[S]", "E --", "_E", "'E")
   expect mistake_in("{side} -> X : k").ends_with("isn't the name of a state or a substance")
-  expect mistake_in("states: E+S").ends_with("isn't the name of a state or a substance")
+  expect mistake_in(each("states: E+S", "states: E : F", "product: P, Q"))
+    .ends_with("isn't the name of a state or a substance")
 }
 
 test "refuses a rate constant that could be misread" {
-  rate = each("0", "-1", "1.5", "2k1", "k 1", "k1+k2", "k1-2", "k-", "k1[S]", "k^2")
+  rate = each("0", "-1", "1.5", "2k1", "k 1", "k1+k2", "k1-2", "k-", "k1[S]", "k^2", "_k", "k : j")
   expect mistake_in("E -> X : {rate}").starts_with("`{rate}` isn't a rate constant")
 }
