@@ -52,7 +52,7 @@ test "gives the limit for the chosen substance, or else for each that binds" wit
 }
 
 test "each substance that binds gets one limit, in the order in which they bind" with scenarios {
-  input = "states: E\nproduct: Q\nE + B + A + B -> E + P + Q : k\nE + A -> E : j"
+  input = "states: E\nproduct: Q\nE + B + A + B -> E + P + Q : k\nE + B -> E : j"
   with_tool(() => {
     headings = run_command("", input: input).stdout
       .lines()
