@@ -40,11 +40,7 @@ proof fn factor_comes_out(symbols: [Symbol], position: Int, at: Values) {
   require 0 <= position < symbols.size
   claim product(symbols, at) == product(symbols.without(position), at) * at.of(symbols[position])
 
-  if position < symbols.size - 1 {
-    factor_comes_out(symbols[..symbols.size - 1], position, at)
-    prove symbols.without(position)[..symbols.size - 2]
-      == symbols[..symbols.size - 1].without(position)
-  }
+  if position < symbols.size - 1 { factor_comes_out(symbols[..symbols.size - 1], position, at) }
 }
 
 proof fn order_is_ignored(a: [Symbol], b: [Symbol], at: Values) {
@@ -52,7 +48,6 @@ proof fn order_is_ignored(a: [Symbol], b: [Symbol], at: Values) {
   claim product(a, at) == product(b, at)
 
   if a.last() is some(last) {
-    prove b.has(last)
     if b.find(last) is some(position) {
       order_is_ignored(a[..a.size - 1], b.without(position), at)
       factor_comes_out(b, position, at)

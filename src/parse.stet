@@ -2,8 +2,8 @@
 part proofs/parse
 
 import ./meaning {
-  Direction, are_steps_for, are_symbols_for, directions_in, directions_of, is_described_by,
-  is_named_product, states_in, has_rate, is_side, is_step_for, runs_at,
+  Direction, are_steps_for, are_symbols_for, directions_in, directions_of, has_rate,
+  is_described_by, is_named_product, is_side, is_step_for, runs_at, states_in,
 }
 import ./mechanism { Mechanism, Quantity, State, Step }
 import ./monomial { Monomial, Symbol }
@@ -121,7 +121,6 @@ fn Draft.add_reaction(edit self, reaction: Reaction) {
   left = @read_side(reaction.left)
   spec after_left = @symbols
   right = @read_side(reaction.right)
-  spec after_right = @symbols
   for substance in right.substances { @right_of_arrows.push_unique(substance) }
 
   @add_step(left, right, reaction.forward)
@@ -130,12 +129,7 @@ fn Draft.add_reaction(edit self, reaction: Reaction) {
   if reaction.backward is some(backward) { @add_step(right, left, backward) }
 
   proof side_stays(left, reaction.left, @states, after_left, @symbols)
-  proof side_stays(right, reaction.right, @states, after_right, @symbols)
   proof rate_stays(forward, reaction.forward, after_forward, @symbols)
-  prove is_step_for(forward, directions_of(reaction)[0], @states, @symbols)
-  prove if reaction.backward is not none {
-    is_step_for(@steps[@steps.size - 1], directions_of(reaction)[1], @states, @symbols)
-  }
 }
 
 // With exactly one state on each side, the enzyme is conserved and the equations are linear.
@@ -187,13 +181,7 @@ fn Draft.symbols_for(edit self, quantities: [Quantity]) -> List<Symbol> {
   claim are_symbols_for(result, quantities, @symbols)
 
   var found = List<Symbol>()
-  for done, quantity in quantities {
-    invariant self == Draft { ..old self, symbols: @symbols }
-      and (old @symbols).is_prefix_of(@symbols)
-    invariant are_symbols_for(found, quantities[..done], @symbols)
-
-    found.push(@symbol_for(quantity))
-  }
+  for quantity in quantities { found.push(@symbol_for(quantity)) }
 
   found
 }

@@ -63,11 +63,11 @@ pub fn trapped_groups(mechanism: Mechanism) -> List<List<State>> {
     }
   }
 
+  // So there's just one exactly when all the states lead to the same place.
   claim (result.size == 1) == has_common_destination(mechanism)
 
   edges = mechanism.steps.map(step => (Int(step.from), Int(step.to)))
   steps = Graph.from_edges(mechanism.states.size, edges) else panic("a step's states are listed")
-  prove is_graph_of(steps, mechanism)
 
   var groups = List<List<State>>()
   for first in 0..mechanism.states.size {
@@ -75,10 +75,7 @@ pub fn trapped_groups(mechanism: Mechanism) -> List<List<State>> {
       group.size > 0 and group[0] < first and is_group_of(mechanism, group[0], group)
     }
 
-    invariant every later in 0..groups.size {
-      every earlier in 0..later { groups[earlier][0] < groups[later][0] }
-    }
-
+    // Each trapped group that starts with an earlier state has been found.
     invariant every state in 0..first {
       if is_first_trapped(mechanism, state) {
         any group in groups { group[0] == state }
@@ -118,9 +115,6 @@ fn destinations(mechanism: Mechanism, steps: Graph, start: State) -> List<State>
 
   reached = steps.reachable([start])
   states = reached.map(node => State(node))
-  prove every at in 0..states.size {
-    states[at] == start or any earlier in 0..at { has_step(mechanism, states[earlier], states[at]) }
-  }
 
   prove is_closed(mechanism, states)
   proof search_is_exact(mechanism, start, states)

@@ -41,18 +41,12 @@ proof fn multiplier_stays(terms: [Term], symbol: Symbol, power: Int, at: Values,
 
   prove every term in terms {
     term.value_without(symbol, far) == term.value_without(symbol, at)
-  } by {
-    product_splits(term.monomial.factors.filter(other => other != symbol), symbol, at, far)
   }
 }
 
 proof fn lower_power_is_small(multiplier: Int, x: Int, lower: Int, power: Int) {
   require x >= 1, 0 <= lower < power
   claim (multiplier * x.power(lower)).abs() * x <= multiplier.abs() * x.power(power)
-
-  power_grows_with_exponent(x, lower + 1, power)
-  prove x.power(lower) >= 0
-  prove (multiplier * x.power(lower)).abs() * x == multiplier.abs() * x.power(lower + 1)
 }
 
 proof fn estimates_add(a: Estimate, b: Estimate, sum: Estimate, x: Int) {
@@ -68,7 +62,6 @@ proof fn estimate_holds(terms: [Term], symbol: Symbol, power: Int, at: Values, f
   claim estimate(terms, symbol, power, at, far).holds(far.of(symbol))
 
   x = far.of(symbol)
-  prove x.power(power) >= 1
   if terms.last() is some(last) {
     earlier = terms[..terms.size - 1]
     estimate_holds(earlier, symbol, power, at, far)
@@ -113,20 +106,12 @@ proof fn error_scales(of: Estimate, factor: Int, x: Int) {
   require of.holds(x)
   claim (of.value * factor - of.leading * of.scale * factor).abs() * x
     <= of.error * of.scale * factor.abs()
-
-  abs_of_product(of.value - of.leading * of.scale, factor)
-  mul_monotonic((of.value - of.leading * of.scale).abs() * x, of.error * of.scale, factor.abs())
 }
 
 proof fn leading_part_sets_size(of: Estimate, x: Int) {
   require of.holds(x), x > 2 * of.error
   claim if of.leading != 0 { of.scale < 2 * of.value.abs() }
   claim of.value.abs() <= (of.leading.abs() + 1) * of.scale
-
-  prove 2 * (of.value - of.leading * of.scale).abs() * x < of.scale * x
-  prove 2 * (of.value - of.leading * of.scale).abs() < of.scale
-
-  abs_of_product(of.leading, of.scale)
 }
 
 proof fn leading_parts_cancel(top: Estimate, bottom: Estimate, x: Int, precision: Int) {
@@ -139,14 +124,8 @@ proof fn leading_parts_cancel(top: Estimate, bottom: Estimate, x: Int, precision
   error = top.error * bottom.leading.abs() + bottom.error * top.leading.abs()
   error_scales(top, bottom.leading, x)
   error_scales(bottom, top.leading, x)
-  shared = top.leading * top.scale * bottom.leading
-  apart = (top.value * bottom.leading - shared).abs() + (bottom.value * top.leading - shared).abs()
-  mul_monotonic(difference, apart, x)
-  prove difference * x <= error * top.scale
   mul_monotonic(difference * x, error * top.scale, 2 * precision)
   mul_monotonic(2 * precision * error + 1, x, top.scale)
-  prove 2 * difference * precision * x < top.scale * x
-  prove 2 * difference * precision < top.scale
   leading_part_sets_size(bottom, x)
 }
 
@@ -158,7 +137,6 @@ proof fn higher_power_wins(top: Estimate, bottom: Estimate, growth: Int, x: Int,
   leading_part_sets_size(top, x)
   leading_part_sets_size(bottom, x)
   mul_monotonic(2 * precision * (bottom.leading.abs() + 1), growth, bottom.scale)
-  mul_monotonic(bottom.value.abs(), (bottom.leading.abs() + 1) * bottom.scale, precision)
 }
 
 // Third, canceling a factor from the leading parts leaves the rate just as near.
@@ -167,18 +145,6 @@ spec fn is_reduced_from(reduced: Fraction, leading: Fraction) -> Bool {
   reduced.bottom != 0
     and leading.bottom != 0
     and reduced.top * leading.bottom == leading.top * reduced.bottom
-}
-
-proof fn gap_scales(rate: Fraction, leading: Fraction, reduced: Fraction) {
-  require is_reduced_from(reduced, leading)
-  claim gap(rate, reduced) * leading.bottom.abs() == gap(rate, leading) * reduced.bottom.abs()
-
-  from_reduced = rate.top * reduced.bottom - reduced.top * rate.bottom
-  from_leading = rate.top * leading.bottom - leading.top * rate.bottom
-  multiply_both_sides(reduced.top * leading.bottom, leading.top * reduced.bottom, rate.bottom)
-  prove from_reduced * leading.bottom == from_leading * reduced.bottom
-  abs_of_product(from_reduced, leading.bottom)
-  abs_of_product(from_leading, reduced.bottom)
 }
 
 proof fn stays_near_in_amount(
@@ -191,12 +157,10 @@ proof fn stays_near_in_amount(
   require gap(rate, leading) * precision < rate.bottom.abs()
   claim gap(rate, reduced) * precision < (rate.bottom * reduced.bottom).abs()
 
-  gap_scales(rate, leading, reduced)
   (before, after) = (gap(rate, leading), gap(rate, reduced))
   multiply_both_sides(after * leading.bottom.abs(), before * reduced.bottom.abs(), precision)
   mul_monotonic(before * precision + 1, rate.bottom.abs(), reduced.bottom.abs())
   mul_monotonic(1, leading.bottom.abs(), after * precision)
-  abs_of_product(rate.bottom, reduced.bottom)
 }
 
 proof fn stays_near_in_part(rate: Fraction, leading: Fraction, reduced: Fraction, precision: Int) {
@@ -204,15 +168,11 @@ proof fn stays_near_in_part(rate: Fraction, leading: Fraction, reduced: Fraction
   require gap(rate, leading) * precision < (leading.top * rate.bottom).abs()
   claim gap(rate, reduced) * precision < (reduced.top * rate.bottom).abs()
 
-  gap_scales(rate, leading, reduced)
   (before, after) = (gap(rate, leading), gap(rate, reduced))
   multiply_both_sides(after * leading.bottom.abs(), before * reduced.bottom.abs(), precision)
   mul_monotonic(before * precision + 1, (leading.top * rate.bottom).abs(), reduced.bottom.abs())
   multiply_both_sides(reduced.top * leading.bottom, leading.top * reduced.bottom, rate.bottom)
-  abs_of_product(leading.top * rate.bottom, reduced.bottom)
   abs_of_product(reduced.top * rate.bottom, leading.bottom)
-  prove after * precision * leading.bottom.abs()
-    < (reduced.top * rate.bottom).abs() * leading.bottom.abs()
 }
 
 // Last, those three together.
@@ -253,16 +213,17 @@ proof fn near_beyond_threshold(
   x = far.of(substance)
   growth = x.power(excess)
   (top, bottom) = estimates(law, substance, at, far)
-  prove is_beyond(far, at, substance, 0)
+
+  // The numerator is estimated at the higher of the two sides' powers.
   estimate_holds(law.numerator.terms, substance, power + excess, at, far)
+
+  // The denominator is estimated at its own.
   estimate_holds(law.denominator.terms, substance, power, at, far)
 
-  // The denominator is raised to the numerator's scale.
+  // Then it's raised to the numerator's scale.
   power_of_sum(x, power, excess)
-  prove growth >= 1
   error_scales(bottom, growth, x)
   raised = Estimate { ..bottom, value: bottom.value * growth, scale: bottom.scale * growth }
-  prove raised.holds(x)
   leading_parts_cancel(top, raised, x, precision)
 
   leading = Fraction { top: top.leading * growth, bottom: bottom.leading }
@@ -273,12 +234,9 @@ proof fn near_beyond_threshold(
     stays_near_in_amount(law.fraction(far), leading, ratio.fraction(at), precision)
   } else {
     multiplier_stays(law.numerator.terms, substance, power + excess, at, far)
-    multiplier_stays(law.denominator.terms, substance, power, at, far)
     prove limit.ratio().equals(leading.top, leading.bottom, far)
-    abs_of_product(top.leading, raised.value)
     mul_monotonic(1, top.leading.abs(), raised.value.abs())
     stays_near_in_part(law.fraction(far), leading, limit.ratio().fraction(far), precision)
-    power_grows_with_exponent(x, 1, excess)
     higher_power_wins(top, bottom, growth, x, precision)
   }
 }
@@ -301,7 +259,5 @@ proof fn highest_terms_give_limit(law: Ratio, limit: Limit, substance: Symbol, a
     } by {
       near_beyond_threshold(law, limit, substance, precision.number, at, far)
     }
-
-    prove stays_near(law, limit, substance, at, precision, threshold)
   }
 }

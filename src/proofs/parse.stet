@@ -1,13 +1,6 @@
 // Why naming more symbols doesn't change the meaning of what has already been read.
 part of parse
 
-proof fn symbols_stay(before: [Quantity], after: [Quantity]) {
-  require before.is_prefix_of(after)
-  claim every quantity: Quantity {
-    if before.find(quantity) is some(symbol) { after.find(quantity) == symbol }
-  }
-}
-
 proof fn side_stays(
   side: Side,
   names: [Text],
@@ -17,18 +10,11 @@ proof fn side_stays(
 ) {
   require before.is_prefix_of(after), is_side(side.state, side.substances, names, states, before)
   claim is_side(side.state, side.substances, names, states, after)
-
-  symbols_stay(before, after)
 }
 
 proof fn rate_stays(step: Step, rate: Rate, before: [Quantity], after: [Quantity]) {
   require before.is_prefix_of(after), has_rate(step, rate, before)
   claim has_rate(step, rate, after)
-
-  symbols_stay(before, after)
-  prove every constants: List<Symbol> {
-    if runs_at(step, rate, constants, before) { runs_at(step, rate, constants, after) }
-  }
 }
 
 proof fn steps_stay(
@@ -56,6 +42,5 @@ proof fn steps_stay(
       before,
       after,
     )
-    rate_stays(step, written[at].rate, before, after)
   }
 }

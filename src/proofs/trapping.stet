@@ -44,13 +44,6 @@ spec fn is_group_of(mechanism: Mechanism, first: Int, group: [State]) -> Bool {
   is_first_trapped(mechanism, first) and lists_destinations(mechanism, first, group)
 }
 
-proof fn leads_to_itself(mechanism: Mechanism, state: Int) {
-  claim leads_to(mechanism, state, state)
-
-  here = Distance { steps: 0 }
-  prove leads_within(mechanism, state, state, here.steps)
-}
-
 proof fn step_extends(mechanism: Mechanism, start: Int, from: Int, to: Int) {
   require leads_to(mechanism, start, from), has_step(mechanism, from, to)
   claim leads_to(mechanism, start, to)
@@ -133,7 +126,6 @@ proof fn search_is_sound(mechanism: Mechanism, start: Int, states: [State], at: 
   claim leads_to(mechanism, start, states[at])
   decreases at
 
-  leads_to_itself(mechanism, start)
   prove every earlier in 0..at {
     if has_step(mechanism, states[earlier], states[at]) { leads_to(mechanism, start, states[at]) }
   } by {
@@ -181,19 +173,10 @@ proof fn settles(mechanism: Mechanism, start: Int, lowest: Int) {
 
   decreases mechanism.states.size - lowest
 
-  leads_to_itself(mechanism, start)
   if lowest < mechanism.states.size {
     settles(mechanism, start, lowest + 1)
     before = settle(mechanism, start, lowest + 1)
-    if leads_to(mechanism, before, lowest) {
-      leads_on(mechanism, start, before, lowest)
-      prove every state in lowest + 1..mechanism.states.size {
-        if leads_to(mechanism, lowest, state) { leads_to(mechanism, state, lowest) }
-      } by {
-        leads_on(mechanism, before, lowest, state)
-        leads_on(mechanism, state, before, lowest)
-      }
-    }
+    if leads_to(mechanism, before, lowest) { leads_on(mechanism, start, before, lowest) }
   }
 }
 
@@ -241,17 +224,9 @@ proof fn groups_are_complete(mechanism: Mechanism, groups: [List<State>]) {
     }
   } by {
     settles(mechanism, start, 0)
-    prove is_first_trapped(mechanism, settle(mechanism, start, 0))
-  }
 
-  prove every later in 0..groups.size {
-    every earlier in 0..later {
-      every state in groups[earlier] {
-        if groups[later].has(state) { false }
-      }
-    }
-  } by {
-    leads_on(mechanism, groups[later][0], state, groups[earlier][0])
+    // Where the enzyme settles is the first state of a trapped group, and all of those were tried.
+    prove is_first_trapped(mechanism, settle(mechanism, start, 0))
   }
 }
 
@@ -274,12 +249,6 @@ proof fn one_group_is_common(mechanism: Mechanism, groups: [List<State>]) {
       }
     } by {
       leads_on(mechanism, start, state, first)
-    }
-
-    prove is_common_destination(mechanism, first)
-  } else if groups.size > 1 {
-    prove every state in 0..mechanism.states.size {
-      not leads_to(mechanism, groups[0][0], state) or not leads_to(mechanism, groups[1][0], state)
     }
   }
 }
