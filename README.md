@@ -35,7 +35,7 @@ A mechanism with no single steady state is refused. `tmp/main examples/two-traps
       group 1: EI
       group 2: X, Y
 
-The exit code is 1 for such a mechanism, 2 for a mistake in the input or the options, and 3 if the output couldn't be written.
+The exit code is 1 for such a mechanism, 2 for a mistake in the input or the options, and 3 if the derivation couldn't be written. If a pipe's reader goes away, as `head` does, the command ends quietly with 141.
 
 ## Writing a mechanism
 
@@ -54,16 +54,24 @@ There's no limit on size, but formulas grow quickly. Seven states that all lead 
 
 ## How sure it is
 
-Proved:
-- Sums and products of polynomials are exact. Terms combine or cancel only when their symbols and powers match, and those that match always combine.
-- The shares add up to one, as an identity.
-- The rate law equals the net release of the product at those shares, wherever their denominator isn't zero.
-- No step leaves a group that's found to be trapped, and a mechanism is refused exactly when the number of groups found isn't one. That all of them are found is only tested.
+Proved, for any run that doesn't stop at one of the checks below:
+- **Reading.** No line is skipped. Given the names and numbers on each line, the mechanism has exactly the states and steps that were written, and the product if a line names it. Each molecule and each constant counts as often as it's written.
+- **Arithmetic.** Sums and products of polynomials are exact. Terms combine or cancel only when their symbols and powers match, and those that match always combine.
+- **The shares** add up to one, as an identity.
+- **The rate law** equals the net release of the product at those shares, wherever their denominator isn't zero.
+- **A limit** is the ratio of the law's highest terms in that substance, or zero if the denominator has the higher power. With enough of the substance, the law stays as near to a finite limit as you ask. If there's said to be none, the law's size passes any bound, and its ratio to what it grows as tends to one. This covers whole-number values at which the denominator's highest term isn't zero, nor the numerator's if the rate has no limit.
+- **Trapped groups.** No step leaves a group, and each of its states leads to all the others, so it can't be split. Every state leads to some group, so none is missed, and no two groups overlap.
+- **Refusal.** A mechanism is refused exactly when there's no state that all of its states lead to, and the refusal holds those groups. That this is the same as having no single steady state is a textbook result, which is tested here but not proved.
+- **Lost output.** If writing the derivation fails, the exit code is 3.
+
+The proofs start once a line has been split into its names and numbers, and stop before a formula or a group is turned into text. They rely on the claims of Stet's own libraries, such as its big numbers and its graph search.
 
 Checked on every run, with that proved arithmetic. If a check fails, the program stops and prints no formula:
 - The shares satisfy every state's balance equation, as an identity, and their denominator isn't the zero polynomial.
-- A factor that's canceled from a ratio multiplies back to what it was taken from. The proof about the rate law relies on this check.
+- A factor that's canceled from a ratio multiplies back to what it was taken from. The proofs about the rate law and its limits rely on this check.
 
 Only tested:
-- Reading the mechanism, and writing the formulas. Tests read the printed formulas back, and compare their values with a separate model that uses King and Altman's diagrams.
-- The limiting rates, that no share is negative, that the rate law and its limits are in lowest terms, and that the solver always finds an answer that passes the checks.
+- Splitting a line into names and numbers, that a valid mechanism is accepted, and choosing the product if no line names it.
+- Writing the formulas and the groups, and passing each result on to be printed. Tests read the printed law, shares and limits back, and compare their values with a separate model that uses King and Altman's diagrams. They draw mechanisms of one to six states, with reversible lines, up to three molecules on a side and up to three constants in a rate.
+- That no share is negative, that the shares lose their common factors, and that the rate law and its limits are in lowest terms.
+- That the solver always finds an answer that passes the checks.
