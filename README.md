@@ -55,13 +55,13 @@ There's no limit on size, but formulas grow quickly. Seven states that all lead 
 ## How sure it is
 
 Proved, for any run that doesn't stop at one of the checks below:
-- **Reading.** No line is skipped. Given the names and numbers on each line, the mechanism has exactly the states and steps that were written, and the product if a line names it. Each molecule and each constant counts as often as it's written.
+- **Reading.** No line is skipped, unless it has only spaces or a comment. Given the names and numbers on each line, the mechanism has exactly the states and steps that were written, and the product if a line names it. Each molecule and each constant counts as often as it's written.
 - **Arithmetic.** Sums and products of polynomials are exact. Terms combine or cancel only when their symbols and powers match, and those that match always combine.
 - **The shares** add up to one, as an identity.
 - **The rate law** equals the net release of the product at those shares, wherever their denominator isn't zero.
 - **A limit** is the ratio of the law's highest terms in that substance, or zero if the denominator has the higher power. With enough of the substance, the law stays as near to a finite limit as you ask. If there's said to be none, the law's size passes any bound, and its ratio to what it grows as tends to one. This covers whole-number values at which the denominator's highest term isn't zero, nor the numerator's if the rate has no limit.
 - **Trapped groups.** No step leaves a group, and each of its states leads to all the others, so it can't be split. Every state leads to some group, so none is missed, and no two groups overlap.
-- **Refusal.** A mechanism is refused exactly when there's no state that all of its states lead to, and the refusal holds those groups. That this is the same as having no single steady state is a textbook result, which is tested here but not proved.
+- **Refusal.** A mechanism is refused exactly when there's no state that all of its states lead to, and the refusal holds its trapped groups. That this is the same as having no single steady state is a textbook result, which is tested here but not proved.
 - **Lost output.** If writing the derivation fails, the exit code is 3.
 
 The proofs start once a line has been split into its names and numbers, and stop before a formula or a group is turned into text. They rely on the claims of Stet's own libraries, such as its big numbers and its graph search.

@@ -23,6 +23,9 @@ table Arrow | text: Str | is_reversible: Bool {
 }
 
 pub fn parse_line(line: Str) -> Line {
+  // A line is only passed over if it has nothing but spaces and a comment.
+  claim if succeeds and result is :blank { unicode.trim(line.cut('#').0).is_empty() }
+
   content = unicode.trim(line.cut('#').0)
   if content.is_empty() { return :blank }
 
