@@ -106,6 +106,19 @@ test "reports input that can't be read or understood" with scenarios {
   })
 }
 
+test "a substance or a state isn't taken for a rate constant" with scenarios {
+  advice = "Leave concentrations out after the colon, or rename the constant"
+  with_tool(() => {
+    input = "states: E, ES\nproduct: P\nE -> ES : k1*S\nES -> E + S : k-1\nES -> E + P : k2"
+    expect run_command("--plentiful S", input: input)
+      == bad_input("line 4: S is both a rate constant and a substance. {advice}")
+    expect run_command("", input: michaelis_menten.replace("k1,", "k1*S,"))
+      == bad_input("line 2: S is both a rate constant and a substance. {advice}")
+    expect run_command("", input: michaelis_menten.replace("k2", "k2*ES"))
+      == bad_input("line 3: ES is both a rate constant and a state. {advice}")
+  })
+}
+
 test "a message doesn't pass the input's escape codes to the terminal" with scenarios {
   with_tool(() => {
     expect run_command("", input: "states: E\u{1b}[8m")
