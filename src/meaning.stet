@@ -11,6 +11,15 @@ pub spec fn is_described_by(mechanism: Mechanism, lines: [Line]) -> Bool {
     and is_named_product(mechanism.product, lines, mechanism.symbols)
 }
 
+// No name stands for more than one of a state, a substance and a constant.
+pub spec fn has_one_meaning_per_name(states: [Text], symbols: [Quantity]) -> Bool {
+  every quantity in symbols {
+    not states.has(quantity.label()) and every other in symbols {
+      if other.label() == quantity.label() { other == quantity }
+    }
+  }
+}
+
 pub spec fn states_in(lines: [Line]) -> [Text] {
   lines.flat_map(line => if line is :states(names) { names } else { [] })
 }

@@ -2,8 +2,8 @@
 part proofs/parse
 
 import ./meaning {
-  Direction, are_steps_for, are_symbols_for, directions_in, directions_of, has_rate,
-  is_described_by, is_named_product, is_side, is_step_for, runs_at, states_in,
+  Direction, are_steps_for, are_symbols_for, directions_in, directions_of, has_one_meaning_per_name,
+  has_rate, is_described_by, is_named_product, is_side, is_step_for, runs_at, states_in,
 }
 import ./mechanism { Mechanism, Quantity, State, Step }
 import ./monomial { Monomial, Symbol }
@@ -21,6 +21,9 @@ ParseError is Shown {
 
 pub fn parse(text: Str) -> Mechanism {
   claim if succeeds { is_described_by(result, read_lines(text)) }
+
+  // Otherwise a formula could have an S that stays as it is while [S] grows.
+  claim if succeeds { has_one_meaning_per_name(result.states, result.symbols) }
 
   assemble(read_lines(text))
 }
@@ -43,6 +46,7 @@ fn read_lines(text: Str) -> List<Line> {
 
 fn assemble(lines: [Line]) -> Mechanism {
   claim if succeeds { is_described_by(result, lines) }
+  claim if succeeds { has_one_meaning_per_name(result.states, result.symbols) }
 
   var draft = Draft {}
 
