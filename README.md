@@ -48,14 +48,14 @@ The exit code is 1 for such a mechanism, 2 for a mistake in the input or the opt
 | `product: NAD+` | The substance whose net release is the rate. It's needed if more than one stands to the right of an arrow. |
 | `# text` | A comment, which can also follow any line. |
 
-Each side of a step has exactly one state. A name that's used twice is the same constant or substance.
+Each side of a step has exactly one state. A name that's used twice is the same constant or substance. Write only the constant after the colon, since the command multiplies it by the concentrations: `k1*S` is refused if S is a substance or a state.
 
 There's no limit on size, but formulas grow quickly. Seven states that all lead to each other give 117,649 terms in about a second. Sixteen states, in a grid or as four different binding sites, take about a minute and up to 7 GB of memory.
 
 ## How sure it is
 
 Proved, for any run that doesn't stop at one of the checks below:
-- **Reading.** No line is skipped, unless it has only spaces or a comment. Given the names and numbers on each line, the mechanism has exactly the states and steps that were written, and the product if a line names it. Each molecule and each constant counts as often as it's written.
+- **Reading.** No line is skipped, unless it has only spaces or a comment. Given the names and numbers on each line, the mechanism has exactly the states and steps that were written, and the product if a line names it. Each molecule and each constant counts as often as it's written. No name stands for more than one of a state, a substance and a constant.
 - **Arithmetic.** Sums and products of polynomials are exact. Terms combine or cancel only when their symbols and powers match, and those that match always combine.
 - **The shares** add up to one, as an identity.
 - **The rate law** equals the net release of the product at those shares, wherever their denominator isn't zero.

@@ -104,11 +104,14 @@ type Draft {
   product: Symbol? = none,
   right_of_arrows: List<Symbol> = [],
 }
+  claim has_one_meaning_per_name(@states, @symbols)
 
 // What stands on one side of an arrow.
 type Side { state: State, substances: List<Symbol> }
 
 fn Draft.add_states(edit self, names: [Text]) {
+  proved require @symbols.is_empty()
+
   for name in names {
     if @states.has(name) { fail Mistake { message: "the state {name} is listed twice" } }
     @states.push(name)
@@ -158,13 +161,15 @@ fn Draft.read_side(edit self, names: [Text]) -> Side {
 fn Draft.add_step(edit self, from: Side, to: Side, rate: Rate) {
   claim self == Draft { ..old self, symbols: @symbols, steps: @steps }
     and (old @symbols).is_prefix_of(@symbols)
-  claim @steps.last() is some(step)
-    and @steps == old @steps + [step]
-    and step.from == from.state
-    and step.to == to.state
-    and step.bound == from.substances
-    and step.released == to.substances
-    and has_rate(step, rate, @symbols)
+  claim if succeeds {
+    @steps.last() is some(step)
+      and @steps == old @steps + [step]
+      and step.from == from.state
+      and step.to == to.state
+      and step.bound == from.substances
+      and step.released == to.substances
+      and has_rate(step, rate, @symbols)
+  }
 
   constants = @symbols_for(rate.constants.map(name => Quantity.constant(name)))
   spec named = constants
@@ -182,7 +187,7 @@ fn Draft.add_step(edit self, from: Side, to: Side, rate: Rate) {
 
 fn Draft.symbols_for(edit self, quantities: [Quantity]) -> List<Symbol> {
   claim self == Draft { ..old self, symbols: @symbols } and (old @symbols).is_prefix_of(@symbols)
-  claim are_symbols_for(result, quantities, @symbols)
+  claim if succeeds { are_symbols_for(result, quantities, @symbols) }
 
   var found = List<Symbol>()
   for quantity in quantities { found.push(@symbol_for(quantity)) }
@@ -192,8 +197,21 @@ fn Draft.symbols_for(edit self, quantities: [Quantity]) -> List<Symbol> {
 
 fn Draft.symbol_for(edit self, quantity: Quantity) -> Symbol {
   if @symbols.find(quantity) is some(symbol) { return symbol }
+
+  name = quantity.label()
+  if @states.has(name) { fail also_a_constant(name, "state") }
+  if @symbols.any(other => other.label() == name) { fail also_a_constant(name, "substance") }
+
   @symbols.push(quantity)
   @symbols.size - 1
+}
+
+// The usual cause is a rate that's written out in full, as `k1*E*S`.
+fn also_a_constant(name: Str, kind: Str) -> Mistake {
+  Mistake {
+    message: "{name} is both a rate constant and a {kind}. "
+      + "Leave concentrations out after the colon, or rename the constant",
+  }
 }
 
 fn Draft.choose_product(edit self, name: Str) {
