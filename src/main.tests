@@ -119,6 +119,15 @@ test "a substance or a state isn't taken for a rate constant" with scenarios {
   })
 }
 
+test "a step isn't lost in a comment that ends with an unusual line break" with scenarios {
+  (line_break, code) = each(("\r", "000D"), ("\u{2028}", "2028"))
+  input = "{michaelis_menten}# A second route{line_break}ES -> E + P : k3\n"
+  with_tool(() => {
+    expect run_command("", input: input)
+      == bad_input("line 4: U+{code} is an unusual line break, so replace it with an ordinary one")
+  })
+}
+
 test "a message doesn't pass the input's escape codes to the terminal" with scenarios {
   with_tool(() => {
     expect run_command("", input: "states: E\u{1b}[8m")
