@@ -75,3 +75,35 @@ test "damaged text is read or refused, without a panic" (
   rest = michaelis_menten[min(at + removed % 8, michaelis_menten.size)..]
   _ = error_in("{michaelis_menten[..at]}{inserted}{rest}")
 }
+
+// These are all the ways to end a line that Unicode has.
+table LineEnd         | text: Str  | is_ordinary: Bool {
+  lf                  | "\n"       | true
+  cr_lf               | "\r\n"     | true
+  cr                  | "\r"       | false
+  vertical_tab        | "\u{b}"    | false
+  form_feed           | "\u{c}"    | false
+  next_line           | "\u{85}"   | false
+  line_separator      | "\u{2028}" | false
+  paragraph_separator | "\u{2029}" | false
+}
+
+// What follows a step, as far as the next one.
+data Gap { has_comment: Bool, end: LineEnd }
+
+test "every step is read or the text is refused, however its lines end" (gaps: [Gap; 2]) {
+  var text: Text = michaelis_menten, plain: Text = michaelis_menten
+  for n, gap in gaps {
+    step = "ES -> E + P : j{n}"
+    text.add("{step}{if gap.has_comment { " # a note" } else { "" }}{gap.end.text}")
+    plain.add("{step}\n")
+  }
+
+  mechanism = parse(text) catch _ {
+    // A last line has nothing after it to hide, so only the first gap can be a reason to refuse.
+    expect not gaps[0].end.is_ordinary
+    return
+  }
+
+  expect mechanism == parse(plain)
+}
