@@ -22,6 +22,7 @@
 - That denominator is called D, with primes added if a state or a constant has that name.
 - If the rate grows without bound, the output says so, and gives what it grows as. At values that make that formula zero, the rate grows more slowly, or not at all. A negative rate means that the product is being used up.
 - Lines may come in any order, and there may be several `states:` lines. Only the first mistake found is reported.
+- A line ends with LF or CR LF. Any other line break that has text on both sides, such as a lone CR or U+2028, is a mistake, even in a comment.
 - Names start with a letter, and case matters. They may have digits, `_` and `'`. A state or a substance may also have `*`, `.`, `·` and `-`, and end with plus signs. A constant may have a sign before its number, as in `k-1`.
 - `<=>` and `⇌` mean the same as `<->`, and `→` the same as `->`.
 - Output is wrapped between terms at 80 columns. A longer term isn't split.

@@ -55,7 +55,7 @@ There's no limit on size, but formulas grow quickly. Seven states that all lead 
 ## How sure it is
 
 Proved, for any run that doesn't stop at one of the checks below:
-- **Reading.** No line is skipped, unless it has only spaces or a comment. Given the names and numbers on each line, the mechanism has exactly the states and steps that were written, and the product if a line names it. Each molecule and each constant counts as often as it's written. No name stands for more than one of a state, a substance and a constant.
+- **Reading.** No line is skipped, unless it has only spaces or a comment. A line is what ends with LF or CR LF. Given the names and numbers on each line, the mechanism has exactly the states and steps that were written, and the product if a line names it. Each molecule and each constant counts as often as it's written. No name stands for more than one of a state, a substance and a constant.
 - **Arithmetic.** Sums and products of polynomials are exact. Terms combine or cancel only when their symbols and powers match, and those that match always combine.
 - **The shares** add up to one, as an identity.
 - **The rate law** equals the net release of the product at those shares, wherever their denominator isn't zero.
@@ -71,7 +71,7 @@ Checked on every run, with that proved arithmetic. If a check fails, the program
 - A factor that's canceled from a ratio multiplies back to what it was taken from. The proofs about the rate law and its limits rely on this check.
 
 Only tested:
-- Splitting a line into names and numbers, that a valid mechanism is accepted, and choosing the product if no line names it.
+- Splitting a line into names and numbers, that any other kind of line break inside a line is refused, that a valid mechanism is accepted, and choosing the product if no line names it.
 - Writing the formulas and the groups, and passing each result on to be printed. Tests read the printed law, shares and limits back, and compare their values with a separate model that uses King and Altman's diagrams. They draw mechanisms of one to six states, with reversible lines, up to three molecules on a side and up to three constants in a rate.
 - That no share is negative, that the shares lose their common factors, and that the rate law and its limits are in lowest terms.
 - That the solver always finds an answer that passes the checks.

@@ -26,6 +26,14 @@ pub fn parse_line(line: Str) -> Line {
   // A line is only passed over if it has nothing but spaces and a comment.
   claim if succeeds and result is :blank { unicode.trim(line.cut('#').0).is_empty() }
 
+  // Editors disagree on whether these end a line, so what follows could be a step or a comment.
+  if unicode.trim(line).chars.first_where(c => is_unusual_line_break(c)) is some(c) {
+    code = Int(c).hex(4).upper_ascii()
+    fail Mistake {
+      message: "U+{code} is an unusual line break, so replace it with an ordinary one",
+    }
+  }
+
   content = unicode.trim(line.cut('#').0)
   if content.is_empty() { return :blank }
 
@@ -38,6 +46,10 @@ pub fn parse_line(line: Str) -> Line {
     "product" => :product(parse_name(tail))
     else => :reaction(parse_reaction(head, tail))
   }
+}
+
+fn is_unusual_line_break(c: Char) -> Bool {
+  c is '\r' | '\u{b}' | '\u{c}' | '\u{85}' | '\u{2028}' | '\u{2029}'
 }
 
 fn parse_reaction(equation: Str, constants: Str) -> Reaction {
