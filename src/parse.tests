@@ -46,6 +46,15 @@ test "the product has to be named if there's a choice" {
   expect mechanism.symbols[mechanism.product] == :concentration("Q")
 }
 
+test "a product that's only released backward has to be named, and the message says so" {
+  text = "states: E, X\nE + S <-> X : k1, k-1\nE + P <-> X : k2, k-2\n"
+  expect error_in(text)
+    == "no substance stands to the right of an arrow, so name the product, "
+      + "as in `product: P`, or release one, as in `ES -> E + P : k2`"
+  mechanism = parse(text + "product: P")
+  expect mechanism.symbols[mechanism.product] == :concentration("P")
+}
+
 test "says which line is wrong" {
   expect error_in("states: E\n\n# A comment\nE ->").starts_with("line 4: expected a colon")
   expect error_in("states: E, ES, E") == "line 1: the state E is listed twice"
