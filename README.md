@@ -45,7 +45,7 @@ The exit code is 1 for such a mechanism, 2 for a mistake in the input or the opt
 | `E + A <-> EA : k1, k-1` | A reversible step, with its forward and backward constants. |
 | `EA -> E* + NAD+ : k2` | A one-way step. For an initial rate, write each product's release this way. |
 | `E* + S + S -> E : 2*a*k1` | Two molecules bind, and the constant is a product of names and whole numbers. |
-| `product: NAD+` | The substance whose net release is the rate. It's needed if more than one stands to the right of an arrow. |
+| `product: NAD+` | The substance whose net release is the rate. It's needed unless exactly one substance stands to the right of an arrow, which is then taken to be the product. |
 | `# text` | A comment, which can also follow any line. |
 
 Each side of a step has exactly one state. A name that's used twice is the same constant or substance. Write only the constant after the colon, since the command multiplies it by the concentrations: `k1*S` is refused if S is a substance or a state.

@@ -225,7 +225,10 @@ fn Draft.choose_product(edit self, name: Str) {
 fn Draft.only_product(self) -> Symbol {
   match @right_of_arrows {
     [product] => product
-    [] => fail whole_file_error("no step releases a product, as `ES -> E + P : k2` does")
+    [] => fail whole_file_error(
+      "no substance stands to the right of an arrow, so name the product, as in `product: P`, "
+        + "or release one, as in `ES -> E + P : k2`"
+    )
     else => {
       names = @right_of_arrows.map(substance => @symbols[substance].label())
       fail whole_file_error(

@@ -72,7 +72,7 @@ test "says which line is wrong" {
 test "says what's missing" {
   expect error_in(each("", "E -> F + P : k")).starts_with("list the states")
   expect error_in(each("states: E", "states: E, F\nE -> F : k"))
-    .starts_with("no step releases a product")
+    .starts_with("no substance stands to the right of an arrow")
 }
 
 test "damaged text is read or refused, without a panic" (
