@@ -14,8 +14,9 @@ pub spec fn is_described_by(mechanism: Mechanism, lines: [Line]) -> Bool {
 // No name stands for more than one of a state, a substance and a constant.
 pub spec fn has_one_meaning_per_name(states: [Text], symbols: [Quantity]) -> Bool {
   every quantity in symbols {
-    not states.has(quantity.label()) and every other in symbols {
-      if other.label() == quantity.label() { other == quantity }
+    match quantity {
+      :constant(name) => not states.has(name) and not symbols.has(:concentration(name))
+      :concentration(name) => not states.has(name)
     }
   }
 }

@@ -31,7 +31,7 @@ pub fn solve(mechanism: Mechanism) -> SteadyState {
 
   // The shares add up to one.
   claim if succeeds {
-    result.weights.size == mechanism.states.size and not result.total.is_zero()
+    result.weights.size == mechanism.states.size and result.total.terms.size > 0
   }
 
   claim if succeeds {
