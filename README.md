@@ -50,7 +50,7 @@ The exit code is 1 for such a mechanism, 2 for a mistake in the input or the opt
 
 Each side of a step has exactly one state. A name that's used twice is the same constant or substance. Write only the constant after the colon, since the command multiplies it by the concentrations: `k1*S` is refused if S is a substance or a state.
 
-There's no limit on size, but formulas grow quickly. Seven states that all lead to each other give 117,649 terms in about a second. Sixteen states, in a grid or as four different binding sites, take about a minute and up to 7 GB of memory.
+There's no limit on size, but formulas grow quickly. Seven states that all lead to each other give 117,649 terms in about a second. Sixteen states, in a grid or as four different binding sites, take about a minute and up to 7 GB of memory. If each of the four sites also makes the product, with constants of its own, the command needs more than 24 GB, although the answer is short. Three such sites take under a second.
 
 ## How sure it is
 
@@ -62,7 +62,7 @@ Proved, for any run that doesn't stop at one of the checks below:
 - **A limit** is the ratio of the law's highest terms in that substance, or zero if the denominator has the higher power. With enough of the substance, the law stays as near to a finite limit as you ask. If there's said to be none, the law's size passes any bound, and its ratio to what it grows as tends to one. This covers whole-number values at which the denominator's highest term isn't zero, nor the numerator's if the rate has no limit.
 - **Trapped groups.** No step leaves a group, and each of its states leads to all the others, so it can't be split. Every state leads to some group, so none is missed, and no two groups overlap.
 - **Refusal.** A mechanism is refused exactly when there's no state that all of its states lead to, and the refusal holds its trapped groups. That this is the same as having no single steady state is a textbook result, which is tested here but not proved.
-- **Lost output.** If writing the derivation fails, the exit code is 3.
+- **Lost output.** If writing the derivation fails, the exit code is 3. A closed pipe ends the command before that, with 141.
 
 The proofs start once a line has been split into its names and numbers, and stop before a formula or a group is turned into text. They rely on the claims of Stet's own libraries, such as its big numbers and its graph search.
 
