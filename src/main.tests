@@ -119,6 +119,69 @@ test "a substance or a state isn't taken for a rate constant" with scenarios {
   })
 }
 
+test "a sum of constants isn't taken for a name" with scenarios {
+  (rate, name) = each(("ka+2*kb", "ka+2"), ("ka+2kb", "ka+2kb"), ("kcat-1", "kcat-1"))
+  with_tool(() => {
+    expect run_command("", input: michaelis_menten.replace("k2", rate)) == bad_input(
+      "line 3: `{name}` isn't a rate constant, such as `k1`, `k-1` or `2*k1`. "
+        + "A sum is written as two steps, one for each term"
+    )
+  })
+}
+
+test "a sign may follow a constant's one letter, and any marks on it" with scenarios {
+  input = "states: E, ES\nproduct: P\nE + S <-> ES : k+1, k'-1\nES -> E + P : k+2*a\n"
+    + "ES -> E + S : k_-1a\n"
+  stdout = """
+    Rate law (v is the net release of P, and [E]t is the total enzyme)
+
+               k+1 k+2 a [S]
+      v/[E]t = --------------------------------
+               (k'-1 + k+2 a + k_-1a) + k+1 [S]
+
+    Share of the enzyme in each state
+
+      E  = (k'-1 + k+2 a + k_-1a) / D
+      ES = k+1 [S] / D
+
+      D  = (k'-1 + k+2 a + k_-1a) + k+1 [S]
+
+    Limiting rate when S is plentiful
+
+      v/[E]t -> k+2 a
+
+    """
+  with_tool(() => {
+    expect run_command("", input: input) == CommandResult { stdout }
+  })
+}
+
+test "two steps give a sum of constants" with scenarios {
+  input = michaelis_menten.replace("k2", "ka\nES -> E + P : 2*kb")
+  stdout = """
+    Rate law (v is the net release of P, and [E]t is the total enzyme)
+
+               k1 (ka + 2 kb) [S]
+      v/[E]t = --------------------------
+               (k-1 + ka + 2 kb) + k1 [S]
+
+    Share of the enzyme in each state
+
+      E  = (k-1 + ka + 2 kb) / D
+      ES = k1 [S] / D
+
+      D  = (k-1 + ka + 2 kb) + k1 [S]
+
+    Limiting rate when S is plentiful
+
+      v/[E]t -> (ka + 2 kb)
+
+    """
+  with_tool(() => {
+    expect run_command("", input: input) == CommandResult { stdout }
+  })
+}
+
 test "a step isn't lost in a comment that ends with an unusual line break" with scenarios {
   (line_break, code) = each(("\r", "000D"), ("\u{2028}", "2028"))
   input = "{michaelis_menten}# A second route{line_break}ES -> E + P : k3\n"
