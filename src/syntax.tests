@@ -69,3 +69,30 @@ test "refuses a rate constant that could be misread" {
   rate = each("0", "-1", "1.5", "2k1", "k 1", "k1+k2", "k1-2", "k-", "k1[S]", "k^2", "_k", "k : j")
   expect mistake_in("E -> X : {rate}").starts_with("`{rate}` isn't a rate constant")
 }
+
+// Each kind of character that a name can have, apart from a sign.
+table NameChar | text: Str | is_mark: Bool {
+  latin        | "a"       | false
+  greek        | "α"       | false
+  digit        | "2"       | false
+  underscore   | "_"       | true
+  prime        | "'"       | true
+}
+
+type Stem = List<NameChar> where it.size <= 3
+
+test "only one letter and its marks can stand before a sign, in any factor" (stem: Stem) {
+  (letter, sign, number) = (each("k", "κ"), each("+", "-"), each("2", "10kb"))
+  name = "{letter}{stem.map(c => c.text).join("")}{sign}{number}"
+  line = each("E -> X : {name}", "E -> X : 2*{name}*kb", "E <-> X : k, {name}")
+  if stem.all(c => c.is_mark) {
+    step = reaction(line)
+    expect (step.backward else step.forward).constants[0] == name
+  } else {
+    expect mistake_in(line).starts_with("`{name}` isn't a rate constant")
+    expect mistake_in(line).contains("A sum is written as two steps")
+  }
+
+  // A name that has a sign can't go on to another.
+  expect mistake_in("E -> X : {name}{sign}1").starts_with("`{name}{sign}1` isn't a rate constant")
+}
