@@ -5,7 +5,6 @@
 - **Is a state that drains away a reason to refuse?** No. If there's only one trapped group, there's a single steady state, and every state outside that group has a share of 0.
 - **Does "terms cancel only when their symbols and powers match" forbid reducing a ratio?** It's taken to be about sums. A factor that divides both sides of a ratio exactly is still removed, so that a limit reads `k2` and not `k1 k2 / k1`.
 - **How large is "a small mechanism"?** No size is refused. The solver expands every diagram before it cancels, so sixteen states can use up the machine's memory even if the answer is short (README.md has the sizes). The alternatives are a limit with a clear message, or a solver that cancels as it goes.
-- **Is `ka+2*kb` a sum?** No. It's the constant `ka+2` times `kb`, as `k+2*a` is, so a student who meant a sum gets a wrong law. Two steps give a sum. The alternative is to allow a sign only after a single letter, which would refuse `kcat-1`.
 - **Should the product always have to be named?** It's inferred if just one substance stands to the right of an arrow, and the heading says which. If P is left out and an inhibitor is written as `EI <-> E + I`, that's I, with a rate of 0.
 - **Can two substances be plentiful at once?** No. If `--plentiful` is repeated, only the last counts, and the heading names it. The alternatives are to refuse that, or to give the joint limit, which is a two-substrate enzyme's Vmax.
 
@@ -28,6 +27,6 @@
 - If the rate grows without bound, the output says so, and gives what it grows as. At values that make that formula zero, the rate grows more slowly, or not at all. A negative rate means that the product is being used up.
 - Lines may come in any order, and there may be several `states:` lines. Only the first mistake found is reported.
 - A line ends with LF or CR LF. Any other line break that has text on both sides, such as a lone CR or U+2028, is a mistake, even in a comment.
-- Names start with a letter, and are compared exactly, so case matters and the micro sign isn't a Greek mu. They may have digits, `_` and `'`. A state or a substance may also have `*`, `.`, `·` and `-`, and end with plus signs. A constant may have a sign before its number, as in `k-1`.
+- Names start with a letter, and are compared exactly, so case matters and the micro sign isn't a Greek mu. They may have digits, `_` and `'`. A state or a substance may also have `*`, `.`, `·` and `-`, and end with plus signs.
 - `<=>` and `⇌` mean the same as `<->`, and `→` the same as `->`.
 - Output is wrapped between terms at 80 columns. A longer term isn't split.

@@ -50,6 +50,8 @@ The exit code is 1 for such a mechanism, 2 for a mistake in the input or the opt
 
 Each side of a step has exactly one state. A name that's used twice is the same constant or substance. Write only the constant after the colon, since the command multiplies it by the concentrations: `k1*S` is refused if S is a substance or a state.
 
+A sum of constants is written as two steps, one for each term. In a constant's name, all that may stand before a sign is one letter and any `_` or `'` after it, and a digit has to follow. So `k-1`, `k+2`, `k_-1`, `k'-1` and `k-1a` are names, while `ka+2`, `ka+2kb` and `kcat-1` are mistakes. Note that `k+2*a` is `k+2` times `a`, and not a sum.
+
 There's no limit on size, but formulas grow quickly. Seven states that all lead to each other give 117,649 terms in about a second. Sixteen states, in a grid or as four different binding sites, take about a minute and up to 7 GB of memory. If each of the four sites also makes the product, with constants of its own, the command needs more than 24 GB, although the answer is short. Three such sites take under a second.
 
 ## How sure it is

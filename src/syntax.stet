@@ -129,21 +129,34 @@ fn parse_rate(text: Str) -> Rate {
     } else if big.Nat.parse_decimal(factor, system.no_limit) is some(n) and not n.is_zero() {
       rate.multiplier = rate.multiplier.mul(n.to_integer())
     } else {
-      fail Mistake { message: "`{factor}` isn't a rate constant, such as `k1`, `k-1` or `2*k1`" }
+      fail not_a_constant(factor)
     }
   }
 
   rate
 }
 
-// A sign may only start a name's number, as in `k-1`, so that `k1-k2` isn't taken for one name.
+fn not_a_constant(factor: Str) -> Mistake {
+  var message = "`{factor}` isn't a rate constant, such as `k1`, `k-1` or `2*k1`"
+  could_be_sum = factor.trim_chars(signs).find_in(signs) is not none
+  if could_be_sum {
+    message.add(". A sum is written as two steps, one for each term")
+  }
+
+  Mistake { message }
+}
+
+const signs = ascii_set("+-")
+
+// A sign may only stand between the first letter, with its marks, and a number, as in `k'-1`. That
+// keeps a sum such as `ka+2kb` from being taken for one name.
 fn is_constant_name(name: Str) -> Bool {
   chars = name.char_list()
   for at, c in chars {
     is_allowed = if at == 0 {
       unicode.is_letter(c)
     } else if c is '-' | '+' {
-      not chars[at - 1].is_digit() and chars.get(at + 1) is some(next) and next.is_digit()
+      chars[1..at].all(is_mark) and chars.get(at + 1) is some(next) and next.is_digit()
     } else {
       is_word_char(c)
     }
@@ -154,4 +167,6 @@ fn is_constant_name(name: Str) -> Bool {
   true
 }
 
-fn is_word_char(c: Char) -> Bool { unicode.is_letter(c) or c.is_digit() or c is '_' | '\'' }
+fn is_word_char(c: Char) -> Bool { unicode.is_letter(c) or c.is_digit() or is_mark(c) }
+
+fn is_mark(c: Char) -> Bool { c is '_' | '\'' }

@@ -65,6 +65,11 @@ test "refuses a name that could be misread" {
     .ends_with("isn't the name of a state or a substance")
 }
 
+test "a sum gets advice, and a stray sign doesn't" {
+  expect mistake_in("E -> X : {each("a+b", "k1+k2", "ka + kb", "1+2")}").contains("two steps")
+  expect mistake_in("E -> X : {each("-1", "k-", "k^2")}").ends_with("`2*k1`")
+}
+
 test "refuses a rate constant that could be misread" {
   rate = each("0", "-1", "1.5", "2k1", "k 1", "k1+k2", "k1-2", "k-", "k1[S]", "k^2", "_k", "k : j")
   expect mistake_in("E -> X : {rate}").starts_with("`{rate}` isn't a rate constant")
