@@ -3,6 +3,8 @@ import server/scenarios { CommandResult, run_command, start_command }
 
 const michaelis_menten = "states: E, ES\nE + S <-> ES : k1, k-1\nES -> E + P : k2\n"
 
+const inhibited = michaelis_menten + "states: EI\nE + I <-> EI : k3, k-3"
+
 const michaelis_menten_output = """
   Rate law (v is the net release of P, and [E]t is the total enzyme)
 
@@ -41,13 +43,38 @@ test "derives the Michaelis-Menten law, from a file or standard input" with scen
 }
 
 test "gives the limit for the chosen substance, or else for each that binds" with scenarios {
-  input = "{michaelis_menten}states: EI\nE + I <-> EI : k3, k-3"
   with_tool(() => {
-    expect run_command("", input: input).stdout.count("Limiting rate") == 2
-    chosen = run_command("--plentiful I", input: input).stdout
+    expect run_command("", input: inhibited).stdout.count("Limiting rate") == 2
+    chosen = run_command("--plentiful I", input: inhibited).stdout
     expect chosen.count("Limiting rate") == 1
     expect chosen.ends_with("Limiting rate when I is plentiful\n\n  v/[E]t -> 0\n")
     expect run_command("in -p ES") == bad_input("--plentiful: ES isn't a substance in any step")
+  })
+}
+
+test "gives a limit for each substance that's named, in the order given" with scenarios {
+  ping_pong = "states: E, EA, F, FB\nproduct: Q\nE + A <-> EA : k1, k-1\nEA -> F + P : k2\n"
+    + "F + B <-> FB : k3, k-3\nFB -> E + Q : k4\n"
+  with_tool(() => {
+    expect run_command("-p B --plentiful A", input: ping_pong).stdout.cut_text("Limiting").1 == """
+       rate when B is plentiful
+
+                  k1 k2 k4 [A]
+        v/[E]t -> --------------------------------
+                  k4 (k-1 + k2) + k1 (k2 + k4) [A]
+
+      Limiting rate when A is plentiful
+
+                  k2 k3 k4 [B]
+        v/[E]t -> --------------------------------
+                  k2 (k-3 + k4) + k3 (k2 + k4) [B]
+
+      """
+    expect run_command("-p I -p S -p I", input: inhibited).stdout.cut_text("Limiting").1
+      == " rate when I is plentiful\n\n  v/[E]t -> 0\n\n"
+        + "Limiting rate when S is plentiful\n\n  v/[E]t -> k2\n"
+    expect run_command("in -p Zn -p S")
+      == bad_input("--plentiful: Zn isn't a substance in any step")
   })
 }
 
