@@ -78,6 +78,36 @@ test "gives a limit for each substance that's named, in the order given" with sc
   })
 }
 
+table Asked | word: Str | is_substance: Bool {
+  substrate | "S"       | true
+  inhibitor | "I"       | true
+  product   | "P"       | true
+  state     | "ES"      | false
+  unknown   | "Zn"      | false
+}
+
+type Questions = List<Asked> where 1 <= it.size <= 4
+
+test "naming several substances gives what naming each does" (asked: Questions) with scenarios {
+  with_tool(() => {
+    outcome = run_command(asked.map(name => "-p {name.word}").join(" "), input: inhibited)
+    if asked.first_where(name => not name.is_substance) is some(name) {
+      expect outcome == bad_input("--plentiful: {name.word} isn't a substance in any step")
+      return
+    }
+
+    var stdout = ""
+    for name in asked {
+      alone = run_command("-p {name.word}", input: inhibited).stdout
+      (start, some(limit)) = alone.cut_text("\nLimiting") else panic("there's no limit")
+      if stdout.is_empty() { stdout.add(start) }
+      if not stdout.contains(limit) { stdout.add("\nLimiting{limit}") }
+    }
+
+    expect outcome == CommandResult { stdout }
+  })
+}
+
 test "each substance that binds gets one limit, in the order in which they bind" with scenarios {
   input = "states: E\nproduct: Q\nE + B + A + B -> E + P + Q : k\nE + B -> E : j"
   with_tool(() => {
