@@ -6,7 +6,6 @@
 - **Does "terms cancel only when their symbols and powers match" forbid reducing a ratio?** It's taken to be about sums. A factor that divides both sides of a ratio exactly is still removed, so that a limit reads `k2` and not `k1 k2 / k1`.
 - **How large is "a small mechanism"?** No size is refused. The solver expands every diagram before it cancels, so sixteen states can use up the machine's memory even if the answer is short (README.md has the sizes). The alternatives are a limit with a clear message, or a solver that cancels as it goes.
 - **Should the product always have to be named?** It's inferred if just one substance stands to the right of an arrow, and the heading says which. If P is left out and an inhibitor is written as `EI <-> E + I`, that's I, with a rate of 0.
-- **Can two substances be plentiful at once?** No. If `--plentiful` is repeated, only the last counts, and the heading names it. The alternatives are to refuse that, or to give the joint limit, which is a two-substrate enzyme's Vmax.
 
 ## Rules that must always hold
 1. The shares add up to exactly one, whatever the constants and concentrations are.
@@ -17,6 +16,7 @@
 6. A mechanism with no single steady state is refused, with its trapped groups shown, and any other is solved.
 7. A line that can't be understood is reported, and never skipped or guessed at.
 8. No name stands for more than one of a state, a substance and a constant.
+9. Every substance that's asked about gets its limit, or the command says why not.
 
 ## Other rules
 - Every constant and concentration is taken to be above zero, so every step that's written can happen.

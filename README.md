@@ -27,7 +27,7 @@ Derives an enzyme's steady rate law from its mechanism, as an exact ratio of pol
 
       v/[E]t -> k2
 
-Without `--plentiful`, there's a limit for each substance that binds, taken one at a time. Without a file, it reads standard input. examples/ has more mechanisms.
+`--plentiful`, or `-p`, may be repeated. Each substance that's named gets one limit, taken one at a time, in the order in which they're first named, and a name that isn't a substance is a mistake. Without it, there's a limit for each substance that binds. Without a file, it reads standard input. examples/ has more mechanisms.
 
 A mechanism with no single steady state is refused. `tmp/main examples/two-traps.txt` prints
 

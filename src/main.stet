@@ -1,4 +1,4 @@
-// ratelaw [FILE] [--plentiful SUBSTANCE]
+// ratelaw [FILE] [--plentiful SUBSTANCE]...
 import cli
 import io
 import printf
@@ -14,7 +14,7 @@ import ./report
 //   ES -> E + P  : k2
 data Options {
   file: cli.FileOrDash?,  // the mechanism (standard input if it's left out)
-  plentiful: Text?,       // give the limiting rate for this substance, not for each that binds
+  plentiful: List<Text>,  // give a limiting rate for each one named, not for each that binds
 }
 
 Options is cli.Cli { file as "FILE", plentiful as "-p --plentiful SUBSTANCE" }
@@ -27,11 +27,25 @@ fn read_text(file: cli.FileOrDash?) -> Text {
   bytes.into_text() else fail Failure.bad_input("the mechanism isn't UTF-8 text")
 }
 
-fn choose_plentiful(mechanism: Mechanism, choice: Text?) -> List<Symbol> {
-  name = choice else return mechanism.binding_substances()
-  substance = mechanism.substance_named(name)
-    else fail Failure.bad_input("--plentiful: {name} isn't a substance in any step")
-  [substance]
+fn choose_plentiful(mechanism: Mechanism, names: [Text]) -> List<Symbol> {
+  // No name is dropped: each is chosen, or else there's a message.
+  claim fails == names.any(name => not mechanism.symbols.has(:concentration(name)))
+  claim if succeeds {
+    every name in names {
+      result.any(chosen => mechanism.symbols[chosen] == :concentration(name))
+    }
+  }
+
+  if names.is_empty() { return mechanism.binding_substances() }
+
+  var chosen = List<Symbol>()
+  for name in names {
+    substance = mechanism.substance_named(name)
+      else fail Failure.bad_input("--plentiful: {name} isn't a substance in any step")
+    chosen.push_unique(substance)
+  }
+
+  chosen
 }
 
 fn run(options: Options) {
