@@ -152,6 +152,25 @@ test "a refusal shows every state of every group" with scenarios {
   })
 }
 
+test "a mechanism that's too large to solve still has its groups shown" with scenarios {
+  names = List.filled_by(16, state => "E{state.to_radix(2, 4)}")
+  var input = "states: {names.join(", ")}\nproduct: P\n"
+  for state, name in names {
+    for site in 1..=4 {
+      filled = state | (16 >> site)
+      if filled == state { continue }
+      input.add("{name} + S <-> {names[filled]} : a{site}, b{site}\n")
+      input.add("{names[filled]} -> {name} + P : c{site}\n")
+    }
+  }
+
+  with_tool(() => {
+    outcome = run_command("", input: "{input}states: Lost\n")
+    expect outcome.exit_code == 1 and outcome.stdout == ""
+    expect outcome.stderr.ends_with("group 1: {names.join(", ")}\n  group 2: Lost\n")
+  })
+}
+
 test "reports input that can't be read or understood" with scenarios {
   with_tool(() => {
     expect run_command("missing") == bad_input("\"missing\": no such file or folder")

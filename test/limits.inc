@@ -1,0 +1,103 @@
+# Helpers for scripts that try the built program, $PROGRAM, against its limits on memory and time.
+
+# `mechanism SHAPE N NAMING` prints a mechanism. Its constants are all `distinct`, the `same` for
+# each kind of step, or all `ones`.
+mechanism() {
+  awk -v shape="$1" -v n="$2" -v naming="$3" '
+    function k(kind, number) {
+      return naming == "ones" ? 1 : naming == "same" ? kind : kind number
+    }
+    function states(count,   s) { for (s = 0; s < count; s++) print "states: E" s }
+    function link(from, to) {
+      links++
+      print "E" from " <-> E" to " : " k("a", links) ", " k("b", links)
+    }
+    function repeat(text, count,   all) {
+      for (; count >= 1; count = int(count / 2)) {
+        if (count % 2) all = all text
+        text = text text
+      }
+      return all
+    }
+    BEGIN {
+      print "product: P"
+      if (shape != "sites") print "E0 + S -> E0 + P : k"
+      if (shape == "sites") {
+        states(2 ^ n)
+        for (s = 0; s < 2 ^ n; s++) for (i = 0; i < n; i++) if (int(s / 2 ^ i) % 2 == 0) {
+          print "E" s " + S <-> E" s + 2 ^ i " : " k("a", i) ", " k("b", i)
+          print "E" s + 2 ^ i " -> E" s " + P : " k("c", i)
+        }
+      } else if (shape == "complete") {
+        states(n)
+        for (i = 0; i < n; i++) for (j = 0; j < i; j++) link(j, i)
+      } else if (shape == "grid") {
+        states(n * n)
+        for (i = 0; i < n * n; i++) {
+          if (i % n > 0) link(i - 1, i)
+          if (i >= n) link(i - n, i)
+        }
+      } else if (shape == "ring") {
+        states(n)
+        for (i = 0; i < n; i++) link(i, (i + 1) % n)
+      } else if (shape == "cycle") {
+        states(n)
+        for (i = 0; i < n; i++) print "E" i " -> E" (i + 1) % n " : " k("a", i)
+      } else if (shape == "drain") {
+        states(n)
+        for (i = 1; i < n; i++) print "E" i " -> E" (i + 1) % n " : " k("a", i)
+      } else if (shape == "star") {
+        states(n)
+        for (i = 1; i < n; i++) link(0, i)
+      } else if (shape == "substances") {
+        states(2)
+        for (i = 0; i < n; i++) {
+          print "E0 + S" i " -> E1 : " k("a", i)
+          print "E1 + T" i " -> E0 + P : " k("b", i)
+        }
+      } else if (shape == "powers") {
+        states(4)
+        for (i = 0; i < 4; i++) {
+          print "E" i repeat(" + S", n + i) " <-> E" (i + 1) % 4 " + P : " \
+            "a" repeat("*a", int(n * i / 3)) ", b" repeat("*b", int(n / (i + 1)))
+        }
+      } else if (shape == "digits") {
+        states(8)
+        for (i = 0; i < 8; i++) {
+          print "E" i " + S <-> E" (i + 1) % 8 " + P : " \
+            repeat(173 + i, n) "1*" k("a", i) ", " repeat(619 + i, n) "7*" k("b", i)
+        }
+      } else exit 1
+    }'
+}
+
+# Runs the program on the mechanism that the arguments describe, with any lines in $extra_lines.
+# Sets $code, and leaves what's printed in the files out and err. A run that passes 2 GB or two and
+# a half minutes is stopped, and fails the script.
+run_within_limits() {
+  { mechanism "$@"; echo "${extra_lines:-}"; } > in
+  started=$(date +%s)
+  "$PROGRAM" in > out 2> err &
+  pid=$!
+  while kill -0 "$pid" 2> /dev/null; do
+    kilobytes=$(awk '/^VmHWM/ { print $2 }' "/proc/$pid/status" 2> /dev/null || true)
+    seconds=$(($(date +%s) - started))
+    if [ "${kilobytes:-0}" -gt 1950000 ] || [ "$seconds" -gt 150 ]; then
+      kill "$pid"
+      echo "$*: still running after $seconds s, with $kilobytes KB"
+      exit 1
+    fi
+    sleep 0.1
+  done
+
+  code=0
+  wait "$pid" || code=$?
+}
+
+is_derived() { [ "$code" = 0 ] && grep -q '^Limiting rate' out && [ ! -s err ]; }
+is_too_large() { [ "$code" = 4 ] && grep -q 'too large' err && [ ! -s out ]; }
+
+unexpected() {
+  echo "$*: unexpected exit code $code: $(head -c 300 err)"
+  exit 1
+}
