@@ -11,8 +11,9 @@ pub type Unknown = Size
 // Says that the sum of each unknown times its coefficient is zero. Most unknowns are left out.
 pub type Equation = Map<Unknown, Polynomial>
 
-// The determinants of the equations so far, for each ascending list of that many unknowns. Those
-// that are left out are zero, or of no further use.
+// The determinants of the equations so far. Each has a column for all but a few of the unknowns
+// that have been seen, and its key is the ascending list of those spare ones. A determinant that's
+// left out is zero, or of no further use.
 type Minors = Map<List<Unknown>, Polynomial>
 
 // Returns a value for each unknown, of which there's one more than there are equations. The values
@@ -21,17 +22,28 @@ pub fn solve(equations: [Equation]) -> List<Polynomial> {
   unknowns = List<Unknown>.filled_by(equations.size + 1, unknown => unknown)
   var minors: Minors = Map.of_pairs([(List<Unknown>(), Polynomial.number(1))])
   var waiting = copy equations, seen = Set<Unknown>()
-  while waiting.find_min_by(equation => new_unknown_count(equation, seen)) is some(next) {
-    equation = waiting.remove(next)
-    seen.extend(equation.keys())
-    eliminated = unknowns.filter(unknown => not waiting.any(later => later.has(unknown)))
-    minors = extend(minors, equation, eliminated)
+  var mentions_left = List.filled(unknowns.size, 0)
+  for equation in equations {
+    for unknown, _ in equation { mentions_left[unknown] += 1 }
   }
 
-  unknowns.map(unknown => {
-    minor = minors.swap_remove(unknowns.filter(other => other != unknown)) else Polynomial.zero()
-    if unknown % 2 == 0 { minor } else { minor.negated() }
-  })
+  while waiting.find_min_by(equation => new_unknown_count(equation, seen)) is some(next) {
+    equation = waiting.remove(next)
+    fresh = equation.keys().filter(unknown => not seen.has(unknown))
+    seen.extend(fresh)
+    for unknown, _ in equation { mentions_left[unknown] -= 1 }
+    minors = extend(minors, equation, fresh, seen.keys().sorted(), mentions_left)
+  }
+
+  // Each final determinant lacks one unknown, which is either spare or in no equation.
+  unseen = unknowns.filter(unknown => not seen.has(unknown))
+  var values = List.filled(unknowns.size, Polynomial.zero())
+  for spare, minor in take minors {
+    unknown = spare.first() else unseen[0]
+    values[unknown] = if unknown % 2 == 0 { minor } else { minor.negated() }
+  }
+
+  values
 }
 
 // Taking the equation with the fewest new unknowns first keeps the number of minors small.
@@ -39,23 +51,32 @@ fn new_unknown_count(equation: Equation, seen: Set<Unknown>) -> Int {
   equation.count((unknown, _) => not seen.has(unknown))
 }
 
-// Expands each determinant that's one size larger along its last row, which is `equation`. No later
-// equation mentions the unknowns in `eliminated`.
-fn extend(take minors: Minors, equation: Equation, eliminated: [Unknown]) -> Minors {
+// Expands each determinant that's one size larger along its last row, which is `equation`. That's
+// the first to have the `fresh` unknowns, and `seen` has those too, in ascending order.
+// `mentions_left` says how many of the later equations have each unknown.
+fn extend(
+  take minors: Minors,
+  equation: Equation,
+  fresh: [Unknown],
+  seen: [Unknown],
+  mentions_left: [Int],
+) -> Minors {
   var extended: Minors = Map()
-  for columns, minor in take minors {
+  for earlier_spare, minor in take minors {
+    spare = (earlier_spare + fresh).sorted()
     for unknown, coefficient in equation {
-      if columns.has(unknown) { continue }
-      position = columns.partition_point(column => column < unknown)
-      var wider = copy columns
-      wider.insert(position, unknown)
+      at = spare.find(unknown) else continue
+      var still_spare = copy spare
+      _ = still_spare.remove(at)
 
-      // A final determinant lacks only one unknown, and an eliminated one can't be added later.
-      if eliminated.count(gone => not wider.has(gone)) > 1 { continue }
+      // A final determinant lacks only one unknown, and one with no mentions left can't be added.
+      if still_spare.count(other => mentions_left[other] == 0) > 1 { continue }
 
-      signed = if (columns.size + position) % 2 == 0 { coefficient } else { coefficient.negated() }
-      sum = (extended.swap_remove(wider) else Polynomial.zero()).plus(minor.times(signed))
-      if not sum.is_zero() { extended[wider] = sum }
+      row = seen.size - spare.size
+      column = seen.partition_point(other => other < unknown) - at
+      signed = if (row + column) % 2 == 0 { coefficient } else { coefficient.negated() }
+      sum = (extended.swap_remove(still_spare) else Polynomial.zero()).plus(minor.times(signed))
+      if not sum.is_zero() { extended[still_spare] = sum }
     }
   }
 

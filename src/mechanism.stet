@@ -60,6 +60,7 @@ pub fn Mechanism.flow(self, weights: [Polynomial], count: pure fn(Step) -> Int) 
         == @steps[..done].sum(each => count(each) * each.speed(weights, at))
     }
 
+    if count(step) == 0 { continue }
     factor = step.rate.times(Polynomial.number(count(step)))
     parts.push(weights[step.from].times(factor))
   }

@@ -92,16 +92,25 @@ pub fn Monomial.times(self, other: Monomial) -> Monomial {
 
 // Returns none unless `divisor` divides this exactly.
 pub fn Monomial.over(self, divisor: Monomial) -> Monomial? {
-  var factors = copy @factors
-  for symbol in divisor.factors { _ = factors.remove(try factors.find(symbol)) }
+  var factors = List<Symbol>(), matched = 0
+  factors.reserve(max(@factors.size - divisor.factors.size, 0))
+  for symbol in @factors {
+    if divisor.factors.get(matched) == symbol { matched += 1 } else { factors.push(symbol) }
+  }
+
+  if matched < divisor.factors.size { return none }
   Monomial { factors }
 }
 
 // The largest monomial that divides both.
 pub fn Monomial.shared_with(self, other: Monomial) -> Monomial {
-  var factors = List<Symbol>(), unmatched = copy other.factors
+  var factors = List<Symbol>(), theirs = 0
   for symbol in @factors {
-    if unmatched.find(symbol) is some(at) { factors.push(unmatched.remove(at)) }
+    while theirs < other.factors.size and other.factors[theirs] > symbol { theirs += 1 }
+    if other.factors.get(theirs) == symbol {
+      factors.push(symbol)
+      theirs += 1
+    }
   }
 
   Monomial.of(factors)
