@@ -68,6 +68,7 @@ pub fn trapped_groups(mechanism: Mechanism) -> List<List<State>> {
 
   edges = mechanism.steps.map(step => (Int(step.from), Int(step.to)))
   steps = Graph.from_edges(mechanism.states.size, edges) else panic("a step's states are listed")
+  starts_group = group_starts(mechanism)
 
   var groups = List<List<State>>()
   for first in 0..mechanism.states.size {
@@ -82,7 +83,7 @@ pub fn trapped_groups(mechanism: Mechanism) -> List<List<State>> {
       }
     }
 
-    if group_from(mechanism, steps, first) is some(group) { groups.push(group) }
+    if starts_group[first] { groups.push(group_from(mechanism, steps, first)) }
   }
 
   proof groups_are_complete(mechanism, groups)
@@ -90,21 +91,114 @@ pub fn trapped_groups(mechanism: Mechanism) -> List<List<State>> {
   groups
 }
 
-// Returns the trapped group whose first state is `first`, if there's one.
-fn group_from(mechanism: Mechanism, steps: Graph, first: State) -> List<State>? {
+// Says of each state whether it's the first of a trapped group. It is if it's the earliest state
+// that it leads to, and the enzyme can't stray from it to a state whose earliest is another. The
+// searches go backward and share their marks, so that a very large mechanism takes little time.
+fn group_starts(mechanism: Mechanism) -> List<Bool> {
+  claim result.size == mechanism.states.size
+  claim every state in 0..result.size { result[state] == is_first_trapped(mechanism, state) }
+
+  edges = mechanism.steps.map(step => (Int(step.to), Int(step.from)))
+  backward = Graph.from_edges(mechanism.states.size, edges) else panic("a step's states are listed")
+  earliest = earliest_destinations(mechanism, backward)
+
+  var can_stray = List.filled(mechanism.states.size, false)
+  for done, step in mechanism.steps {
+    invariant has_all_sources(mechanism, can_stray)
+    invariant every earlier in mechanism.steps[..done] {
+      if earliest[earlier.from] != earliest[earlier.to] { can_stray[earlier.from] }
+    }
+
+    invariant every state in 0..can_stray.size {
+      if can_stray[state] { leads_astray(mechanism, earliest, state) }
+    }
+
+    if earliest[step.from] != earliest[step.to] {
+      _ = mark_sources(mechanism, backward, edit can_stray, step.from)
+    }
+  }
+
+  prove every state in 0..earliest.size {
+    is_first_trapped(mechanism, state) == (earliest[state] == state and not can_stray[state])
+  } by {
+    start_is_exact(mechanism, earliest, can_stray, state)
+  }
+
+  List.filled_by(earliest.size, state => earliest[state] == state and not can_stray[state])
+}
+
+// For each state, the first listed of those that it leads to, including itself.
+fn earliest_destinations(mechanism: Mechanism, backward: Graph) -> List<State> {
+  proved require is_reverse_of(backward, mechanism)
+  claim are_earliest(mechanism, result)
+
+  var earliest = List<State>.filled(mechanism.states.size, 0)
+  var is_known = List.filled(mechanism.states.size, false)
+  for goal in 0..mechanism.states.size {
+    invariant earliest.size == mechanism.states.size and has_all_sources(mechanism, is_known)
+    invariant every state in 0..goal { is_known[state] }
+    invariant every state in 0..is_known.size {
+      if is_known[state] {
+        earliest[state] < goal
+          and earliest[state] <= state
+          and leads_to(mechanism, state, earliest[state])
+      }
+    }
+
+    invariant every step in mechanism.steps {
+      if is_known[step.to] { earliest[step.from] <= earliest[step.to] }
+    }
+
+    sources = mark_sources(mechanism, backward, edit is_known, goal)
+    spec before = earliest
+    for done, state in sources {
+      invariant earliest.size == before.size and every other in 0..before.size {
+        earliest[other] == if sources[..done].has(other) { goal } else { before[other] }
+      }
+
+      earliest[state] = goal
+    }
+  }
+
+  earliest
+}
+
+// Marks the states that lead to `goal`, and returns those that weren't marked already.
+fn mark_sources(
+  mechanism: Mechanism,
+  backward: Graph,
+  edit is_marked: [Bool],
+  goal: State,
+) -> List<State> {
+  require goal < backward.node_count
+  proved require is_reverse_of(backward, mechanism), goal < mechanism.states.size
+  proved require has_all_sources(mechanism, is_marked)
+  claim has_all_sources(mechanism, is_marked), is_marked[goal]
+  claim every state in result {
+    state < is_marked.size and not (old is_marked)[state] and leads_to(mechanism, state, goal)
+  }
+
+  claim every state in 0..is_marked.size {
+    is_marked[state] == ((old is_marked)[state] or result.has(state))
+  }
+
+  marked = backward.mark_reached(edit is_marked, [goal], (_, _) => true)
+  states = marked.map(node => State(node))
+
+  prove every at in 0..states.size { leads_to(mechanism, states[at], goal) } by {
+    search_back_is_sound(mechanism, goal, states, at)
+  }
+
+  states
+}
+
+// Returns the trapped group whose first state is `first`.
+fn group_from(mechanism: Mechanism, steps: Graph, first: State) -> List<State> {
   proved require is_graph_of(steps, mechanism), first < mechanism.states.size
-  claim (result is not none) == is_first_trapped(mechanism, first)
-  claim if result is some(group) {
-    group.size > 0 and group[0] == first and is_group_of(mechanism, first, group)
-  }
+  proved require is_first_trapped(mechanism, first)
+  claim result.size > 0 and result[0] == first and is_group_of(mechanism, first, result)
 
-  ahead = destinations(mechanism, steps, first)
-  if ahead.any(state => state < first) { return none }
-  for state in ahead {
-    if not destinations(mechanism, steps, state).has(first) { return none }
-  }
-
-  ahead.sorted()
+  destinations(mechanism, steps, first).sorted()
 }
 
 // The states that `start` leads to, including itself.

@@ -150,6 +150,147 @@ proof fn search_is_exact(mechanism: Mechanism, start: State, states: [State]) {
   }
 }
 
+spec fn is_reverse_of(backward: Graph, mechanism: Mechanism) -> Bool {
+  backward.node_count == mechanism.states.size
+    and (every step in mechanism.steps {
+      step.from < backward.node_count
+        and step.to < backward.node_count
+        and backward.successors(step.to).has(u32(step.from))
+    })
+    and every to in 0..backward.node_count {
+      every from in backward.successors(to) { has_step(mechanism, from, to) }
+    }
+}
+
+// Whatever leads to a marked state is marked too.
+spec fn has_all_sources(mechanism: Mechanism, is_marked: [Bool]) -> Bool {
+  is_marked.size == mechanism.states.size and every step in mechanism.steps {
+    step.from < is_marked.size
+      and step.to < is_marked.size
+      and (is_marked[step.from] or not is_marked[step.to])
+  }
+}
+
+spec fn is_search_back_from(mechanism: Mechanism, goal: Int, states: [State]) -> Bool {
+  every at in 0..states.size {
+    states[at] == goal or any earlier in 0..at { has_step(mechanism, states[at], states[earlier]) }
+  }
+}
+
+proof fn search_back_is_sound(mechanism: Mechanism, goal: Int, states: [State], at: Int) {
+  require is_search_back_from(mechanism, goal, states), 0 <= at < states.size
+  claim leads_to(mechanism, states[at], goal)
+  decreases at
+
+  prove every earlier in 0..at {
+    if has_step(mechanism, states[at], states[earlier]) { leads_to(mechanism, states[at], goal) }
+  } by {
+    search_back_is_sound(mechanism, goal, states, earlier)
+    step_extends(mechanism, states[at], states[at], states[earlier])
+    leads_on(mechanism, states[at], states[earlier], goal)
+  }
+}
+
+// Each state leads to its entry, which is no later than itself, and no step leads to a lower entry.
+spec fn are_earliest(mechanism: Mechanism, earliest: [State]) -> Bool {
+  earliest.size == mechanism.states.size
+    and (every state in 0..earliest.size {
+      earliest[state] <= state and leads_to(mechanism, state, earliest[state])
+    })
+    and every step in mechanism.steps {
+      step.from < earliest.size
+        and step.to < earliest.size
+        and earliest[step.from] <= earliest[step.to]
+    }
+}
+
+// The enzyme can get to a step after which its earliest destination is out of reach.
+spec fn leads_astray(mechanism: Mechanism, earliest: [State], start: Int) -> Bool {
+  any step in mechanism.steps {
+    leads_to(mechanism, start, step.from) and earliest.get(step.from) != earliest.get(step.to)
+  }
+}
+
+spec fn marks_strays(mechanism: Mechanism, earliest: [State], can_stray: [Bool]) -> Bool {
+  are_earliest(mechanism, earliest)
+    and has_all_sources(mechanism, can_stray)
+    and every step in mechanism.steps {
+      if earliest[step.from] != earliest[step.to] { can_stray[step.from] }
+    }
+}
+
+// What's true of any two states of which one leads to the other.
+spec fn follows(earliest: [State], can_stray: [Bool], from: Int, to: Int) -> Bool {
+  0 <= from < earliest.size == can_stray.size
+    and 0 <= to < earliest.size
+    and earliest[from] <= earliest[to]
+    and (can_stray[from] or (earliest[from] == earliest[to] and not can_stray[to]))
+}
+
+proof fn steps_follow(
+  mechanism: Mechanism,
+  earliest: [State],
+  can_stray: [Bool],
+  from: Int,
+  to: Int,
+  steps: Int,
+) {
+  require marks_strays(mechanism, earliest, can_stray), 0 <= from < earliest.size
+  require leads_within(mechanism, from, to, steps)
+  claim follows(earliest, can_stray, from, to)
+  decreases max(steps, 0)
+
+  if from != to {
+    prove every step in mechanism.steps {
+      if step.to == to and leads_within(mechanism, from, step.from, steps - 1) {
+        follows(earliest, can_stray, from, to)
+      }
+    } by {
+      steps_follow(mechanism, earliest, can_stray, from, step.from, steps - 1)
+    }
+  }
+}
+
+proof fn path_follows(
+  mechanism: Mechanism,
+  earliest: [State],
+  can_stray: [Bool],
+  from: Int,
+  to: Int,
+) {
+  require marks_strays(mechanism, earliest, can_stray), 0 <= from < earliest.size
+  require leads_to(mechanism, from, to)
+  claim follows(earliest, can_stray, from, to)
+
+  prove every distance: Distance {
+    if leads_within(mechanism, from, to, distance.steps) { follows(earliest, can_stray, from, to) }
+  } by {
+    steps_follow(mechanism, earliest, can_stray, from, to, distance.steps)
+  }
+}
+
+proof fn start_is_exact(mechanism: Mechanism, earliest: [State], can_stray: [Bool], first: Int) {
+  require marks_strays(mechanism, earliest, can_stray), 0 <= first < earliest.size
+  require if can_stray[first] { leads_astray(mechanism, earliest, first) }
+  claim is_first_trapped(mechanism, first) == (earliest[first] == first and not can_stray[first])
+
+  prove every state in 0..earliest.size {
+    if leads_to(mechanism, first, state) { follows(earliest, can_stray, first, state) }
+  } by {
+    path_follows(mechanism, earliest, can_stray, first, state)
+  }
+
+  // Both ends of a step in a trapped group lead back, so they have the same earliest destination.
+  prove every step in mechanism.steps {
+    if is_first_trapped(mechanism, first) and leads_to(mechanism, first, step.from) {
+      earliest[step.from] == earliest[step.to]
+    }
+  } by {
+    step_extends(mechanism, first, step.from, step.to)
+    path_follows(mechanism, earliest, can_stray, step.to, first)
+  }
+}
+
 // Where the enzyme ends up if, for each state from the last down to `lowest`, it goes there if it
 // can.
 spec fn settle(mechanism: Mechanism, start: Int, lowest: Int) -> Int {
