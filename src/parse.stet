@@ -7,6 +7,7 @@ import ./meaning {
 }
 import ./mechanism { Mechanism, Quantity, State, Step }
 import ./monomial { Monomial, Symbol }
+import ./numbering { Numbering }
 import ./polynomial { Polynomial, Term }
 import ./syntax { Line, Mistake, Rate, Reaction }
 
@@ -52,40 +53,50 @@ fn assemble(lines: [Line]) -> Mechanism {
 
   // The states are read first, so that the lines can come in any order.
   for index, line in lines {
-    invariant draft.states == states_in(lines[..index])
+    invariant draft.states.items == states_in(lines[..index])
       and draft.steps.is_empty()
       and draft.product is none
 
     if line is :states(names) { on_line(index, () => draft.add_states(names)) }
   }
 
-  if draft.states.is_empty() {
+  if draft.states.items.is_empty() {
     fail whole_file_error("list the states, as in `states: E, ES`")
   }
 
   for index, line in lines {
-    invariant draft.states == states_in(lines) and draft.product is none
-    invariant are_steps_for(draft.steps, directions_in(lines[..index]), draft.states, draft.symbols)
+    invariant draft.states.items == states_in(lines) and draft.product is none
+    invariant are_steps_for(
+      draft.steps,
+      directions_in(lines[..index]),
+      draft.states.items,
+      draft.symbols.items,
+    )
 
     spec before = draft
     if line is :reaction(reaction) { on_line(index, () => draft.add_reaction(reaction)) }
     proof steps_stay(
       before.steps,
       directions_in(lines[..index]),
-      draft.states,
-      before.symbols,
-      draft.symbols,
+      draft.states.items,
+      before.symbols.items,
+      draft.symbols.items,
     )
   }
 
   for index, line in lines {
-    invariant is_named_product(draft.product, lines[..index], draft.symbols)
+    invariant is_named_product(draft.product, lines[..index], draft.symbols.items)
 
     if line is :product(name) { on_line(index, () => draft.choose_product(name)) }
   }
 
   product = draft.product else draft.only_product()
-  Mechanism { states: draft.states, symbols: draft.symbols, steps: draft.steps, product }
+  Mechanism {
+    states: draft.states.items,
+    symbols: draft.symbols.items,
+    steps: draft.steps,
+    product,
+  }
 }
 
 fn on_line<R: Owned>(index: Int, read: fn() -> R fails Mistake) -> R {
@@ -98,19 +109,20 @@ fn whole_file_error(message: Str) -> ParseError { ParseError { line_number: none
 
 // As much of a mechanism as has been read.
 type Draft {
-  states: List<Text> = [],
-  symbols: List<Quantity> = [],
+  states: Numbering<Text> = Numbering.new(),
+  symbols: Numbering<Quantity> = Numbering.new(),
   steps: List<Step> = [],
   product: Symbol? = none,
-  right_of_arrows: List<Symbol> = [],
+  right_of_arrows: Set<Symbol> = Set(),
 }
-  claim has_one_meaning_per_name(@states, @symbols)
+  claim has_one_meaning_per_name(@states.items, @symbols.items)
 
 // What stands on one side of an arrow.
 type Side { state: State, substances: List<Symbol> }
 
 fn Draft.add_states(edit self, names: [Text]) {
-  proved require @symbols.is_empty()
+  proved require @symbols.items.is_empty()
+  claim if succeeds { @states.items == old @states.items + names }
 
   for name in names {
     if @states.has(name) { fail Mistake { message: "the state {name} is listed twice" } }
@@ -120,30 +132,36 @@ fn Draft.add_states(edit self, names: [Text]) {
 
 fn Draft.add_reaction(edit self, reaction: Reaction) {
   claim @states == old @states and @product == old @product
-  claim (old @symbols).is_prefix_of(@symbols) and (old @steps).is_prefix_of(@steps)
+  claim (old @symbols.items).is_prefix_of(@symbols.items) and (old @steps).is_prefix_of(@steps)
   claim if succeeds {
-    are_steps_for(@steps[(old @steps).size..], directions_of(reaction), @states, @symbols)
+    are_steps_for(
+      @steps[(old @steps).size..],
+      directions_of(reaction),
+      @states.items,
+      @symbols.items,
+    )
   }
 
   left = @read_side(reaction.left)
-  spec after_left = @symbols
+  spec after_left = @symbols.items
   right = @read_side(reaction.right)
-  for substance in right.substances { @right_of_arrows.push_unique(substance) }
+  @right_of_arrows.extend(right.substances)
 
   @add_step(left, right, reaction.forward)
-  spec after_forward = @symbols
+  spec after_forward = @symbols.items
   spec forward = @steps[@steps.size - 1]
   if reaction.backward is some(backward) { @add_step(right, left, backward) }
 
-  proof side_stays(left, reaction.left, @states, after_left, @symbols)
-  proof rate_stays(forward, reaction.forward, after_forward, @symbols)
+  proof side_stays(left, reaction.left, @states.items, after_left, @symbols.items)
+  proof rate_stays(forward, reaction.forward, after_forward, @symbols.items)
 }
 
 // With exactly one state on each side, the enzyme is conserved and the equations are linear.
 fn Draft.read_side(edit self, names: [Text]) -> Side {
-  claim self == Draft { ..old self, symbols: @symbols } and (old @symbols).is_prefix_of(@symbols)
+  claim self == Draft { ..old self, symbols: @symbols }
+    and (old @symbols.items).is_prefix_of(@symbols.items)
   claim if succeeds {
-    is_side(result.state, result.substances, names, @states, @symbols)
+    is_side(result.state, result.substances, names, @states.items, @symbols.items)
   }
 
   states = names.filter_map(name => @states.find(name))
@@ -160,7 +178,7 @@ fn Draft.read_side(edit self, names: [Text]) -> Side {
 
 fn Draft.add_step(edit self, from: Side, to: Side, rate: Rate) {
   claim self == Draft { ..old self, symbols: @symbols, steps: @steps }
-    and (old @symbols).is_prefix_of(@symbols)
+    and (old @symbols.items).is_prefix_of(@symbols.items)
   claim if succeeds {
     @steps.last() is some(step)
       and @steps == old @steps + [step]
@@ -168,7 +186,7 @@ fn Draft.add_step(edit self, from: Side, to: Side, rate: Rate) {
       and step.to == to.state
       and step.bound == from.substances
       and step.released == to.substances
-      and has_rate(step, rate, @symbols)
+      and has_rate(step, rate, @symbols.items)
   }
 
   constants = @symbols_for(rate.constants.map(name => Quantity.constant(name)))
@@ -182,12 +200,13 @@ fn Draft.add_step(edit self, from: Side, to: Side, rate: Rate) {
     released: to.substances,
   })
 
-  prove runs_at(@steps[@steps.size - 1], rate, named, @symbols)
+  prove runs_at(@steps[@steps.size - 1], rate, named, @symbols.items)
 }
 
 fn Draft.symbols_for(edit self, quantities: [Quantity]) -> List<Symbol> {
-  claim self == Draft { ..old self, symbols: @symbols } and (old @symbols).is_prefix_of(@symbols)
-  claim if succeeds { are_symbols_for(result, quantities, @symbols) }
+  claim self == Draft { ..old self, symbols: @symbols }
+    and (old @symbols.items).is_prefix_of(@symbols.items)
+  claim if succeeds { are_symbols_for(result, quantities, @symbols.items) }
 
   var found = List<Symbol>()
   for quantity in quantities { found.push(@symbol_for(quantity)) }
@@ -200,10 +219,12 @@ fn Draft.symbol_for(edit self, quantity: Quantity) -> Symbol {
 
   name = quantity.label()
   if @states.has(name) { fail also_a_constant(name, "state") }
-  if @symbols.any(other => other.label() == name) { fail also_a_constant(name, "substance") }
+  if @symbols.has(:constant(name)) or @symbols.has(:concentration(name)) {
+    fail also_a_constant(name, "substance")
+  }
 
   @symbols.push(quantity)
-  @symbols.size - 1
+  @symbols.items.size - 1
 }
 
 // The usual cause is a rate that's written out in full, as `k1*E*S`.
@@ -223,14 +244,14 @@ fn Draft.choose_product(edit self, name: Str) {
 }
 
 fn Draft.only_product(self) -> Symbol {
-  match @right_of_arrows {
+  match @right_of_arrows.keys() {
     [product] => product
     [] => fail whole_file_error(
       "no substance stands to the right of an arrow, so name the product, as in `product: P`, "
         + "or release one, as in `ES -> E + P : k2`"
     )
     else => {
-      names = @right_of_arrows.map(substance => @symbols[substance].label())
+      names = @right_of_arrows.map(substance => @symbols.items[substance].label())
       fail whole_file_error(
         "the product could be {names.join(" or ")}, so add a line such as `product: {names[0]}`"
       )
