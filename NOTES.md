@@ -4,7 +4,6 @@
 - **Which rate is "the rate"?** SPEC.md doesn't say. It's the net rate at which one substance, the product, is released, for each unit of enzyme.
 - **Is a state that drains away a reason to refuse?** No. If there's only one trapped group, there's a single steady state, and every state outside that group has a share of 0.
 - **Does "terms cancel only when their symbols and powers match" forbid reducing a ratio?** It's taken to be about sums. A factor that divides both sides of a ratio exactly is still removed, so that a limit reads `k2` and not `k1 k2 / k1`.
-- **How large is "a small mechanism"?** No size is refused. The solver expands every diagram before it cancels, so sixteen states can use up the machine's memory even if the answer is short (README.md has the sizes). The alternatives are a limit with a clear message, or a solver that cancels as it goes.
 - **Should the product always have to be named?** It's inferred if just one substance stands to the right of an arrow, and the heading says which. If P is left out and an inhibitor is written as `EI <-> E + I`, that's I, with a rate of 0.
 
 ## Rules that must always hold
@@ -13,7 +12,7 @@
 3. No term is lost or made up. Terms combine or cancel only when their symbols and powers match.
 4. The rate law is the net rate at which those shares release the product.
 5. The limiting rate is what the rate law tends to as the chosen substance grows.
-6. A mechanism with no single steady state is refused, with its trapped groups shown, and any other is solved.
+6. A mechanism with no single steady state is refused, with its trapped groups shown, however large it is. Any other is solved, with one exception: it's refused if it's too large (README.md has the limit).
 7. A line that can't be understood is reported, and never skipped or guessed at.
 8. No name stands for more than one of a state, a substance and a constant.
 9. Every substance that's asked about gets its limit, or the command says why not.

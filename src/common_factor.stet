@@ -1,4 +1,5 @@
 // Finds the greatest common divisor of polynomials.
+import ./budget { Budget }
 import ./division
 import ./monomial { Symbol }
 import ./polynomial { Polynomial, common_term }
@@ -6,6 +7,10 @@ import ./shared_degree
 
 // The result's highest term is positive. At least one of the polynomials mustn't be zero.
 pub fn greatest(polynomials: [Polynomial]) -> Polynomial {
+  // The search keeps a sorted copy, and may go on to keep another, in pieces.
+  held = 2 * polynomials.sum(each => each.bytes())
+  Budget.hold(held)
+
   // Numbers and single symbols are the easy part. For the rest, the shortest go first, since the
   // factor often comes down to 1 before the long ones are reached.
   nonzero = polynomials.filter(each => not each.is_zero()).sorted_by(each => each.terms.size)
@@ -17,7 +22,8 @@ pub fn greatest(polynomials: [Polynomial]) -> Polynomial {
     factor = greatest_of_two(factor, without_common_term(other))
   }
 
-  factor.times(Polynomial.of([term]))
+  Budget.release(held)
+  factor.times(Polynomial.of_term(term))
 }
 
 // Also makes the highest term positive.
@@ -67,9 +73,13 @@ fn euclid(a: Polynomial, b: Polynomial, symbol: Symbol) -> Polynomial {
   if dividend.degree(symbol) < divisor.degree(symbol) { swap(edit dividend, edit divisor) }
 
   loop {
+    held = dividend.hold() + divisor.hold()
     content = greatest(divisor.collect(other => other == symbol).values())
     divisor = division.cancel(divisor, content)
-    if division.quotient(dividend, divisor) is not none { return without_common_term(divisor) }
+    is_factor = division.quotient(dividend, divisor) is not none
+    Budget.release(held)
+
+    if is_factor { return without_common_term(divisor) }
     dividend = scaled_remainder(dividend, divisor, symbol)
     swap(edit dividend, edit divisor)
   }

@@ -1,12 +1,16 @@
 // Long division of polynomials.
 import big { Integer }
 import sorted { SortedMap }
+import ./budget
 import ./monomial { Monomial, Values }
 import ./polynomial { Polynomial, Term }
 
 // Returns none unless `divisor` divides `dividend` with nothing left over.
 pub fn quotient(dividend: Polynomial, divisor: Polynomial) -> Polynomial? {
   leading = try divisor.terms.last()
+  var bytes = dividend.bytes()
+  budget.need_room(bytes)
+
   var remainder = SortedMap<Monomial, Integer>.new(), found = List<Term>()
   for term in dividend.terms { _ = remainder.put(term.monomial, term.coefficient) }
 
@@ -16,9 +20,13 @@ pub fn quotient(dividend: Polynomial, divisor: Polynomial) -> Polynomial? {
     for term in divisor.terms[..divisor.terms.size - 1] {
       product = term.times(next)
       edit left = remainder.get_or_insert(product.monomial, Integer.from_int(0))
+      if product.limbs() > left.magnitude.limbs.size { bytes += product.bytes() }
       left = left.sub(product.coefficient)
+      budget.need_room(bytes)
     }
 
+    bytes += next.bytes()
+    budget.need_room(bytes)
     found.push(next)
   }
 
@@ -27,8 +35,10 @@ pub fn quotient(dividend: Polynomial, divisor: Polynomial) -> Polynomial? {
 
 // Divides by a known factor, and multiplies back to be sure that nothing was lost.
 pub fn cancel(take dividend: Polynomial, factor: Polynomial) -> Polynomial {
-  claim every at: Values {
-    result.value(at) * factor.value(at) == (old dividend).value(at)
+  claim if succeeds {
+    every at: Values {
+      result.value(at) * factor.value(at) == (old dividend).value(at)
+    }
   }
 
   if factor == Polynomial.number(1) { return dividend }

@@ -3,6 +3,7 @@
 // By Cramer's rule, each unknown is proportional to a determinant. The equations are taken one at a
 // time, and each extends the determinants of the earlier ones by a row. Unlike in Gaussian
 // elimination, a large polynomial is only ever multiplied by one of the equations' small ones.
+import ./budget { Budget }
 import ./polynomial { Polynomial }
 
 // A position in the list of unknowns.
@@ -16,11 +17,29 @@ pub type Equation = Map<Unknown, Polynomial>
 // left out is zero, or of no further use.
 type Minors = Map<List<Unknown>, Polynomial>
 
+// Each entry is held against the budget for as long as it's in a Minors.
+fn bytes_of_entry(spare: [Unknown], minor: Polynomial) -> Int {
+  300 + 8 * spare.size + minor.bytes()
+}
+
+fn put(edit minors: Minors, take spare: List<Unknown>, take minor: Polynomial) {
+  Budget.hold(bytes_of_entry(spare, minor))
+  minors[spare] = minor
+}
+
+fn remove(edit minors: Minors, spare: [Unknown]) -> Polynomial {
+  minor = minors.swap_remove(spare) else return Polynomial.zero()
+  Budget.release(bytes_of_entry(spare, minor))
+  minor
+}
+
 // Returns a value for each unknown, of which there's one more than there are equations. The values
 // are all zero unless the equations are independent.
 pub fn solve(equations: [Equation]) -> List<Polynomial> {
   unknowns = List<Unknown>.filled_by(equations.size + 1, unknown => unknown)
-  var minors: Minors = Map.of_pairs([(List<Unknown>(), Polynomial.number(1))])
+  var minors: Minors = Map()
+  put(edit minors, [], Polynomial.number(1))
+
   var waiting = copy equations, seen = Set<Unknown>()
   var mentions_left = List.filled(unknowns.size, 0)
   for equation in equations {
@@ -39,6 +58,7 @@ pub fn solve(equations: [Equation]) -> List<Polynomial> {
   unseen = unknowns.filter(unknown => not seen.has(unknown))
   var values = List.filled(unknowns.size, Polynomial.zero())
   for spare, minor in take minors {
+    Budget.release(bytes_of_entry(spare, minor))
     unknown = spare.first() else unseen[0]
     values[unknown] = if unknown % 2 == 0 { minor } else { minor.negated() }
   }
@@ -75,9 +95,11 @@ fn extend(
       row = seen.size - spare.size
       column = seen.partition_point(other => other < unknown) - at
       signed = if (row + column) % 2 == 0 { coefficient } else { coefficient.negated() }
-      sum = (extended.swap_remove(still_spare) else Polynomial.zero()).plus(minor.times(signed))
-      if not sum.is_zero() { extended[still_spare] = sum }
+      sum = remove(edit extended, still_spare).plus(minor.times(signed))
+      if not sum.is_zero() { put(edit extended, still_spare, sum) }
     }
+
+    Budget.release(bytes_of_entry(earlier_spare, minor))
   }
 
   extended

@@ -2,10 +2,12 @@
 import cli
 import io
 import printf
+import ./budget
 import ./mechanism { Mechanism }
 import ./monomial { Symbol }
 import ./parse
 import ./report
+import ./steady_state
 
 // Derives an enzyme's steady rate law from its mechanism, which is written like this:
 //
@@ -20,7 +22,7 @@ data Options {
 Options is cli.Cli { file as "FILE", plentiful as "-p --plentiful SUBSTANCE" }
 
 // Each way that a run can fail holds its message.
-type Failure = refused(Text) | bad_input(Text) | output_lost(Text)
+type Failure = refused(Text) | bad_input(Text) | output_lost(Text) | too_large(Text)
 
 fn read_text(file: cli.FileOrDash?) -> Text {
   bytes = io.reader_or_stdin(file?.path()).read_all() catch e { fail Failure.bad_input("{e}") }
@@ -55,7 +57,11 @@ fn run(options: Options) {
 
   plentiful = choose_plentiful(mechanism, options.plentiful)
   derivation = report.derivation(mechanism, plentiful) catch e {
-    fail Failure.refused(report.refusal(mechanism, e.groups))
+    fail match e {
+      steady_state.NoSingleSteadyState(trapped) =>
+        Failure.refused(report.refusal(mechanism, trapped.groups))
+      budget.TooLarge(excess) => Failure.too_large("the mechanism is too large: {excess.reason}")
+    }
   }
 
   io.with_stdout(print => print(derivation)) catch e {
@@ -68,12 +74,18 @@ fn main() -> u8 {
   claim if io.with_stdout failed _ { result == 3 }
   claim if result == 0 { io.with_stdout returned _ or cli.report called }
 
+  // Nothing is printed until all of it has been derived, and each refusal has its own exit code.
+  claim before io.with_stdout { report.derivation returned _ }
+  claim if (report.derivation failed budget.TooLarge) { result == 4 }
+  claim if (report.derivation failed steady_state.NoSingleSteadyState) { result == 1 }
+
   options = cli.read<Options>("ratelaw") catch e { return cli.report(e) }
   run(options) catch failure {
     (exit_code, message) = match failure {
       :refused(message) => (1, message)
       :bad_input(message) => (2, printf.replace_control_chars(message))
       :output_lost(message) => (3, message)
+      :too_large(message) => (4, message)
     }
 
     io.print_error("ratelaw: {message}")

@@ -152,6 +152,17 @@ test "a refusal shows every state of every group" with scenarios {
   })
 }
 
+test "a mechanism that's too large is refused with 4, and nothing is printed" with scenarios {
+  // The enzyme has 4,000 ways to go from each of its three states.
+  var input = "states: E0, E1, E2\nE0 -> E0 + P : k\n"
+  for n in 0..12_000 { input.add("E{n % 3} -> E{(n + 1) % 3} : k{n}\n") }
+
+  stderr = "ratelaw: the mechanism is too large: its formulas would take too much memory\n"
+  with_tool(() => {
+    expect run_command("", input: input) == CommandResult { exit_code: 4, stderr }
+  })
+}
+
 test "a mechanism that's too large to solve still has its groups shown" with scenarios {
   names = List.filled_by(16, state => "E{state.to_radix(2, 4)}")
   var input = "states: {names.join(", ")}\nproduct: P\n"

@@ -1,4 +1,5 @@
 // An enzyme's states, and the steps between them.
+import ./budget { Budget }
 import ./monomial { Symbol, Values }
 import ./polynomial { Polynomial }
 
@@ -49,11 +50,13 @@ pub fn Mechanism.binding_substances(self) -> List<Symbol> {
 
 // Adds up each step's speed, times its `count`.
 pub fn Mechanism.flow(self, weights: [Polynomial], count: pure fn(Step) -> Int) -> Polynomial {
-  claim every at: Values {
-    result.value(at) == @steps.sum(step => count(step) * step.speed(weights, at))
+  claim if succeeds {
+    every at: Values {
+      result.value(at) == @steps.sum(step => count(step) * step.speed(weights, at))
+    }
   }
 
-  var parts = List<Polynomial>()
+  var parts = List<Polynomial>(), held = 0
   for done, step in @steps {
     invariant every at: Values {
       parts.sum(part => part.value(at))
@@ -62,8 +65,12 @@ pub fn Mechanism.flow(self, weights: [Polynomial], count: pure fn(Step) -> Int) 
 
     if count(step) == 0 { continue }
     factor = step.rate.times(Polynomial.number(count(step)))
-    parts.push(weights[step.from].times(factor))
+    part = weights[step.from].times(factor)
+    held += part.hold()
+    parts.push(part)
   }
 
-  Polynomial.sum(parts)
+  total = Polynomial.sum(parts)
+  Budget.release(held)
+  total
 }

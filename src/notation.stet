@@ -1,6 +1,7 @@
 // Writes polynomials as a textbook does, with their terms collected by concentration.
 import big { Integer }
 import unicode
+import ./budget { Budget }
 import ./mechanism { Quantity }
 import ./monomial { Monomial }
 import ./polynomial { Polynomial, Term, common_term }
@@ -12,11 +13,14 @@ pub type Formula { groups: List<List<Text>> }
 pub fn Formula.of(polynomial: Polynomial, symbols: [Quantity]) -> Formula {
   if polynomial.is_zero() { return Formula { groups: [["0"]] } }
 
+  held = 2 * polynomial.bytes()
+  Budget.hold(held)
   collected = polynomial.collect(symbol => symbols[symbol] is :concentration(_)).entry_list()
   var groups = collected
     .sorted_by(group => (group.key.factors.size, group.key.factors.reversed()))
     .map(group => group_pieces(group.value, group.key, symbols))
   groups[0][0] = without_leading_plus(groups[0][0])
+  Budget.release(held)
 
   Formula { groups }
 }
@@ -35,6 +39,9 @@ pub fn Formula.over(take self, divisor: Str) -> Formula {
 
 // Returns one line if that fits in `width`, and otherwise starts a line for each group.
 pub fn Formula.lines(self, width: Int) -> List<Text> {
+  // The text is copied twice more as it's laid out.
+  budget.need_room(2 * @groups.sum(pieces => pieces.sum(piece => piece.size)))
+
   whole = @groups.map(pieces => pieces.join(" ")).join(" ")
   if unicode.display_width(whole) <= width { return [whole] }
 
@@ -99,7 +106,7 @@ fn without_leading_plus(piece: Str) -> Text { piece.trim_prefix("+ ") }
 fn factor_words(term: Term, symbols: [Quantity]) -> List<Text> {
   words = symbol_words(term.monomial, symbols)
   magnitude = term.coefficient.abs()
-  if magnitude == Integer.from_int(1) { words } else { [magnitude.decimal()] + words }
+  if magnitude == Integer.from_int(1) { words } else { [keep(magnitude.decimal())] + words }
 }
 
 // The constants come first, and each kind is in the order in which the mechanism named them.
@@ -111,6 +118,12 @@ fn symbol_words(monomial: Monomial, symbols: [Quantity]) -> List<Text> {
       :concentration(name) => "[{name}]"
     }
 
-    if run.size == 1 { base } else { "{base}^{run.size}" }
+    keep(if run.size == 1 { base } else { "{base}^{run.size}" })
   })
+}
+
+// Counts a word against the budget. It's kept to the end, and copied as the output is put together.
+fn keep(take word: Text) -> Text {
+  Budget.hold(2 * (word.size + 1))
+  word
 }

@@ -195,7 +195,7 @@ fn Draft.add_step(edit self, from: Side, to: Side, rate: Rate) {
   @steps.push(Step {
     from: from.state,
     to: to.state,
-    rate: Polynomial.of([Term { coefficient: rate.multiplier, monomial }]),
+    rate: Polynomial.of_term(Term { coefficient: rate.multiplier, monomial }),
     bound: from.substances,
     released: to.substances,
   })

@@ -1,5 +1,6 @@
 // Exact polynomials in many symbols, with whole coefficients of any size.
 import big { Integer }
+import ./budget { Budget }
 import ./monomial { Monomial, Symbol, Values, product_of_repeats }
 
 pub data Term { coefficient: Integer, monomial: Monomial }
@@ -11,6 +12,14 @@ pub spec fn Term.power(self, symbol: Symbol) -> Int { @monomial.factors.count_of
 pub spec fn Term.value_without(self, symbol: Symbol, at: Values) -> Int {
   @coefficient.value() * @monomial.value_without(symbol, at)
 }
+
+// The 64-bit words in the coefficient.
+pub fn Term.limbs(self) -> Int { @coefficient.magnitude.limbs.size }
+
+// Roughly the memory that it takes.
+pub fn Term.bytes(self) -> Int { bytes_of_bare_term + 8 * (@limbs() + @monomial.factors.size) }
+
+const bytes_of_bare_term = 72
 
 pub fn Term.times(self, other: Term) -> Term {
   claim every at: Values { result.value(at) == @value(at) * other.value(at) }
@@ -65,15 +74,30 @@ pub spec fn multiplier_of(terms: [Term], symbol: Symbol, power: Int, at: Values)
   terms.sum(term => if term.power(symbol) == power { term.value_without(symbol, at) } else { 0 })
 }
 
+pub fn Polynomial.bytes(self) -> Int { @terms.sum(term => term.bytes()) }
+
+// Counts this against the budget while it's kept. Returns the bytes to release afterward.
+pub fn Polynomial.hold(self) -> Int {
+  bytes = @bytes()
+  Budget.hold(bytes)
+  bytes
+}
+
 // Adds up the terms.
 pub fn Polynomial.of(take terms: List<Term>) -> Polynomial {
   // Terms combine or cancel only with those whose symbols and powers match.
-  claim every monomial: Monomial {
-    total_coefficient(result.terms, monomial) == total_coefficient(old terms, monomial)
+  claim if succeeds {
+    every monomial: Monomial {
+      total_coefficient(result.terms, monomial) == total_coefficient(old terms, monomial)
+    }
   }
 
-  claim every at: Values { result.value(at) == total_value(old terms, at) }
+  claim if succeeds {
+    every at: Values { result.value(at) == total_value(old terms, at) }
+  }
 
+  // Sorting and collecting move the terms to another list.
+  budget.need_room(terms.sum(term => term.bytes() + bytes_of_bare_term))
   terms.sort_with((a, b) => a.monomial < b.monomial)
 
   var collected = List<Term>()
@@ -122,10 +146,17 @@ fn add_highest(edit terms: List<Term>, take term: Term) {
 
 pub fn Polynomial.zero() -> Polynomial { Polynomial { terms: [] } }
 
+// Unlike arithmetic, this never fails, so a mechanism of any size can be read.
+pub fn Polynomial.of_term(take term: Term) -> Polynomial {
+  claim every at: Values { result.value(at) == (old term).value(at) }
+
+  if term.coefficient.is_zero() { Polynomial.zero() } else { Polynomial { terms: [term] } }
+}
+
 pub fn Polynomial.number(n: Int) -> Polynomial {
   claim every at: Values { result.value(at) == n }
 
-  Polynomial.of([Term { coefficient: Integer.from_int(n), monomial: Monomial.one() }])
+  Polynomial.of_term(Term { coefficient: Integer.from_int(n), monomial: Monomial.one() })
 }
 
 pub fn Polynomial.power(symbol: Symbol, exponent: Size) -> Polynomial {
@@ -136,12 +167,15 @@ pub fn Polynomial.power(symbol: Symbol, exponent: Size) -> Polynomial {
     product_of_repeats(monomial.factors, symbol, at)
   }
 
-  Polynomial.of([Term { coefficient: Integer.from_int(1), monomial }])
+  Polynomial.of_term(Term { coefficient: Integer.from_int(1), monomial })
 }
 
 pub fn Polynomial.sum(parts: [Polynomial]) -> Polynomial {
-  claim every at: Values { result.value(at) == parts.sum(part => part.value(at)) }
+  claim if succeeds {
+    every at: Values { result.value(at) == parts.sum(part => part.value(at)) }
+  }
 
+  budget.need_room(parts.sum(part => part.bytes()))
   var terms = List<Term>()
   for part in parts { terms.extend(part.terms) }
 
@@ -151,8 +185,10 @@ pub fn Polynomial.sum(parts: [Polynomial]) -> Polynomial {
 pub fn Polynomial.is_zero(self) -> Bool { @terms.is_empty() }
 
 pub fn Polynomial.plus(take self, take other: Polynomial) -> Polynomial {
-  claim every at: Values {
-    result.value(at) == (old self).value(at) + (old other).value(at)
+  claim if succeeds {
+    every at: Values {
+      result.value(at) == (old self).value(at) + (old other).value(at)
+    }
   }
 
   var terms = take @terms
@@ -165,7 +201,13 @@ pub fn Polynomial.minus(take self, other: Polynomial) -> Polynomial { @plus(othe
 pub fn Polynomial.negated(self) -> Polynomial { @times(Polynomial.number(-1)) }
 
 pub fn Polynomial.times(self, other: Polynomial) -> Polynomial {
-  claim every at: Values { result.value(at) == @value(at) * other.value(at) }
+  claim if succeeds {
+    every at: Values { result.value(at) == @value(at) * other.value(at) }
+  }
+
+  // Each product has the factors and the digits of both of its terms.
+  (columns, rows) = (@terms.size, other.terms.size)
+  budget.need_room(rows * @bytes() + columns * (other.bytes() - rows * bytes_of_bare_term))
 
   var products = List<Term>()
   for row, factor in other.terms {
@@ -214,7 +256,9 @@ pub fn Polynomial.degree(self, symbol: Symbol) -> Size {
 
 // What `symbol` to this power is multiplied by.
 pub fn Polynomial.coefficient(self, symbol: Symbol, power: Size) -> Polynomial {
-  claim every at: Values { result.value(at) == multiplier_of(@terms, symbol, power, at) }
+  claim if succeeds {
+    every at: Values { result.value(at) == multiplier_of(@terms, symbol, power, at) }
+  }
 
   terms = @terms.filter(term => term.monomial.power_of(symbol) == power)
   Polynomial.of(terms.map(term => Term {

@@ -1,6 +1,7 @@
 // The rate at which an enzyme in its steady state makes its product.
 part proofs/limit
 
+import ./budget { Budget }
 import ./common_factor
 import ./division
 import ./mechanism { Mechanism }
@@ -18,15 +19,21 @@ spec fn Ratio.equals(self, top: Int, bottom: Int, at: Values) -> Bool {
 }
 
 fn lowest_terms(take numerator: Polynomial, take denominator: Polynomial) -> Ratio {
-  claim every at: Values {
-    result.equals((old numerator).value(at), (old denominator).value(at), at)
+  claim if succeeds {
+    every at: Values {
+      result.equals((old numerator).value(at), (old denominator).value(at), at)
+    }
   }
 
+  held = numerator.hold() + denominator.hold()
   factor = common_factor.greatest([numerator, denominator])
-  Ratio {
+  reduced = Ratio {
     numerator: division.cancel(numerator, factor),
     denominator: division.cancel(denominator, factor),
   }
+
+  Budget.release(held)
+  reduced
 }
 
 // How fast the product is released, less how fast it binds again.
@@ -39,8 +46,10 @@ spec fn net_release(mechanism: Mechanism, weights: [Polynomial], at: Values) -> 
 
 // The net release of the product, for each unit of enzyme.
 pub fn rate_law(mechanism: Mechanism, steady: SteadyState) -> Ratio {
-  claim every at: Values {
-    result.equals(net_release(mechanism, steady.weights, at), steady.total.value(at), at)
+  claim if succeeds {
+    every at: Values {
+      result.equals(net_release(mechanism, steady.weights, at), steady.total.value(at), at)
+    }
   }
 
   product = mechanism.product
@@ -48,6 +57,11 @@ pub fn rate_law(mechanism: Mechanism, steady: SteadyState) -> Ratio {
     step.released.count(substance => substance == product)
       - step.bound.count(substance => substance == product)
   })
+
+  prove every step in mechanism.steps {
+    step.released.count(substance => substance == product) == step.released.count_of(product)
+      and step.bound.count(substance => substance == product) == step.bound.count_of(product)
+  }
 
   prove every at: Values {
     release.value(at) == net_release(mechanism, steady.weights, at)
@@ -145,11 +159,13 @@ spec fn tends_to(law: Ratio, limit: Limit, substance: Symbol, at: Values) -> Boo
 }
 
 pub fn limit(law: Ratio, substance: Symbol) -> Limit {
-  claim is_ratio_of_highest_terms(result, law, substance)
+  claim if succeeds { is_ratio_of_highest_terms(result, law, substance) }
 
   // The law really does tend to it, at any values for which the highest terms aren't zero.
   claim every at: Values {
-    if keeps_highest_terms(law, result, substance, at) { tends_to(law, result, substance, at) }
+    if succeeds and keeps_highest_terms(law, result, substance, at) {
+      tends_to(law, result, substance, at)
+    }
   } by {
     highest_terms_give_limit(law, result, substance, at)
   }

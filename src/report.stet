@@ -13,6 +13,7 @@ const page_width = 80
 pub fn derivation(mechanism: Mechanism, plentiful: [Symbol]) -> Text {
   steady = steady_state.solve(mechanism)
   law = rate_law.rate_law(mechanism, steady)
+  _ = law.numerator.hold() + law.denominator.hold()
   limits = plentiful.map(substance => limit_section(mechanism, law, substance))
   ([law_section(mechanism, law), shares_section(mechanism, steady)] + limits).join("\n")
 }

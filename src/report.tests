@@ -1,5 +1,6 @@
 // These tests read the printed formulas back, and compare their values with the model's.
 import big { Integer }
+import ./budget { Allowance, Budget, TooLarge }
 import ./model { Fraction, Point, SampleMechanism, Substance }
 import ./parse { parse }
 import ./readback { evaluate_text }
@@ -44,6 +45,37 @@ test "the printed rate law and shares match the model" (sample: SampleMechanism,
     // Multiplying by 2 in place of dividing by D shows whether that applies to the whole share.
     doubled = value_at(point, share.cut('E').0.replace("/ D", "2"))
     expect Fraction { top: doubled, bottom: bottom.mul_int(2) }.equals(expected)
+  }
+}
+
+// Returns the derivation, or none if it doesn't fit.
+fn derivation_within(take allowance: Allowance, mechanism: Mechanism) -> Text? {
+  with Budget = edit allowance {
+    text = derivation(mechanism, mechanism.binding_substances()) catch TooLarge(_) { return none }
+    text
+  }
+}
+
+type Doublings = Int where 0 <= it <= 22
+
+test "whatever the budget, a derivation is whole or it's refused" (
+  sample: SampleMechanism,
+  doublings: Doublings,
+) {
+  mechanism = parse(sample.text())
+  allowance = Allowance { bytes: 1 << doublings }
+  whole = derivation(
+    mechanism,
+    mechanism.binding_substances(),
+  ) catch steady_state.NoSingleSteadyState(trapped) {
+    expect derivation_within(allowance, mechanism) fails steady_state.NoSingleSteadyState { groups }
+      and groups == trapped.groups
+    return
+  }
+
+  if derivation_within(allowance, mechanism) is some(text) {
+    // Nothing can be written in less memory than it takes up.
+    expect text == whole and text.size <= allowance.bytes
   }
 }
 

@@ -1,4 +1,5 @@
 // Works out how an enzyme is shared among its states, once nothing changes any more.
+import ./budget { Budget }
 import ./common_factor
 import ./division
 import ./elimination { Equation }
@@ -20,14 +21,14 @@ spec fn balances(mechanism: Mechanism, weights: [Polynomial], state: State, at: 
 }
 
 pub fn solve(mechanism: Mechanism) -> SteadyState {
-  claim fails == (trapping.trapped_groups(mechanism).size != 1)
+  claim (fails NoSingleSteadyState) == (trapping.trapped_groups(mechanism).size != 1)
   claim if fails NoSingleSteadyState { groups: shown } {
     shown == trapping.trapped_groups(mechanism)
   }
 
-  // It's never refused if there's a state that the enzyme can get to from everywhere, and never
-  // solved if there isn't.
-  claim succeeds == trapping.has_common_destination(mechanism)
+  // The groups are shown unless there's a state that the enzyme can get to from everywhere. That
+  // holds however little of the budget is left.
+  claim (fails NoSingleSteadyState) == not trapping.has_common_destination(mechanism)
 
   // The shares add up to one.
   claim if succeeds {
@@ -50,8 +51,11 @@ pub fn solve(mechanism: Mechanism) -> SteadyState {
   groups = trapping.trapped_groups(mechanism)
   [group] = groups else fail NoSingleSteadyState { groups }
 
+  // This is for the mechanism and its equations. It and the shares are kept to the end of the run.
+  Budget.hold(mechanism.steps.sum(step => 300 + 3 * step.rate.bytes()))
   weights = weights_within(mechanism, group)
   total = Polynomial.sum(weights)
+  _ = total.hold()
   if total.is_zero() or not is_balanced(mechanism, weights) {
     panic("the shares that were found aren't a steady state")
   }
@@ -61,17 +65,25 @@ pub fn solve(mechanism: Mechanism) -> SteadyState {
 
 // The states outside the trapped group drain into it, so their weights are zero.
 fn weights_within(mechanism: Mechanism, group: [State]) -> List<Polynomial> {
-  claim result.size == mechanism.states.size
+  claim if succeeds { result.size == mechanism.states.size }
 
   // The first state's equation follows from the others, since the enzyme is conserved.
   solution = elimination.solve(group[1..].map(state => balance_equation(mechanism, group, state)))
+  for weight in solution { _ = weight.hold() }
 
   // Every term of the solution has the same sign, which cancels along with the common factor.
   var factor = common_factor.greatest(solution)
   if solution[0].terms[0].coefficient.negative { factor = factor.negated() }
 
   var weights = List.filled(mechanism.states.size, Polynomial.zero())
-  for unknown, weight in take solution { weights[group[unknown]] = division.cancel(weight, factor) }
+  for unknown, weight in take solution {
+    held = weight.bytes()
+    reduced = division.cancel(weight, factor)
+    Budget.release(held)
+    _ = reduced.hold()
+    weights[group[unknown]] = reduced
+  }
+
   weights
 }
 
@@ -90,7 +102,7 @@ fn balance_equation(mechanism: Mechanism, group: [State], state: State) -> Equat
 
 // Puts the weights back into every state's balance, including those that weren't solved.
 fn is_balanced(mechanism: Mechanism, weights: [Polynomial]) -> Bool {
-  claim if result {
+  claim if succeeds and result {
     every state in 0..mechanism.states.size {
       every at: Values { balances(mechanism, weights, state, at) }
     }
