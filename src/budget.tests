@@ -3,6 +3,7 @@ import ./elimination
 import ./parse { parse }
 import ./polynomial { Polynomial }
 import ./samples { Sample, polynomial_of }
+import ./steady_state
 
 test "memory can be held up to the limit, and again once it's released" {
   with Budget = Allowance { bytes: 10 } {
@@ -13,6 +14,29 @@ test "memory can be held up to the limit, and again once it's released" {
     Budget.release(4)
     need_room(4)
   }
+}
+
+test "work can be spent up to the limit, and never comes back" {
+  with Budget = Allowance { steps: 10 } {
+    Budget.spend(4)
+    Budget.release(4)
+    Budget.spend(6)
+    expect Budget.spend(1) fails :work
+  }
+}
+
+test "a mechanism that needs little memory is still refused if it needs too much work" {
+  var text = "E0 -> E0 + P : k\n"
+  for state in 0..200 {
+    text.add("states: E{state}\nE{state} -> E{(state + 1) % 200} : 1\n")
+  }
+
+  mechanism = parse(text)
+  with Budget = Allowance { bytes: 1_000_000 } {
+    expect steady_state.solve(mechanism).total == Polynomial.number(200)
+  }
+
+  with Budget = Allowance { steps: 1_000_000 } { expect steady_state.solve(mechanism) fails :work }
 }
 
 // Otherwise a long derivation would be refused for memory that it no longer uses.

@@ -10,6 +10,7 @@ pub fn greatest(polynomials: [Polynomial]) -> Polynomial {
   // The search keeps a sorted copy, and may go on to keep another, in pieces.
   held = 2 * polynomials.sum(each => each.bytes())
   Budget.hold(held)
+  Budget.spend(held / 4)
 
   // Numbers and single symbols are the easy part. For the rest, the shortest go first, since the
   // factor often comes down to 1 before the long ones are reached.
@@ -54,6 +55,7 @@ fn greatest_of_two(a: Polynomial, b: Polynomial) -> Polynomial {
 }
 
 fn symbols_in(whole: Polynomial) -> Set<Symbol> {
+  Budget.spend(4 * whole.words())
   var symbols = Set<Symbol>()
   for term in whole.terms { symbols.extend(term.monomial.factors) }
   symbols

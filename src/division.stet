@@ -1,7 +1,7 @@
 // Long division of polynomials.
 import big { Integer }
 import sorted { SortedMap }
-import ./budget
+import ./budget { Budget }
 import ./monomial { Monomial, Values }
 import ./polynomial { Polynomial, Term }
 
@@ -10,6 +10,7 @@ pub fn quotient(dividend: Polynomial, divisor: Polynomial) -> Polynomial? {
   leading = try divisor.terms.last()
   var bytes = dividend.bytes()
   budget.need_room(bytes)
+  Budget.spend(bytes)
 
   var remainder = SortedMap<Monomial, Integer>.new(), found = List<Term>()
   for term in dividend.terms { _ = remainder.put(term.monomial, term.coefficient) }
@@ -18,6 +19,7 @@ pub fn quotient(dividend: Polynomial, divisor: Polynomial) -> Polynomial? {
     if highest.value.is_zero() { continue }
     next = try Term { coefficient: highest.value, monomial: highest.key }.over(leading)
     for term in divisor.terms[..divisor.terms.size - 1] {
+      Budget.spend(200 + 14 * (term.words() + next.words()) + term.limbs() * next.limbs() / 4)
       product = term.times(next)
       edit left = remainder.get_or_insert(product.monomial, Integer.from_int(0))
       if product.limbs() > left.magnitude.limbs.size { bytes += product.bytes() }

@@ -47,6 +47,7 @@ pub fn solve(equations: [Equation]) -> List<Polynomial> {
   }
 
   while waiting.find_min_by(equation => new_unknown_count(equation, seen)) is some(next) {
+    Budget.spend(5 * waiting.sum(later => later.size + 1))
     equation = waiting.remove(next)
     fresh = equation.keys().filter(unknown => not seen.has(unknown))
     seen.extend(fresh)
@@ -84,13 +85,19 @@ fn extend(
   var extended: Minors = Map()
   for earlier_spare, minor in take minors {
     spare = (earlier_spare + fresh).sorted()
+    finished = spare.count(unknown => mentions_left[unknown] == 0)
+    Budget.spend(50 + 3 * equation.size * spare.size)
     for unknown, coefficient in equation {
       at = spare.find(unknown) else continue
+
+      // A final determinant lacks only one unknown, and a finished one can't be added later.
+      if finished - Int(mentions_left[unknown] == 0) > 1 { continue }
+
       var still_spare = copy spare
       _ = still_spare.remove(at)
 
-      // A final determinant lacks only one unknown, and one with no mentions left can't be added.
-      if still_spare.count(other => mentions_left[other] == 0) > 1 { continue }
+      // A lookup is slower once the map no longer fits in the processor's cache.
+      Budget.spend(4 * spare.size + min(extended.size, 50_000) / 70)
 
       row = seen.size - spare.size
       column = seen.partition_point(other => other < unknown) - at

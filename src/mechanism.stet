@@ -56,6 +56,7 @@ pub fn Mechanism.flow(self, weights: [Polynomial], count: pure fn(Step) -> Int) 
     }
   }
 
+  Budget.spend(budget.scan_steps(@steps.size))
   var parts = List<Polynomial>(), held = 0
   for done, step in @steps {
     invariant every at: Values {

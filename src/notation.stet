@@ -15,6 +15,7 @@ pub fn Formula.of(polynomial: Polynomial, symbols: [Quantity]) -> Formula {
 
   held = 2 * polynomial.bytes()
   Budget.hold(held)
+  Budget.spend(1000 * polynomial.terms.size)
   collected = polynomial.collect(symbol => symbols[symbol] is :concentration(_)).entry_list()
   var groups = collected
     .sorted_by(group => (group.key.factors.size, group.key.factors.reversed()))
@@ -105,6 +106,7 @@ fn without_leading_plus(piece: Str) -> Text { piece.trim_prefix("+ ") }
 // Leaves out the sign, and a coefficient of 1.
 fn factor_words(term: Term, symbols: [Quantity]) -> List<Text> {
   words = symbol_words(term.monomial, symbols)
+  Budget.spend(term.limbs() * term.limbs() / 8)
   magnitude = term.coefficient.abs()
   if magnitude == Integer.from_int(1) { words } else { [keep(magnitude.decimal())] + words }
 }
@@ -125,5 +127,6 @@ fn symbol_words(monomial: Monomial, symbols: [Quantity]) -> List<Text> {
 // Counts a word against the budget. It's kept to the end, and copied as the output is put together.
 fn keep(take word: Text) -> Text {
   Budget.hold(2 * (word.size + 1))
+  Budget.spend(2 * word.size)
   word
 }

@@ -16,8 +16,11 @@ pub spec fn Term.value_without(self, symbol: Symbol, at: Values) -> Int {
 // The 64-bit words in the coefficient.
 pub fn Term.limbs(self) -> Int { @coefficient.magnitude.limbs.size }
 
+// Those, and a word for each factor.
+pub fn Term.words(self) -> Int { @limbs() + @monomial.factors.size }
+
 // Roughly the memory that it takes.
-pub fn Term.bytes(self) -> Int { bytes_of_bare_term + 8 * (@limbs() + @monomial.factors.size) }
+pub fn Term.bytes(self) -> Int { bytes_of_bare_term + 8 * @words() }
 
 const bytes_of_bare_term = 72
 
@@ -32,9 +35,14 @@ pub fn Term.times(self, other: Term) -> Term {
 
 // Returns none unless `divisor` divides this exactly.
 pub fn Term.over(self, divisor: Term) -> Term? {
+  Budget.spend(@bytes() + division_steps(@limbs(), divisor.limbs()))
   division = try @coefficient.div_rem_truncated(divisor.coefficient)
   if not division.remainder.is_zero() { return none }
   Term { coefficient: division.quotient, monomial: try @monomial.over(divisor.monomial) }
+}
+
+fn division_steps(dividend_limbs: Int, divisor_limbs: Int) -> Int {
+  max(dividend_limbs - divisor_limbs, 0) * divisor_limbs / 2
 }
 
 // The largest positive term that divides all of these.
@@ -43,11 +51,23 @@ pub fn common_term(terms: [Term]) -> Term {
 
   var magnitude = big.Nat.zero(), monomial = terms[0].monomial
   for term in terms {
-    magnitude = magnitude.gcd(term.coefficient.magnitude)
+    Budget.spend(term.bytes())
+    magnitude = common_divisor(magnitude, term.coefficient.magnitude)
     monomial = monomial.shared_with(term.monomial)
   }
 
   Term { coefficient: magnitude.to_integer(), monomial }
+}
+
+// Usually `so_far` divides `next`, which is far quicker to find out than a new divisor is.
+fn common_divisor(take so_far: big.Nat, next: big.Nat) -> big.Nat {
+  limbs = so_far.limbs.size
+  Budget.spend(division_steps(next.limbs.size, limbs))
+  division = next.div_rem(so_far) else return next
+  if division.remainder.is_zero() { return so_far }
+
+  Budget.spend(limbs * (150 + 3 * division.remainder.limbs.size / 2))
+  so_far.gcd(division.remainder)
 }
 
 // The terms are in ascending order of their monomials, and none is zero, so equal polynomials are
@@ -74,6 +94,8 @@ pub spec fn multiplier_of(terms: [Term], symbol: Symbol, power: Int, at: Values)
   terms.sum(term => if term.power(symbol) == power { term.value_without(symbol, at) } else { 0 })
 }
 
+pub fn Polynomial.words(self) -> Int { @terms.sum(term => term.words()) }
+
 pub fn Polynomial.bytes(self) -> Int { @terms.sum(term => term.bytes()) }
 
 // Counts this against the budget while it's kept. Returns the bytes to release afterward.
@@ -97,7 +119,10 @@ pub fn Polynomial.of(take terms: List<Term>) -> Polynomial {
   }
 
   // Sorting and collecting move the terms to another list.
-  budget.need_room(terms.sum(term => term.bytes() + bytes_of_bare_term))
+  words = terms.sum(term => term.words())
+  budget.need_room(2 * bytes_of_bare_term * terms.size + 8 * words)
+  depth = 64 - u64(terms.size).leading_zeros()  // This is how often a term is compared.
+  Budget.spend(20 + words + depth * (4 * terms.size + words / 10))
   terms.sort_with((a, b) => a.monomial < b.monomial)
 
   var collected = List<Term>()
@@ -191,6 +216,8 @@ pub fn Polynomial.plus(take self, take other: Polynomial) -> Polynomial {
     }
   }
 
+  if @is_zero() { return other }
+
   var terms = take @terms
   terms.append(take other.terms)
   Polynomial.of(terms)
@@ -207,7 +234,10 @@ pub fn Polynomial.times(self, other: Polynomial) -> Polynomial {
 
   // Each product has the factors and the digits of both of its terms.
   (columns, rows) = (@terms.size, other.terms.size)
-  budget.need_room(rows * @bytes() + columns * (other.bytes() - rows * bytes_of_bare_term))
+  words = rows * @words() + columns * other.words()
+  budget.need_room(bytes_of_bare_term * rows * columns + 8 * words)
+  limb_pairs = @terms.sum(term => term.limbs()) * other.terms.sum(term => term.limbs())
+  Budget.spend(110 * rows * columns + (words + limb_pairs) / 4)
 
   var products = List<Term>()
   for row, factor in other.terms {
@@ -233,6 +263,7 @@ pub fn Polynomial.without_factor(self, factor: Term) -> Polynomial {
 // Collects terms by their powers of the chosen symbols. Each key is a product of chosen symbols,
 // and its value is what that product is multiplied by.
 pub fn Polynomial.collect(self, is_chosen: fn(Symbol) -> Bool) -> Map<Monomial, Polynomial> {
+  Budget.spend(@bytes())
   var groups = Map<Monomial, Polynomial>()
   for powers, terms in @terms.group_by(term => term.monomial.only(is_chosen)) {
     groups[powers] = Polynomial.of(terms.map(term => Term {
@@ -260,6 +291,7 @@ pub fn Polynomial.coefficient(self, symbol: Symbol, power: Size) -> Polynomial {
     every at: Values { result.value(at) == multiplier_of(@terms, symbol, power, at) }
   }
 
+  Budget.spend(5 * budget.scan_steps(@terms.size) + @words())
   terms = @terms.filter(term => term.monomial.power_of(symbol) == power)
   Polynomial.of(terms.map(term => Term {
     ..term,

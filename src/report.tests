@@ -56,14 +56,15 @@ fn derivation_within(take allowance: Allowance, mechanism: Mechanism) -> Text? {
   }
 }
 
-type Doublings = Int where 0 <= it <= 22
+type Doublings = Int where 0 <= it <= 28
 
 test "whatever the budget, a derivation is whole or it's refused" (
   sample: SampleMechanism,
-  doublings: Doublings,
+  byte_doublings: Doublings,
+  step_doublings: Doublings,
 ) {
   mechanism = parse(sample.text())
-  allowance = Allowance { bytes: 1 << doublings }
+  allowance = Allowance { bytes: 1 << byte_doublings, steps: 1 << step_doublings }
   whole = derivation(
     mechanism,
     mechanism.binding_substances(),
@@ -74,8 +75,8 @@ test "whatever the budget, a derivation is whole or it's refused" (
   }
 
   if derivation_within(allowance, mechanism) is some(text) {
-    // Nothing can be written in less memory than it takes up.
-    expect text == whole and text.size <= allowance.bytes
+    // Neither the memory nor the work can be less than it takes to write the text.
+    expect text == whole and text.size <= min(allowance.bytes, allowance.steps)
   }
 }
 

@@ -5,6 +5,7 @@
 // Unlucky numbers can only make the bound too high, which costs time and can't change an answer.
 import big { Integer }
 import random
+import ./budget { Budget }
 import ./monomial { Symbol }
 import ./polynomial { Polynomial }
 
@@ -29,6 +30,7 @@ pub fn upper_bound(a: Polynomial, b: Polynomial, symbol: Symbol) -> Int {
 }
 
 fn image(polynomial: Polynomial, kept: Symbol) -> Image {
+  Budget.spend(3 * polynomial.bytes())
   var coefficients = List<Residue>.filled(polynomial.degree(kept) + 1, 0)
   for term in polynomial.terms {
     var value = residue_of(term.coefficient)
@@ -58,6 +60,7 @@ fn residue_of(number: Integer) -> Residue {
 // Leaves a multiple of the remainder of `dividend` by `divisor`.
 fn reduce(edit dividend: Image, divisor: Image) {
   while dividend.size >= divisor.size {
+    Budget.spend(3 * dividend.size / 2)
     shift = dividend.size - divisor.size
     top = dividend[dividend.size - 1]
     for power, edit coefficient in dividend {

@@ -90,6 +90,7 @@ fn weights_within(mechanism: Mechanism, group: [State]) -> List<Polynomial> {
 // What enters `state`, minus what leaves it. The unknowns are the weights of the group's states.
 fn balance_equation(mechanism: Mechanism, group: [State], state: State) -> Equation {
   crossing = mechanism.steps.filter(step => (step.to == state) != (step.from == state))
+  Budget.spend(2 * mechanism.steps.size + 3 * group.size * (crossing.size + 1))
   var equation: Equation = Map()
   for unknown, source in group {
     outflow = Polynomial.sum(crossing.filter(step => step.from == source).map(step => step.rate))
