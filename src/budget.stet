@@ -23,6 +23,7 @@ pub port Budget {
 
   // A step is about a nanosecond's work. Each caller's figures were fitted to timed runs.
   spend(steps: Int) fails TooLarge
+  refund(steps: Int)
 }
 
 // What's left of the budget.
@@ -40,6 +41,8 @@ pub Allowance is Budget {
     if steps > @steps { fail TooLarge.work }
     @steps -= steps
   }
+
+  fn refund(edit self, steps: Int) { @steps += steps }
 }
 
 default Budget = Allowance {}

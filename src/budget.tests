@@ -16,7 +16,7 @@ test "memory can be held up to the limit, and again once it's released" {
   }
 }
 
-test "work can be spent up to the limit, and never comes back" {
+test "work can be spent up to the limit, and releasing memory doesn't bring it back" {
   with Budget = Allowance { steps: 10 } {
     Budget.spend(4)
     Budget.release(4)

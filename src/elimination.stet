@@ -86,9 +86,10 @@ fn extend(
   for earlier_spare, minor in take minors {
     spare = (earlier_spare + fresh).sorted()
     finished = spare.count(unknown => mentions_left[unknown] == 0)
-    Budget.spend(50 + 3 * equation.size * spare.size)
+    Budget.spend(50 + 5 * spare.size + 15 * equation.size)
     for unknown, coefficient in equation {
-      at = spare.find(unknown) else continue
+      at = spare.partition_point(other => other < unknown)
+      if spare.get(at) != unknown { continue }
 
       // A final determinant lacks only one unknown, and a finished one can't be added later.
       if finished - Int(mentions_left[unknown] == 0) > 1 { continue }
@@ -97,7 +98,7 @@ fn extend(
       _ = still_spare.remove(at)
 
       // A lookup is slower once the map no longer fits in the processor's cache.
-      Budget.spend(4 * spare.size + min(extended.size, 50_000) / 70)
+      Budget.spend(2 * spare.size + min(extended.size, 50_000) / 80)
 
       row = seen.size - spare.size
       column = seen.partition_point(other => other < unknown) - at

@@ -42,7 +42,7 @@ pub fn Term.over(self, divisor: Term) -> Term? {
 }
 
 fn division_steps(dividend_limbs: Int, divisor_limbs: Int) -> Int {
-  max(dividend_limbs - divisor_limbs, 0) * divisor_limbs / 2
+  max(dividend_limbs - divisor_limbs, 0) * divisor_limbs / 6
 }
 
 // The largest positive term that divides all of these.
@@ -66,8 +66,12 @@ fn common_divisor(take so_far: big.Nat, next: big.Nat) -> big.Nat {
   division = next.div_rem(so_far) else return next
   if division.remainder.is_zero() { return so_far }
 
-  Budget.spend(limbs * (150 + 3 * division.remainder.limbs.size / 2))
-  so_far.gcd(division.remainder)
+  // The work is done a limb at a time, and ends early if the divisor is long.
+  steps_per_limb = 150 + 3 * limbs / 2
+  Budget.spend(steps_per_limb * division.remainder.limbs.size)
+  divisor = so_far.gcd(division.remainder)
+  Budget.refund(steps_per_limb * (divisor.limbs.size - 1))
+  divisor
 }
 
 // The terms are in ascending order of their monomials, and none is zero, so equal polynomials are
