@@ -23,7 +23,7 @@ pub port Budget {
 
   // A step is about a nanosecond's work. Each caller's figures were fitted to timed runs.
   spend(steps: Int) fails TooLarge
-  refund(steps: Int)
+  refund(steps: Int)  // This is for work that ended sooner than it might have.
 }
 
 // What's left of the budget.

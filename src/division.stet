@@ -8,6 +8,8 @@ import ./polynomial { Polynomial, Term }
 // Returns none unless `divisor` divides `dividend` with nothing left over.
 pub fn quotient(dividend: Polynomial, divisor: Polynomial) -> Polynomial? {
   leading = try divisor.terms.last()
+
+  // The remainder and the quotient can grow far past the dividend, if the division isn't exact.
   var bytes = dividend.bytes()
   budget.need_room(bytes)
   Budget.spend(bytes)

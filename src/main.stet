@@ -76,8 +76,8 @@ fn main() -> u8 {
 
   // Nothing is printed until all of it has been derived, and each refusal has its own exit code.
   claim before io.with_stdout { report.derivation returned _ }
-  claim if (report.derivation failed budget.TooLarge) { result == 4 }
-  claim if (report.derivation failed steady_state.NoSingleSteadyState) { result == 1 }
+  claim if report.derivation failed budget.TooLarge(_) { result == 4 }
+  claim if report.derivation failed steady_state.NoSingleSteadyState(_) { result == 1 }
 
   options = cli.read<Options>("ratelaw") catch e { return cli.report(e) }
   run(options) catch failure {

@@ -6,11 +6,15 @@ import ./notation { Formula }
 import ./polynomial { Polynomial }
 import ./rate_law { Ratio }
 import ./steady_state { SteadyState }
+import ./trapping
 
 const page_width = 80
 
 // Ends with a limiting rate for each substance in `plentiful`.
 pub fn derivation(mechanism: Mechanism, plentiful: [Symbol]) -> Text {
+  // The groups come first, so a mechanism is never called too large in place of showing them.
+  claim (fails steady_state.NoSingleSteadyState) == not trapping.has_common_destination(mechanism)
+
   steady = steady_state.solve(mechanism)
   law = rate_law.rate_law(mechanism, steady)
   _ = law.numerator.hold() + law.denominator.hold()
