@@ -1,10 +1,8 @@
 # Notes
 
 ## Open questions
-- **Which rate is "the rate"?** SPEC.md doesn't say. It's the net rate at which one substance, the product, is released, for each unit of enzyme.
-- **Is a state that drains away a reason to refuse?** No. If there's only one trapped group, there's a single steady state, and every state outside that group has a share of 0.
-- **Does "terms cancel only when their symbols and powers match" forbid reducing a ratio?** It's taken to be about sums. A factor that divides both sides of a ratio exactly is still removed, so that a limit reads `k2` and not `k1 k2 / k1`.
-- **Should the product always have to be named?** It's inferred if just one substance stands to the right of an arrow, and the heading says which. If P is left out and an inhibitor is written as `EI <-> E + I`, that's I, with a rate of 0.
+- **What if a mechanism needs under 500 MB, but more than two minutes?** The owner asks both that it's solved and that every run ends in about two minutes. The limit on time wins, so it's refused as too large. Work is counted and not timed, so that refusal comes after anything from one minute to two. Some mechanisms of a dozen states that share two or three constants are like this, since canceling their law is slow.
+- **What if the input itself is too large for 2 GB?** That takes more than a million states or so. Trapped groups have to be shown at any size, and only the whole input tells whether there are several, so it's read anyway. Reading a number with millions of digits isn't limited either.
 
 ## Rules that must always hold
 1. The shares add up to exactly one, whatever the constants and concentrations are.
@@ -16,12 +14,17 @@
 7. A line that can't be understood is reported, and never skipped or guessed at.
 8. No name stands for more than one of a state, a substance and a constant.
 9. Every substance that's asked about gets its limit, or the command says why not.
+10. A mechanism is either derived in full or refused with its reason. No formula is ever cut short to fit.
+11. Whether a mechanism is too large depends on the input alone, and never on the clock or the machine.
 
 ## Other rules
+- The rate is the net release of one substance, the product, for each unit of enzyme.
+- If no line names the product, it's the one substance that stands to the right of an arrow, even if that's an inhibitor, as in `EI <-> E + I`. The heading names it.
+- A state that drains away has a share of 0. If there's only one trapped group, there's a single steady state.
 - Every constant and concentration is taken to be above zero, so every step that's written can happen.
 - A state with no steps to or from another is a trapped group of its own.
 - Two steps between the same states both count, even if they're written alike. A step may also lead from a state to itself.
-- The rate law and each limit are in lowest terms. The shares keep one denominator, and lose only the factors that they all have.
+- An exact common factor of a ratio is canceled, so the rate law and each limit are in lowest terms. The shares keep one denominator, and lose only the factors that they all have.
 - That denominator is called D, with primes added if a state or a constant has that name.
 - If the rate grows without bound, the output says so, and gives what it grows as. At values that make that formula zero, the rate grows more slowly, or not at all. A negative rate means that the product is being used up.
 - Lines may come in any order, and there may be several `states:` lines. Only the first mistake found is reported.

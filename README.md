@@ -35,7 +35,7 @@ A mechanism with no single steady state is refused. `tmp/main examples/two-traps
       group 1: EI
       group 2: X, Y
 
-The exit code is 1 for such a mechanism, 2 for a mistake in the input or the options, and 3 if the derivation couldn't be written. If a pipe's reader goes away, as `head` does, the command ends quietly with 141.
+The exit code is 1 for such a mechanism, 2 for a mistake in the input or the options, 3 if the derivation couldn't be written, and 4 if the mechanism is too large. If a pipe's reader goes away, as `head` does, the command ends quietly with 141.
 
 ## Writing a mechanism
 
@@ -52,18 +52,34 @@ Each side of a step has exactly one state. A name that's used twice is the same 
 
 A sum of constants is written as two steps, one for each term. In a constant's name, all that may stand before a sign is one letter and any `_` or `'` after it, and a digit has to follow. So `k-1`, `k+2`, `k_-1`, `k'-1` and `k-1a` are names, while `ka+2`, `ka+2kb` and `kcat-1` are mistakes. Note that `k+2*a` is `k+2` times `a`, and not a sum.
 
-There's no limit on size, but formulas grow quickly. Seven states that all lead to each other give 117,649 terms in about a second. Sixteen states, in a grid or as four different binding sites, take about a minute and up to 7 GB of memory. If each of the four sites also makes the product, with constants of its own, the command needs more than 24 GB, although the answer is short. Three such sites take under a second.
+## The limit on size
+
+Formulas grow quickly: seven states that all lead to each other give 117,649 terms. So the command counts the memory and the work that a derivation takes, and allows **1 GB and 90 billion steps** by that count. With names of ordinary length, that keeps a real run under 2 GB and within about two minutes, on a computer that does a step in about a nanosecond. Past either limit, it prints nothing on standard output, says that the mechanism is too large, and exits with 4.
+
+The count depends on the input alone, so a mechanism gets the same answer on every machine. It includes the limiting rates, so asking for fewer can help. What counts is the working, which can be far longer than the answer.
+
+| Mechanism | Solved | Too large |
+|-|-|-|
+| States that all lead to each other, each step with its own constant | 7 states | 8 |
+| Different sites that each make the product | 3 sites (8 states) | 4 |
+| Identical sites, with a state for each way to fill them | 4 sites (16 states) | 5 |
+| Identical sites, with a state for each number filled, as in examples/two-sites.txt | 250 sites | 300 |
+| A ring of reversible steps, each with its own constants | 200 states | 250 |
+
+A mechanism with no single steady state has its groups shown however large it is. So reading a mechanism and finding its groups aren't limited. For a million states, they take a few seconds and up to about 1.3 GB.
 
 ## How sure it is
 
-Proved, for any run that doesn't stop at one of the checks below:
+Proved, for any run that doesn't stop at one of the checks below. What's said of formulas holds whenever they aren't refused as too large:
 - **Reading.** No line is skipped, unless it has only spaces or a comment. A line is what ends with LF or CR LF. Given the names and numbers on each line, the mechanism has exactly the states and steps that were written, and the product if a line names it. Each molecule and each constant counts as often as it's written. No name stands for more than one of a state, a substance and a constant.
 - **Arithmetic.** Sums and products of polynomials are exact. Terms combine or cancel only when their symbols and powers match, and those that match always combine.
 - **The shares** add up to one, as an identity.
 - **The rate law** equals the net release of the product at those shares, wherever their denominator isn't zero.
 - **A limit** is the ratio of the law's highest terms in that substance, or zero if the denominator has the higher power. With enough of the substance, the law stays as near to a finite limit as you ask. If there's said to be none, the law's size passes any bound, and its ratio to what it grows as tends to one. This covers whole-number values at which the denominator's highest term isn't zero, nor the numerator's if the rate has no limit.
 - **Trapped groups.** No step leaves a group, and each of its states leads to all the others, so it can't be split. Every state leads to some group, so none is missed, and no two groups overlap.
-- **Refusal.** A mechanism is refused exactly when there's no state that all of its states lead to, and the refusal holds its trapped groups. That this is the same as having no single steady state is a textbook result, which is tested here but not proved.
+- **Refusal.** A mechanism is refused for its trapped groups exactly when there's no state that all of its states lead to, however large it is. The refusal holds those groups, and the exit code is 1. That this is the same as having no single steady state is a textbook result, which is tested here but not proved.
+- **All or nothing.** The derivation isn't printed until all of it has been worked out. If that fails because it's too large, the exit code is 4.
+- **Chosen substances.** Each name that `--plentiful` gives is among those chosen for a limit, unless one of them isn't a substance, which stops the run.
 - **Lost output.** If writing the derivation fails, the exit code is 3. A closed pipe ends the command before that, with 141.
 
 The proofs start once a line has been split into its names and numbers, and stop before a formula or a group is turned into text. They rely on the claims of Stet's own libraries, such as its big numbers and its graph search.
@@ -73,7 +89,9 @@ Checked on every run, with that proved arithmetic. If a check fails, the program
 - A factor that's canceled from a ratio multiplies back to what it was taken from. The proofs about the rate law and its limits rely on this check.
 
 Only tested:
-- Splitting a line into names and numbers, that any other kind of line break inside a line is refused, that a valid mechanism is accepted, and choosing the product if no line names it.
+- Splitting a line into names and numbers, where a sign may stand in a name, that any other kind of line break inside a line is refused, that a valid mechanism is accepted, and choosing the product if no line names it.
 - Writing the formulas and the groups, and passing each result on to be printed. Tests read the printed law, shares and limits back, and compare their values with a separate model that uses King and Altman's diagrams. They draw mechanisms of one to six states, with reversible lines, up to three molecules on a side and up to three constants in a rate.
+- That the chosen substances' limits are printed once each, in order.
+- That the counts of memory and work are near the real ones, and so that a run keeps to 2 GB and two minutes, and that a small mechanism isn't called too large. test/too_large.sh tries a few mechanisms, and slow/growth.sh grows each of a dozen kinds until it's refused. A test also draws budgets, and finds that the derivation is either whole or refused.
 - That no share is negative, that the shares lose their common factors, and that the rate law and its limits are in lowest terms.
 - That the solver always finds an answer that passes the checks.
