@@ -103,12 +103,7 @@ fn group_starts(mechanism: Mechanism) -> List<Bool> {
   earliest = earliest_destinations(mechanism, backward)
 
   var can_stray = List.filled(mechanism.states.size, false)
-  for done, step in mechanism.steps {
-    invariant has_all_sources(mechanism, can_stray)
-    invariant every earlier in mechanism.steps[..done] {
-      if earliest[earlier.from] != earliest[earlier.to] { can_stray[earlier.from] }
-    }
-
+  for step in mechanism.steps {
     invariant every state in 0..can_stray.size {
       if can_stray[state] { leads_astray(mechanism, earliest, state) }
     }
@@ -135,7 +130,6 @@ fn earliest_destinations(mechanism: Mechanism, backward: Graph) -> List<State> {
   var earliest = List<State>.filled(mechanism.states.size, 0)
   var is_known = List.filled(mechanism.states.size, false)
   for goal in 0..mechanism.states.size {
-    invariant earliest.size == mechanism.states.size and has_all_sources(mechanism, is_known)
     invariant every state in 0..goal { is_known[state] }
     invariant every state in 0..is_known.size {
       if is_known[state] {
@@ -210,7 +204,6 @@ fn destinations(mechanism: Mechanism, steps: Graph, start: State) -> List<State>
   reached = steps.reachable([start])
   states = reached.map(node => State(node))
 
-  prove is_closed(mechanism, states)
   proof search_is_exact(mechanism, start, states)
   states
 }

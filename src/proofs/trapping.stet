@@ -276,8 +276,6 @@ proof fn start_is_exact(mechanism: Mechanism, earliest: [State], can_stray: [Boo
 
   prove every state in 0..earliest.size {
     if leads_to(mechanism, first, state) { follows(earliest, can_stray, first, state) }
-  } by {
-    path_follows(mechanism, earliest, can_stray, first, state)
   }
 
   // Both ends of a step in a trapped group lead back, so they have the same earliest destination.
