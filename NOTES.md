@@ -2,6 +2,7 @@
 
 ## Open questions
 - **What if a mechanism needs under 500 MB, but more than two minutes?** The owner asks both that it's solved and that every run ends in about two minutes. The limit on time wins, so it's refused as too large. Work is counted and not timed, so that refusal comes after anything from one minute to two. Some mechanisms of a dozen states that share two or three constants are like this, since canceling their law is slow.
+- **Do multipliers with tens of thousands of digits matter?** Work on them is counted at its worst, since how soon a common divisor is found can't be told beforehand. So a ring of eight states with patterned 90,000-digit multipliers is refused, although it would take only 300 MB and 20 seconds.
 - **What if the input itself is too large for 2 GB?** That takes more than a million states or so. Trapped groups have to be shown at any size, and only the whole input tells whether there are several, so it's read anyway. Reading a number with millions of digits isn't limited either.
 
 ## Rules that must always hold
