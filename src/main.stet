@@ -1,4 +1,4 @@
-// ratelaw [FILE] [--plentiful SUBSTANCE]...
+// ratelaw [FILE] [--plentiful SUBSTANCE]... [--without SUBSTANCE]...
 import cli
 import io
 import printf
@@ -17,9 +17,12 @@ import ./steady_state
 data Options {
   file: cli.FileOrDash?,  // the mechanism (standard input if it's left out)
   plentiful: List<Text>,  // give a limiting rate for each one named, not for each that binds
+  without: List<Text>,    // set its concentration to zero, as a product's is at first
 }
 
-Options is cli.Cli { file as "FILE", plentiful as "-p --plentiful SUBSTANCE" }
+Options is cli.Cli {
+  file as "FILE", plentiful as "-p --plentiful SUBSTANCE", without as "--without SUBSTANCE"
+}
 
 // Each way that a run can fail holds its message.
 type Failure = refused(Text) | bad_input(Text) | output_lost(Text) | too_large(Text)
@@ -29,7 +32,7 @@ fn read_text(file: cli.FileOrDash?) -> Text {
   bytes.into_text() else fail Failure.bad_input("the mechanism isn't UTF-8 text")
 }
 
-fn choose_plentiful(mechanism: Mechanism, names: [Text]) -> List<Symbol> {
+fn choose_substances(mechanism: Mechanism, option: Str, names: [Text]) -> List<Symbol> {
   // No name is dropped: each is chosen, or else there's a message.
   claim fails == names.any(name => not mechanism.symbols.has(:concentration(name)))
   claim if succeeds {
@@ -38,24 +41,35 @@ fn choose_plentiful(mechanism: Mechanism, names: [Text]) -> List<Symbol> {
     }
   }
 
-  if names.is_empty() { return mechanism.binding_substances() }
-
   var chosen = List<Symbol>()
   for name in names {
     substance = mechanism.substance_named(name)
-      else fail Failure.bad_input("--plentiful: {name} isn't a substance in any step")
+      else fail Failure.bad_input("{option}: {name} isn't a substance in any step")
     chosen.push_unique(substance)
   }
 
   chosen
 }
 
+fn check_present(option: Str, names: [Text], absent: [Text]) {
+  claim fails == names.any(name => absent.has(name))
+
+  missing = Set.of(absent)
+  if names.first_where(name => missing.has(name)) is some(name) {
+    fail Failure.bad_input("{option}: {name} is also left out with --without")
+  }
+}
+
 fn run(options: Options) {
-  mechanism = parse.parse(read_text(options.file)) catch parse.ParseError(e) {
+  var mechanism = parse.parse(read_text(options.file)) catch parse.ParseError(e) {
     fail Failure.bad_input(e.text())
   }
 
-  plentiful = choose_plentiful(mechanism, options.plentiful)
+  absent = choose_substances(mechanism, "--without", options.without)
+  plentiful = choose_substances(mechanism, "--plentiful", options.plentiful)
+  check_present("--plentiful", options.plentiful, options.without)
+
+  mechanism.leave_out(absent)
   derivation = report.derivation(mechanism, plentiful) catch e {
     fail match e {
       steady_state.NoSingleSteadyState(trapped) =>

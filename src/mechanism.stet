@@ -34,7 +34,20 @@ pub data Mechanism {
   states: List<Text>,
   symbols: List<Quantity>,  // These are in the order in which they were first written.
   steps: List<Step>,
-  product: Symbol,  // The substance whose release is the enzyme's rate.
+  product: Symbol,            // The substance whose release is the enzyme's rate.
+  absent: List<Symbol> = [],  // The substances whose concentration has been set to zero.
+}
+
+// Sets these concentrations to zero, so that no step that binds one can happen. Like reading, this
+// is outside the budget, since the trapped groups depend on it.
+pub fn Mechanism.leave_out(edit self, substances: [Symbol]) {
+  claim @steps
+    == (old @steps).filter(step => not step.bound.any(substance => substances.has(substance)))
+  claim self == Mechanism { ..old self, steps: @steps, absent: old @absent + substances }
+
+  missing = Set.of(substances)
+  @steps.retain(step => not step.bound.any(substance => missing.has(substance)))
+  @absent.extend(substances)
 }
 
 pub fn Mechanism.substance_named(self, name: Str) -> Symbol? { @symbols.find(:concentration(name)) }

@@ -99,11 +99,13 @@ pub fn Point.value_of(self, name: Str) -> Integer {
 // One direction of a line, at some point. `gain` is how many molecules of p it makes.
 type Move { from: Int, to: Int, speed: Integer, gain: Int }
 
-fn SampleMechanism.moves(self, point: Point) -> List<Move> {
+fn SampleMechanism.moves(self, point: Point, absent: [Substance]) -> List<Move> {
   var moves = List<Move>()
   for line in @lines() {
-    moves.push(@move(line.left, line.right, line.forward, point))
-    if line.backward is some(backward) { moves.push(@move(line.right, line.left, backward, point)) }
+    moves.push(@move(line.left, line.right, line.forward, point, absent))
+    if line.backward is some(backward) {
+      moves.push(@move(line.right, line.left, backward, point, absent))
+    }
   }
 
   moves
@@ -115,10 +117,19 @@ fn SampleMechanism.move(
   to: SampleSide,
   constant: SampleRate,
   point: Point,
+  absent: [Substance],
 ) -> Move {
   var speed = Integer.from_int(constant.multiplier)
   for factor in constant.constants { speed = speed.mul(point.value_of(factor.name)) }
-  for substance in from.substances { speed = speed.mul(point.value_of(substance.name)) }
+  for substance in from.substances {
+    amount = if absent.has(substance) {
+      Integer.from_int(0)
+    } else {
+      point.value_of(substance.name)
+    }
+
+    speed = speed.mul(amount)
+  }
 
   gain = to.substances.count(each => each == :p) - from.substances.count(each => each == :p)
   Move { from: @state_of(from), to: @state_of(to), speed, gain }
@@ -132,9 +143,10 @@ pub fn Fraction.equals(self, other: Fraction) -> Bool {
     and @top.mul(other.bottom) == other.top.mul(@bottom)
 }
 
-// Returns each state's share, or none if there's no single steady state.
-pub fn shares(sample: SampleMechanism, point: Point) -> List<Fraction>? {
-  moves = sample.moves(point)
+// Returns each state's share, or none if there's no single steady state. The concentration of each
+// `absent` substance is zero.
+pub fn shares(sample: SampleMechanism, point: Point, absent: [Substance] = []) -> List<Fraction>? {
+  moves = sample.moves(point, absent)
   weights =
     List.filled_by(sample.state_count, root => diagrams(moves, sample.state_count, root, []))
   var total = Integer.from_int(0)
@@ -169,10 +181,10 @@ fn end_of(next: [Int], start: Int) -> Int {
 }
 
 // The net release of p, for each unit of enzyme.
-pub fn rate(sample: SampleMechanism, point: Point) -> Fraction? {
-  amounts = try shares(sample, point)
+pub fn rate(sample: SampleMechanism, point: Point, absent: [Substance] = []) -> Fraction? {
+  amounts = try shares(sample, point, absent)
   var top = Integer.from_int(0)
-  for move in sample.moves(point) {
+  for move in sample.moves(point, absent) {
     top = top.add(move.speed.mul(amounts[move.from].top).mul_int(move.gain))
   }
 

@@ -10,7 +10,8 @@ import ./trapping
 
 const page_width = 80
 
-// Ends with a limiting rate for each substance in `plentiful`.
+// Ends with a limiting rate for each substance in `plentiful`, or if that's empty, for each that
+// binds.
 pub fn derivation(mechanism: Mechanism, plentiful: [Symbol]) -> Text {
   // The groups come first, so a mechanism is never called too large in place of showing them.
   claim (fails steady_state.NoSingleSteadyState) == not trapping.has_common_destination(mechanism)
@@ -18,8 +19,12 @@ pub fn derivation(mechanism: Mechanism, plentiful: [Symbol]) -> Text {
   steady = steady_state.solve(mechanism)
   law = rate_law.rate_law(mechanism, steady)
   _ = law.numerator.hold() + law.denominator.hold()
-  limits = plentiful.map(substance => limit_section(mechanism, law, substance))
-  ([law_section(mechanism, law), shares_section(mechanism, steady)] + limits).join("\n")
+  growing = if plentiful.is_empty() { mechanism.binding_substances() } else { copy plentiful }
+  limits = growing.map(substance => limit_section(mechanism, law, substance))
+
+  var sections = [law_section(mechanism, law), shares_section(mechanism, steady)] + limits
+  if not mechanism.absent.is_empty() { sections.insert(0, absent_section(mechanism)) }
+  sections.join("\n")
 }
 
 pub fn refusal(mechanism: Mechanism, groups: [List<State>]) -> Text {
@@ -29,6 +34,11 @@ pub fn refusal(mechanism: Mechanism, groups: [List<State>]) -> Text {
   }
 
   text
+}
+
+fn absent_section(mechanism: Mechanism) -> Text {
+  zeros = mechanism.absent.map(substance => "[{mechanism.symbols[substance].label()}] = 0")
+  "With {zeros.join(", ")}\n"
 }
 
 fn law_section(mechanism: Mechanism, law: Ratio) -> Text {

@@ -37,7 +37,10 @@ test "the printed rate law and shares match the model" (sample: SampleMechanism,
 
   [_, law, _, shares, total, ..] = paragraphs(sample.text(), "s") else panic("too few paragraphs")
   expect model.rate(sample, point) is some(rate) and read_fraction(law, point).equals(rate)
+  expect_shares(shares, total, expected_shares, point)
+}
 
+fn expect_shares(shares: Str, total: Str, expected_shares: [Fraction], point: Point) {
   bottom = value_at(point, total.replace("D  =", ""))
   for state, expected in expected_shares {
     share = shares.cut_text("E{state} = ").1 else panic("a state is missing")
@@ -46,6 +49,29 @@ test "the printed rate law and shares match the model" (sample: SampleMechanism,
     doubled = value_at(point, share.cut('E').0.replace("/ D", "2"))
     expect Fraction { top: doubled, bottom: bottom.mul_int(2) }.equals(expected)
   }
+}
+
+test "without some substances, the law and shares match the model's with none of them" (
+  sample: SampleMechanism,
+  point: Point,
+  first: Substance,
+  second: Substance,
+) {
+  absent = Set.of([first, second]).keys()
+  var mechanism = parse(sample.text())
+  mechanism.leave_out(absent.filter_map(substance => mechanism.substance_named(substance.name)))
+  expected_shares = model.shares(sample, point, absent) else {
+    expect derivation(mechanism, []) fails steady_state.NoSingleSteadyState { .. }
+    return
+  }
+
+  from_law = derivation(mechanism, []).cut_text("Rate law").1 else panic("there's no law")
+  expect absent.all(substance => not from_law.contains("[{substance.name}]"))
+
+  [_, law, _, shares, total, ..] =
+    from_law.split_text("\n\n").map(paragraph => copy paragraph) else panic("too few paragraphs")
+  expect model.rate(sample, point, absent) is some(rate) and read_fraction(law, point).equals(rate)
+  expect_shares(shares, total, expected_shares, point)
 }
 
 // Returns the derivation, or none if it doesn't fit.
