@@ -18,7 +18,7 @@ spec fn Ratio.equals(self, top: Int, bottom: Int, at: Values) -> Bool {
       and @numerator.value(at) * bottom == top * @denominator.value(at))
 }
 
-fn lowest_terms(take numerator: Polynomial, take denominator: Polynomial) -> Ratio {
+pub fn lowest_terms(take numerator: Polynomial, take denominator: Polynomial) -> Ratio {
   claim if succeeds {
     every at: Values {
       result.equals((old numerator).value(at), (old denominator).value(at), at)
