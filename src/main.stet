@@ -1,4 +1,4 @@
-// ratelaw [FILE] [--plentiful SUBSTANCE]... [--without SUBSTANCE]...
+// ratelaw [FILE] [--plentiful SUBSTANCE]... [--without SUBSTANCE]... [--vary SUBSTANCE]...
 import cli
 import io
 import printf
@@ -18,10 +18,14 @@ data Options {
   file: cli.FileOrDash?,  // the mechanism (standard input if it's left out)
   plentiful: List<Text>,  // give a limiting rate for each one named, not for each that binds
   without: List<Text>,    // set its concentration to zero, as a product's is at first
+  vary: List<Text>,       // give kcat and Km for it
 }
 
 Options is cli.Cli {
-  file as "FILE", plentiful as "-p --plentiful SUBSTANCE", without as "--without SUBSTANCE"
+  file as "FILE",
+  plentiful as "-p --plentiful SUBSTANCE",
+  without as "--without SUBSTANCE",
+  vary as "--vary SUBSTANCE"
 }
 
 // Each way that a run can fail holds its message.
@@ -67,10 +71,12 @@ fn run(options: Options) {
 
   absent = choose_substances(mechanism, "--without", options.without)
   plentiful = choose_substances(mechanism, "--plentiful", options.plentiful)
+  varied = choose_substances(mechanism, "--vary", options.vary)
   check_present("--plentiful", options.plentiful, options.without)
+  check_present("--vary", options.vary, options.without)
 
   mechanism.leave_out(absent)
-  derivation = report.derivation(mechanism, plentiful) catch e {
+  derivation = report.derivation(mechanism, plentiful, varied) catch e {
     fail match e {
       steady_state.NoSingleSteadyState(trapped) =>
         Failure.refused(report.refusal(mechanism, trapped.groups))

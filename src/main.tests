@@ -188,6 +188,111 @@ test "only a substance can be left out, and then it can't be plentiful" with sce
   })
 }
 
+test "a rate that runs both ways has no kcat or Km, and there's advice" with scenarios {
+  stdout = """
+    Rate law (v is the net release of P, and [E]t is the total enzyme)
+
+               k1 k2 [S] - k-1 k-2 [P]
+      v/[E]t = -----------------------------
+               (k-1 + k2) + k1 [S] + k-2 [P]
+
+    Share of the enzyme in each state
+
+      E  = (k-1 + k2) / D
+      ES = (k1 [S] + k-2 [P]) / D
+
+      D  = (k-1 + k2) + k1 [S] + k-2 [P]
+
+    Limiting rate when S is plentiful
+
+      v/[E]t -> k2
+
+    Limiting rate when P is plentiful
+
+      v/[E]t -> - k-1
+
+    Kinetic constants for S
+
+      There are none, since the rate isn't kcat [S] / (Km + [S]).
+      For an initial rate, leave out a product with --without.
+
+    """
+  with_tool(() => {
+    expect run_command("--vary S", input: reversible) == CommandResult { stdout }
+  })
+}
+
+test "kcat is negative for the backward reaction" with scenarios {
+  stdout = """
+    With [S] = 0
+
+    Rate law (v is the net release of P, and [E]t is the total enzyme)
+
+               - k-1 k-2 [P]
+      v/[E]t = --------------------
+               (k-1 + k2) + k-2 [P]
+
+    Share of the enzyme in each state
+
+      E  = (k-1 + k2) / D
+      ES = k-2 [P] / D
+
+      D  = (k-1 + k2) + k-2 [P]
+
+    Limiting rate when P is plentiful
+
+      v/[E]t -> - k-1
+
+    Kinetic constants for P
+
+      v/[E]t = kcat [P] / (Km + [P])
+
+      kcat = - k-1
+
+           (k-1 + k2)
+      Km = ----------
+           k-2
+
+                - k-1 k-2
+      kcat/Km = ----------
+                (k-1 + k2)
+
+    """
+  with_tool(() => {
+    expect run_command("--without S --vary P", input: reversible) == CommandResult { stdout }
+  })
+}
+
+test "there's no advice if all of the law's terms have one sign" with scenarios {
+  with_tool(() => {
+    expect run_command("in --vary P") == CommandResult {
+      stdout: "{michaelis_menten_output}\nKinetic constants for P\n\n"
+        + "  There are none, since the rate isn't kcat [P] / (Km + [P]).\n",
+    }
+
+    input = "states: E\nproduct: P\n" + each("E + P -> E : k", "E + P -> E + P : k")
+    expect run_command("--vary P", input: input).stdout.ends_with("(Km + [P]).\n")
+  })
+}
+
+test "a rate whose terms have both signs may still have constants" with scenarios {
+  input = "states: E, ES\nproduct: P\nE + S -> ES : k1\nES -> E + P : k2\nES + P -> ES : k3"
+  with_tool(() => {
+    stdout = run_command("--vary S", input: input).stdout
+    expect stdout.contains("\n  kcat = k2 - k3 [P]\n") and not stdout.contains("--without")
+  })
+}
+
+test "only a substance can be varied, and not one that's left out" with scenarios {
+  with_tool(() => {
+    name = each("Zn", "ES", "k1")
+    expect run_command("in --vary S --vary {name}")
+      == bad_input("--vary: {name} isn't a substance in any step")
+    expect run_command("--without NADH --vary NADH", input: reversible.replace("+ S", "+ NADH"))
+      == bad_input("--vary: NADH is also left out with --without")
+  })
+}
+
 test "says so if the rate has no limit" with scenarios {
   with_tool(() => {
     expect run_command("", input: "states: E\nE + S -> E + P : k").stdout.ends_with(

@@ -124,9 +124,9 @@ fn symbol_words(monomial: Monomial, symbols: [Quantity]) -> List<Text> {
   })
 }
 
-// Counts a word against the budget. It's kept to the end, and copied as the output is put together.
-fn keep(take word: Text) -> Text {
-  Budget.hold(2 * (word.size + 1))
-  Budget.spend(2 * word.size)
-  word
+// Counts text against the budget. It's kept to the end, and copied as the output is put together.
+pub fn keep(take text: Text) -> Text {
+  Budget.hold(2 * (text.size + 1))
+  Budget.spend(2 * text.size)
+  text
 }

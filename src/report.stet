@@ -1,8 +1,11 @@
 // Words and lays out what the command prints.
+part report_kinetics
+
 import unicode
+import ./kinetics
 import ./mechanism { Mechanism, Quantity, State }
 import ./monomial { Symbol }
-import ./notation { Formula }
+import ./notation { Formula, keep }
 import ./polynomial { Polynomial }
 import ./rate_law { Ratio }
 import ./steady_state { SteadyState }
@@ -10,9 +13,9 @@ import ./trapping
 
 const page_width = 80
 
-// Ends with a limiting rate for each substance in `plentiful`, or if that's empty, for each that
-// binds.
-pub fn derivation(mechanism: Mechanism, plentiful: [Symbol]) -> Text {
+// Has a limiting rate for each substance in `plentiful`, or if that's empty, for each that binds.
+// Ends with the kinetic constants for each in `varied`.
+pub fn derivation(mechanism: Mechanism, plentiful: [Symbol], varied: [Symbol] = []) -> Text {
   // The groups come first, so a mechanism is never called too large in place of showing them.
   claim (fails steady_state.NoSingleSteadyState) == not trapping.has_common_destination(mechanism)
 
@@ -24,6 +27,7 @@ pub fn derivation(mechanism: Mechanism, plentiful: [Symbol]) -> Text {
 
   var sections = [law_section(mechanism, law), shares_section(mechanism, steady)] + limits
   if not mechanism.absent.is_empty() { sections.insert(0, absent_section(mechanism)) }
+  if not varied.is_empty() { sections.append(kinetic_sections(mechanism, law, varied)) }
   sections.join("\n")
 }
 
@@ -48,7 +52,7 @@ fn law_section(mechanism: Mechanism, law: Ratio) -> Text {
 }
 
 fn shares_section(mechanism: Mechanism, steady: SteadyState) -> Text {
-  total = name_for_total(mechanism)
+  total = unused_name(mechanism, "D")
   widest = (mechanism.states + [total]).map(name => unicode.display_width(name)).max()
     else panic("the list isn't empty")
 
@@ -76,9 +80,9 @@ fn limit_section(mechanism: Mechanism, law: Ratio, substance: Symbol) -> Text {
   "Limiting rate when {name} is plentiful\n\n{body}"
 }
 
-// The shares' denominator is called D, unless the mechanism already uses that name.
-fn name_for_total(mechanism: Mechanism) -> Text {
-  var name = "D"
+// Adds primes to a label while a state or a constant has its name.
+fn unused_name(mechanism: Mechanism, label: Str) -> Text {
+  var name: Text = label
   while mechanism.states.has(name) or mechanism.symbols.has(:constant(name)) { name.add("'") }
   name
 }
