@@ -37,7 +37,7 @@ fn without_common_term(whole: Polynomial) -> Polynomial {
 fn greatest_of_two(a: Polynomial, b: Polynomial) -> Polynomial {
   if division.quotient(b, a) is not none { return a }
 
-  (in_a, in_b) = (symbols_in(a), symbols_in(b))
+  (in_a, in_b) = (a.symbols(), b.symbols())
   unshared = in_a.union(in_b).difference(in_a.intersection(in_b))
   if not unshared.is_empty() { return greatest_free_of(a, b, unshared) }
 
@@ -52,13 +52,6 @@ fn greatest_of_two(a: Polynomial, b: Polynomial) -> Polynomial {
 
   (_, symbol) = candidates.min() else panic("without symbols both are 1, and 1 divides 1")
   greatest_free_of(a, b, Set.of([symbol])).times(euclid(a, b, symbol))
-}
-
-fn symbols_in(whole: Polynomial) -> Set<Symbol> {
-  Budget.spend(4 * whole.words())
-  var symbols = Set<Symbol>()
-  for term in whole.terms { symbols.extend(term.monomial.factors) }
-  symbols
 }
 
 // The greatest common factor that has none of `symbols`. It has to divide whatever each product of

@@ -56,6 +56,21 @@ test "only the first power over the two lowest has constants" {
   expect (constants(rate, varied) is not none) == (above == 0b010 and below == 0b011)
 }
 
+test "only a first power that's added to the denominator is a linear inhibitor's" {
+  // Here symbol 0 is the inhibitor. It's in just one of the two ratios.
+  (above, below) = (each(1..8), each(1..8))
+  affected = lowest_terms(with_powers(above, 1), with_powers(below, 4))
+  plain = ratio(symbol(7), symbol(8))
+
+  // A power that both sides share cancels.
+  lowest = [1, 2].first_where(bit => above == bit and below == 3 * bit)
+  constant = lowest.map(bit => ratio(symbol(3 + bit), symbol(4 + bit)))
+  expect inhibition(Constants { kcat: plain, km: plain, kcat_over_km: affected }, 0)
+    == constant.map(kic => Inhibition { kic, kiu: none })
+  expect inhibition(Constants { kcat: affected, km: plain, kcat_over_km: plain }, 0)
+    == constant.map(kiu => Inhibition { kic: none, kiu })
+}
+
 test "finding the constants is counted, and holds nothing afterward" {
   rate = ratio(with_powers(0b010, 1), with_powers(0b011, 4))
   var allowance = Allowance {}
@@ -64,4 +79,15 @@ test "finding the constants is counted, and holds nothing afterward" {
   expect allowance.bytes == Allowance {}.bytes
   with Budget = Allowance { bytes: 0 } { expect constants(rate, varied) fails :memory }
   with Budget = Allowance { steps: 0 } { expect constants(rate, varied) fails :work }
+}
+
+test "finding an inhibitor's constants is counted, and holds nothing afterward" {
+  inhibited = ratio(symbol(1), with_powers(0b011, 4))
+  found = Constants { kcat: inhibited, km: ratio(symbol(2), symbol(3)), kcat_over_km: inhibited }
+  var allowance = Allowance {}
+  with Budget = edit allowance { expect inhibition(found, 0) is not none }
+
+  expect allowance.bytes == Allowance {}.bytes
+  with Budget = Allowance { bytes: 0 } { expect inhibition(found, 0) fails :memory }
+  with Budget = Allowance { steps: 0 } { expect inhibition(found, 0) fails :work }
 }

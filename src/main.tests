@@ -293,6 +293,165 @@ test "only a substance can be varied, and not one that's left out" with scenario
   })
 }
 
+test "a competitive inhibitor has a Kic" with scenarios {
+  stdout = """
+    Rate law (v is the net release of P, and [E]t is the total enzyme)
+
+               k1 k2 k-3 [S]
+      v/[E]t = -----------------------------------------------
+               k-3 (k-1 + k2) + k1 k-3 [S] + k3 (k-1 + k2) [I]
+
+    Share of the enzyme in each state
+
+      E  = k-3 (k-1 + k2) / D
+      ES = k1 k-3 [S] / D
+      EI = k3 (k-1 + k2) [I] / D
+
+      D  = k-3 (k-1 + k2) + k1 k-3 [S] + k3 (k-1 + k2) [I]
+
+    Limiting rate when S is plentiful
+
+      v/[E]t -> k2
+
+    Limiting rate when I is plentiful
+
+      v/[E]t -> 0
+
+    Kinetic constants for S
+
+      v/[E]t = kcat [S] / (Km + [S])
+
+      kcat = k2
+
+           k-3 (k-1 + k2) + k3 (k-1 + k2) [I]
+      Km = ----------------------------------
+           k1 k-3
+
+                k1 k2 k-3
+      kcat/Km = ----------------------------------
+                k-3 (k-1 + k2) + k3 (k-1 + k2) [I]
+
+      I is a competitive inhibitor
+
+            k-3
+      Kic = ---
+            k3
+
+    """
+  with_tool(() => {
+    expect run_command("--vary S", input: inhibited) == CommandResult { stdout }
+  })
+}
+
+test "a noncompetitive inhibitor has both, and each varied substance has one section"
+    with scenarios {
+  input = """
+    states: E, ES, EI, ESI
+    E + S <-> ES : k1, k-1
+    ES -> E + P : kcat
+    E + I <-> EI : k3, k-3
+    ES + I <-> ESI : k3, k-3
+    """
+  stdout = """
+    Rate law (v is the net release of P, and [E]t is the total enzyme)
+
+               k1 kcat k-3 [S]
+      v/[E]t = -------------------------------------------------------------------
+               k-3 (k-1 + kcat) + k1 k-3 [S] + k3 (k-1 + kcat) [I] + k1 k3 [S] [I]
+
+    Share of the enzyme in each state
+
+      E   = k-3 (k-1 + kcat) / D
+      ES  = k1 k-3 [S] / D
+      EI  = k3 (k-1 + kcat) [I] / D
+      ESI = k1 k3 [S] [I] / D
+
+      D   = k-3 (k-1 + kcat) + k1 k-3 [S] + k3 (k-1 + kcat) [I] + k1 k3 [S] [I]
+
+    Limiting rate when S is plentiful
+
+                kcat k-3
+      v/[E]t -> ------------
+                k-3 + k3 [I]
+
+    Limiting rate when I is plentiful
+
+      v/[E]t -> 0
+
+    Kinetic constants for S
+
+      v/[E]t = kcat' [S] / (Km + [S])
+
+              kcat k-3
+      kcat' = ------------
+              k-3 + k3 [I]
+
+           (k-1 + kcat)
+      Km = ------------
+           k1
+
+                 k1 kcat k-3
+      kcat'/Km = --------------------------------------
+                 k-3 (k-1 + kcat) + k3 (k-1 + kcat) [I]
+
+      I is a noncompetitive inhibitor
+
+            k-3
+      Kic = ---
+            k3
+
+            k-3
+      Kiu = ---
+            k3
+
+    Kinetic constants for I
+
+      There are none, since the rate isn't kcat' [I] / (Km + [I]).
+
+    """
+  with_tool(() => {
+    expect run_command("--vary S --vary I --vary S", input: input) == CommandResult { stdout }
+  })
+}
+
+test "each label gets primes while a state or a constant has its name" with scenarios {
+  input = """
+    states: E, Km, Km', Kiu
+    product: kcat
+    E + S <-> Km : k1, k-1
+    Km -> E + kcat : k2
+    E + I <-> Km' : Kic, 1
+    Km + I <-> Kiu : Kiu', 1
+    """
+  with_tool(() => {
+    stdout = run_command("--vary S", input: input).stdout
+    (_, some(section)) = stdout.cut_text("Kinetic") else panic("there's no section")
+    expect section.contains("v/[E]t = kcat [S] / (Km'' + [S])\n")
+    expect section.lines()
+        .filter_map(line => line.words().first_where(_ => line.contains(" = ")))
+        .join(" ")
+      == "v/[E]t kcat Km'' kcat/Km'' Kic' Kiu''"
+  })
+}
+
+test "inhibitors come in the order in which the input first names them" with scenarios {
+  input = """
+    states: E, ES, EA, EB, EC
+    product: P
+    E + X -> E + C : k0
+    E + S <-> ES : k1, k-1
+    ES -> E + P : k2
+    EB <-> E + B : b, 1
+    E + A <-> EA : a, 1
+    ES + C <-> EC : c, 1
+    """
+  with_tool(() => {
+    stdout = run_command("--without X --vary S", input: input).stdout
+    expect stdout.lines().filter(line => line.ends_with("inhibitor")).join("")
+      == "  C is an uncompetitive inhibitor  B is a competitive inhibitor  A is a competitive inhibitor"
+  })
+}
+
 test "says so if the rate has no limit" with scenarios {
   with_tool(() => {
     expect run_command("", input: "states: E\nE + S -> E + P : k").stdout.ends_with(

@@ -279,6 +279,13 @@ pub fn Polynomial.collect(self, is_chosen: fn(Symbol) -> Bool) -> Map<Monomial, 
   groups
 }
 
+pub fn Polynomial.symbols(self) -> Set<Symbol> {
+  Budget.spend(4 * @words())
+  var symbols = Set<Symbol>()
+  for term in @terms { symbols.extend(term.monomial.factors) }
+  symbols
+}
+
 // The highest power of `symbol` in any term.
 pub fn Polynomial.degree(self, symbol: Symbol) -> Size {
   claim every term in @terms { term.power(symbol) <= result }

@@ -11,6 +11,9 @@ import ./steady_state { SteadyState }
 
 pub data Ratio { numerator: Polynomial, denominator: Polynomial }
 
+// Counts this against the budget while it's kept. Returns the bytes to release afterward.
+pub fn Ratio.hold(self) -> Int { @numerator.hold() + @denominator.hold() }
+
 // The ratio has the value `top / bottom`, unless that divides by zero.
 spec fn Ratio.equals(self, top: Int, bottom: Int, at: Values) -> Bool {
   bottom == 0

@@ -2,7 +2,8 @@
 part report_kinetics
 
 import unicode
-import ./kinetics
+import ./budget { Budget }
+import ./kinetics { Constants, Inhibition }
 import ./mechanism { Mechanism, Quantity, State }
 import ./monomial { Symbol }
 import ./notation { Formula, keep }
@@ -21,7 +22,7 @@ pub fn derivation(mechanism: Mechanism, plentiful: [Symbol], varied: [Symbol] = 
 
   steady = steady_state.solve(mechanism)
   law = rate_law.rate_law(mechanism, steady)
-  _ = law.numerator.hold() + law.denominator.hold()
+  _ = law.hold()
   growing = if plentiful.is_empty() { mechanism.binding_substances() } else { copy plentiful }
   limits = growing.map(substance => limit_section(mechanism, law, substance))
 

@@ -2,7 +2,7 @@
 part of report
 
 // What all of those sections share. `advice` ends each one that has no constants.
-data Wording { kcat: Text, km: Text, advice: Text }
+data Wording { kcat: Text, km: Text, kic: Text, kiu: Text, advice: Text }
 
 fn Wording.of(mechanism: Mechanism, law: Ratio) -> Wording {
   terms = law.numerator.terms
@@ -12,6 +12,8 @@ fn Wording.of(mechanism: Mechanism, law: Ratio) -> Wording {
   Wording {
     kcat: unused_name(mechanism, "kcat"),
     km: unused_name(mechanism, "Km"),
+    kic: unused_name(mechanism, "Kic"),
+    kiu: unused_name(mechanism, "Kiu"),
     advice: if runs_both_ways {
       "  For an initial rate, leave out a product with --without.\n"
     } else {
@@ -34,10 +36,39 @@ fn Wording.constants(self, rate: Ratio, varied: Symbol, symbols: [Quantity]) -> 
   constants = kinetics.constants(rate, varied)
     else return "  There are none, since the rate isn't {form}.\n{@advice}"
 
-  [
+  held = constants.kcat.hold() + constants.km.hold() + constants.kcat_over_km.hold()
+  var paragraphs: List<Text> = [
     "  v/[E]t = {form}\n",
     fraction("  {@kcat} = ", constants.kcat, symbols),
     fraction("  {@km} = ", constants.km, symbols),
     fraction("  {@kcat}/{@km} = ", constants.kcat_over_km, symbols),
-  ].join("\n")
+  ]
+
+  // Symbols are numbered in the order in which the input's steps first name them.
+  for symbol in rate.numerator.symbols().union(rate.denominator.symbols()).keys().sorted() {
+    if symbol != varied and symbols[symbol] is :concentration(_) {
+      paragraphs.push(@effect(constants, symbol, symbols))
+    }
+  }
+
+  Budget.release(held)
+  paragraphs.join("\n")
+}
+
+fn Wording.effect(self, constants: Constants, substance: Symbol, symbols: [Quantity]) -> Text {
+  name = symbols[substance].label()
+  inhibition = kinetics.inhibition(constants, substance)
+    else return "  {name} affects the rate, but isn't a linear inhibitor\n"
+
+  var text = "  {name} is {kind_of(inhibition)} inhibitor\n"
+  if inhibition.kic is some(kic) { text.add("\n{fraction("  {@kic} = ", kic, symbols)}") }
+  if inhibition.kiu is some(kiu) { text.add("\n{fraction("  {@kiu} = ", kiu, symbols)}") }
+  text
+}
+
+// Equal ratios are `==`, since they're in lowest terms.
+fn kind_of(inhibition: Inhibition) -> Str {
+  if inhibition.kiu is none { return "a competitive" }
+  if inhibition.kic is none { return "an uncompetitive" }
+  if inhibition.kic == inhibition.kiu { "a noncompetitive" } else { "a mixed" }
 }

@@ -11,8 +11,19 @@ const two_sites: [u8] = embed "../examples/two-sites.txt"
 // Returns the output on one line, with a slash for each fraction's bar.
 fn derive(file: [u8], more_lines: Str = "") -> Text {
   mechanism = parse(file.utf8_lossy() + more_lines)
-  lines = report.derivation(mechanism, mechanism.binding_substances()).lines()
-  lines.map(line => if line.ends_with("-") { "/" } else { line }).join(" ").words().list().join(" ")
+  on_one_line(report.derivation(mechanism, mechanism.binding_substances()))
+}
+
+fn on_one_line(text: Str) -> Text {
+  lines = text.lines().map(line => if line.ends_with("-") { "/" } else { line })
+  lines.join(" ").words().list().join(" ")
+}
+
+// The same, with the kinetic constants for S at its end.
+fn derive_constants(file: [u8], more_lines: Str = "") -> Text {
+  mechanism = parse(file.utf8_lossy() + more_lines)
+  substrate = mechanism.substance_named("S") else panic("there's no S")
+  on_one_line(report.derivation(mechanism, [], [substrate]))
 }
 
 test "enough substrate overcomes a competitive inhibitor" {
@@ -83,4 +94,36 @@ test "a rate with no limit grows as the right power, in lowest terms" {
 test "a number of any size is printed in full" {
   expect derive("states: E\nE + S -> E + P : 18446744073709551616*k*100000000000000000000")
     .contains("v/[E]t = 1844674407370955161600000000000000000000 k [S] Share")
+}
+
+test "two independent sites have twice one site's kcat, and the same Km" {
+  expect derive_constants(two_sites).contains("kcat = 2 k2 (k-1 + k2) / k1 2 k1 k2 / (k-1 + k2)")
+}
+
+test "an enzyme that's inhibited by its substrate has no kcat or Km" {
+  expect derive_constants(michaelis_menten, "states: ESS\nES + S <-> ESS : k3, k-3")
+    .ends_with("for S There are none, since the rate isn't kcat [S] / (Km + [S]).")
+}
+
+test "an inhibitor is noncompetitive if its constants are the same in lowest terms" {
+  lines = "states: ESI\nES + I <-> ESI : "
+  expect derive_constants(competitive_inhibition, "{lines}2*a*k3, 2*a*k-3")
+    .ends_with("I is a noncompetitive inhibitor k-3 / k3 k-3 / k3")
+  expect derive_constants(competitive_inhibition, "{lines}2*k3, k-3")
+    .ends_with("I is a mixed inhibitor k-3 / k3 k-3 / 2 k3")
+}
+
+test "a partial inhibitor, one that binds twice and an activator aren't linear inhibitors" {
+  lines = each(
+    "states: ESI\nES + I <-> ESI : k3, k-3\nESI -> E + P + I : k4",
+    "states: EI, EII\nE + I <-> EI : k3, k-3\nEI + I <-> EII : k4, k-4",
+    "ES + I -> E + P + I : k3",
+  )
+
+  expect derive_constants(michaelis_menten, "product: P\n{lines}")
+    .ends_with("I affects the rate, but isn't a linear inhibitor")
+}
+
+test "a substance that binds but cancels from the rate isn't listed" {
+  expect derive_constants(michaelis_menten, "E + I -> E : k3").ends_with("k1 k2 / (k-1 + k2)")
 }
