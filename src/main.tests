@@ -452,6 +452,250 @@ test "inhibitors come in the order in which the input first names them" with sce
   })
 }
 
+test "each varied substance has constants when each other named one is plentiful" with scenarios {
+  stdout = """
+    With [Q] = 0, [P] = 0
+
+    Rate law (v is the net release of Q, and [E]t is the total enzyme)
+
+               k1 k2 k3 k4 [A] [B]
+      v/[E]t = ---------------------------------------------------------------------
+               k1 k2 (k-3 + k4) [A] + k3 k4 (k-1 + k2) [B] + k1 k3 (k2 + k4) [A] [B]
+
+    Share of the enzyme in each state
+
+      E  = k3 k4 (k-1 + k2) [B] / D
+      EA = k1 k3 k4 [A] [B] / D
+      F  = k1 k2 (k-3 + k4) [A] / D
+      FB = k1 k2 k3 [A] [B] / D
+
+      D  = k1 k2 (k-3 + k4) [A] + k3 k4 (k-1 + k2) [B] + k1 k3 (k2 + k4) [A] [B]
+
+    Limiting rate when B is plentiful
+
+                k1 k2 k4 [A]
+      v/[E]t -> --------------------------------
+                k4 (k-1 + k2) + k1 (k2 + k4) [A]
+
+    Limiting rate when A is plentiful
+
+                k2 k3 k4 [B]
+      v/[E]t -> --------------------------------
+                k2 (k-3 + k4) + k3 (k2 + k4) [B]
+
+    Kinetic constants for A
+
+      v/[E]t = kcat [A] / (Km + [A])
+
+             k2 k3 k4 [B]
+      kcat = --------------------------------
+             k2 (k-3 + k4) + k3 (k2 + k4) [B]
+
+           k3 k4 (k-1 + k2) [B]
+      Km = --------------------------------------
+           k1 k2 (k-3 + k4) + k1 k3 (k2 + k4) [B]
+
+                k1 k2
+      kcat/Km = ----------
+                (k-1 + k2)
+
+      B affects the rate, but isn't a linear inhibitor
+
+    Kinetic constants for A when B is plentiful
+
+      v/[E]t = kcat [A] / (Km + [A])
+
+             k2 k4
+      kcat = ---------
+             (k2 + k4)
+
+           k4 (k-1 + k2)
+      Km = -------------
+           k1 (k2 + k4)
+
+                k1 k2
+      kcat/Km = ----------
+                (k-1 + k2)
+
+    Kinetic constants for B
+
+      v/[E]t = kcat [B] / (Km + [B])
+
+             k1 k2 k4 [A]
+      kcat = --------------------------------
+             k4 (k-1 + k2) + k1 (k2 + k4) [A]
+
+           k1 k2 (k-3 + k4) [A]
+      Km = --------------------------------------
+           k3 k4 (k-1 + k2) + k1 k3 (k2 + k4) [A]
+
+                k3 k4
+      kcat/Km = ----------
+                (k-3 + k4)
+
+      A affects the rate, but isn't a linear inhibitor
+
+    Kinetic constants for B when A is plentiful
+
+      v/[E]t = kcat [B] / (Km + [B])
+
+             k2 k4
+      kcat = ---------
+             (k2 + k4)
+
+           k2 (k-3 + k4)
+      Km = -------------
+           k3 (k2 + k4)
+
+                k3 k4
+      kcat/Km = ----------
+                (k-3 + k4)
+
+    """
+  with_tool(() => {
+    expect run_command(
+      "--without Q --without P --vary A --vary B -p B -p A",
+      input: reversible_ping_pong,
+    ) == CommandResult { stdout }
+  })
+}
+
+test "a product's kind of inhibition can change when a substrate is plentiful" with scenarios {
+  input = """
+    states: E, EA, EAB, EQ
+    product: P
+    E + A <-> EA : k1, k-1
+    EA + B <-> EAB : k2, k-2
+    EAB <-> EQ + P : k3, k-3
+    EQ <-> E + Q : k4, k-4
+    """
+  stdout = """
+    With [Q] = 0
+
+    Rate law (v is the net release of P, and [E]t is the total enzyme)
+
+               k1 k2 k3 k4 [A] [B]
+      v/[E]t = -------------------------
+               k-1 k4 (k-2 + k3)
+               + k1 k4 (k-2 + k3) [A]
+               + k2 k3 k4 [B]
+               + k-1 k-2 k-3 [P]
+               + k1 k2 (k3 + k4) [A] [B]
+               + k1 k-2 k-3 [A] [P]
+               + k1 k2 k-3 [A] [B] [P]
+
+    Share of the enzyme in each state
+
+      E   = (k-1 k4 (k-2 + k3) + k2 k3 k4 [B] + k-1 k-2 k-3 [P]) / D
+      EA  = (k1 k4 (k-2 + k3) [A] + k1 k-2 k-3 [A] [P]) / D
+      EAB = (k1 k2 k4 [A] [B] + k1 k2 k-3 [A] [B] [P]) / D
+      EQ  = k1 k2 k3 [A] [B] / D
+
+      D   = k-1 k4 (k-2 + k3)
+            + k1 k4 (k-2 + k3) [A]
+            + k2 k3 k4 [B]
+            + k-1 k-2 k-3 [P]
+            + k1 k2 (k3 + k4) [A] [B]
+            + k1 k-2 k-3 [A] [P]
+            + k1 k2 k-3 [A] [B] [P]
+
+    Limiting rate when B is plentiful
+
+                k1 k3 k4 [A]
+      v/[E]t -> -----------------------------------------
+                k3 k4 + k1 (k3 + k4) [A] + k1 k-3 [A] [P]
+
+    Kinetic constants for A
+
+      v/[E]t = kcat [A] / (Km + [A])
+
+             k2 k3 k4 [B]
+      kcat = ---------------------------------------------------------------
+             k4 (k-2 + k3) + k2 (k3 + k4) [B] + k-2 k-3 [P] + k2 k-3 [B] [P]
+
+           k-1 k4 (k-2 + k3) + k2 k3 k4 [B] + k-1 k-2 k-3 [P]
+      Km = --------------------------------------------------
+           k1 k4 (k-2 + k3)
+           + k1 k2 (k3 + k4) [B]
+           + k1 k-2 k-3 [P]
+           + k1 k2 k-3 [B] [P]
+
+                k1 k2 k3 k4 [B]
+      kcat/Km = --------------------------------------------------
+                k-1 k4 (k-2 + k3) + k2 k3 k4 [B] + k-1 k-2 k-3 [P]
+
+      B affects the rate, but isn't a linear inhibitor
+
+      P is a mixed inhibitor
+
+            k-1 k4 (k-2 + k3) + k2 k3 k4 [B]
+      Kic = --------------------------------
+            k-1 k-2 k-3
+
+            k4 (k-2 + k3) + k2 (k3 + k4) [B]
+      Kiu = --------------------------------
+            k-2 k-3 + k2 k-3 [B]
+
+    Kinetic constants for A when B is plentiful
+
+      v/[E]t = kcat [A] / (Km + [A])
+
+             k3 k4
+      kcat = -------------------
+             (k3 + k4) + k-3 [P]
+
+           k3 k4
+      Km = -------------------------
+           k1 (k3 + k4) + k1 k-3 [P]
+
+      kcat/Km = k1
+
+      P is an uncompetitive inhibitor
+
+            (k3 + k4)
+      Kiu = ---------
+            k-3
+
+    """
+  with_tool(() => {
+    expect run_command("--vary A --without Q -p B", input: input) == CommandResult { stdout }
+  })
+}
+
+test "a limit that's zero or unbounded has no constants" with scenarios {
+  // In the second, what the rate grows as does have the form.
+  input = each(inhibited, "{michaelis_menten}ES + I -> ES + I + P : k3\nproduct: P")
+  with_tool(() => {
+    expect run_command("--vary S -p I", input: input).stdout.ends_with(
+      "\n\nKinetic constants for S when I is plentiful\n\n"
+        + "  There are none, since the rate isn't kcat [S] / (Km + [S]).\n"
+    )
+  })
+}
+
+test "the advice goes by the law, even where the limit has one sign" with scenarios {
+  with_tool(() => {
+    expect run_command("--vary S -p P", input: reversible).stdout.ends_with(
+      "P is plentiful\n\n  There are none, since the rate isn't kcat [S] / (Km + [S]).\n"
+        + "  For an initial rate, leave out a product with --without.\n"
+    )
+  })
+}
+
+test "a limit may have constants although the law has none" with scenarios {
+  with_tool(() => {
+    stdout = run_command("--vary A -p B -p Q", input: reversible_ping_pong).stdout
+    expect stdout.contains("for A\n\n  There are none")
+    expect stdout.lines().filter(line => line.starts_with("Kinetic")).join("\n") == """
+      Kinetic constants for A
+      Kinetic constants for A when B is plentiful
+      Kinetic constants for A when Q is plentiful
+      """
+    expect stdout.contains("for A when B is plentiful\n\n  v/[E]t = kcat [A] / (Km + [A])\n")
+    expect stdout.contains("Q is a competitive inhibitor")
+  })
+}
+
 test "says so if the rate has no limit" with scenarios {
   with_tool(() => {
     expect run_command("", input: "states: E\nE + S -> E + P : k").stdout.ends_with(

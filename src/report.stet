@@ -8,7 +8,7 @@ import ./mechanism { Mechanism, Quantity, State }
 import ./monomial { Symbol }
 import ./notation { Formula, keep }
 import ./polynomial { Polynomial }
-import ./rate_law { Ratio }
+import ./rate_law { Limit, Ratio }
 import ./steady_state { SteadyState }
 import ./trapping
 
@@ -23,12 +23,23 @@ pub fn derivation(mechanism: Mechanism, plentiful: [Symbol], varied: [Symbol] = 
   steady = steady_state.solve(mechanism)
   law = rate_law.rate_law(mechanism, steady)
   _ = law.hold()
-  growing = if plentiful.is_empty() { mechanism.binding_substances() } else { copy plentiful }
-  limits = growing.map(substance => limit_section(mechanism, law, substance))
 
-  var sections = [law_section(mechanism, law), shares_section(mechanism, steady)] + limits
+  var limit_sections = List<Text>(), saturated = List<Saturated>()
+  growing = if plentiful.is_empty() { mechanism.binding_substances() } else { copy plentiful }
+  for substance in growing {
+    limit = rate_law.limit(law, substance)
+    limit_sections.push(limit_section(mechanism, limit, substance))
+    if not plentiful.is_empty() and varied.any(other => other != substance) {
+      saturated.push(Saturated.of(substance, limit))
+    }
+  }
+
+  var sections = [law_section(mechanism, law), shares_section(mechanism, steady)] + limit_sections
   if not mechanism.absent.is_empty() { sections.insert(0, absent_section(mechanism)) }
-  if not varied.is_empty() { sections.append(kinetic_sections(mechanism, law, varied)) }
+  if not varied.is_empty() {
+    sections.append(kinetic_sections(mechanism, law, saturated, varied))
+  }
+
   sections.join("\n")
 }
 
@@ -69,9 +80,9 @@ fn shares_section(mechanism: Mechanism, steady: SteadyState) -> Text {
     + equation("  {unicode.pad_end(total, widest)} = ", Formula.of(steady.total, mechanism.symbols))
 }
 
-fn limit_section(mechanism: Mechanism, law: Ratio, substance: Symbol) -> Text {
+fn limit_section(mechanism: Mechanism, limit: Limit, substance: Symbol) -> Text {
   name = mechanism.symbols[substance].label()
-  body = match rate_law.limit(law, substance) {
+  body = match limit {
     :finite(ratio) => fraction("  v/[E]t -> ", ratio, mechanism.symbols)
     :unbounded(ratio) =>
       "  There is none, since {name} never saturates the enzyme. The rate grows as\n\n"

@@ -22,23 +22,57 @@ fn Wording.of(mechanism: Mechanism, law: Ratio) -> Wording {
   }
 }
 
-fn kinetic_sections(mechanism: Mechanism, law: Ratio, varied: [Symbol]) -> List<Text> {
+// The limiting rate when a substance is plentiful, which is none if it grows without bound.
+data Saturated { substance: Symbol, rate: Ratio? }
+
+// It's kept to the end of the run, since a limit can be slow to work out again.
+fn Saturated.of(substance: Symbol, take limit: Limit) -> Saturated {
+  :finite(rate) = take limit else return Saturated { substance, rate: none }
+  _ = rate.hold()
+  Saturated { substance, rate }
+}
+
+fn kinetic_sections(
+  mechanism: Mechanism,
+  law: Ratio,
+  saturated: [Saturated],
+  varied: [Symbol],
+) -> List<Text> {
   wording = Wording.of(mechanism, law)
-  varied.map(substance => {
-    heading = "Kinetic constants for {mechanism.symbols[substance].label()}"
-    keep("{heading}\n\n{wording.constants(law, substance, mechanism.symbols)}")
-  })
+  symbols = mechanism.symbols
+
+  var sections = List<Text>()
+  for substance in varied {
+    heading = "Kinetic constants for {symbols[substance].label()}"
+    sections.push(keep("{heading}\n\n{wording.constants(law, substance, symbols)}"))
+    for limit in saturated {
+      if limit.substance == substance { continue }
+      body = match limit.rate {
+        some(rate) => wording.constants(rate, substance, symbols)
+        none => wording.no_constants(symbols[substance].label())
+      }
+
+      sections.push(
+        keep("{heading} when {symbols[limit.substance].label()} is plentiful\n\n{body}")
+      )
+    }
+  }
+
+  sections
+}
+
+fn Wording.form(self, name: Str) -> Text { "{@kcat} [{name}] / ({@km} + [{name}])" }
+
+fn Wording.no_constants(self, name: Str) -> Text {
+  "  There are none, since the rate isn't {@form(name)}.\n{@advice}"
 }
 
 fn Wording.constants(self, rate: Ratio, varied: Symbol, symbols: [Quantity]) -> Text {
   name = symbols[varied].label()
-  form = "{@kcat} [{name}] / ({@km} + [{name}])"
-  constants = kinetics.constants(rate, varied)
-    else return "  There are none, since the rate isn't {form}.\n{@advice}"
-
+  constants = kinetics.constants(rate, varied) else return @no_constants(name)
   held = constants.kcat.hold() + constants.km.hold() + constants.kcat_over_km.hold()
   var paragraphs: List<Text> = [
-    "  v/[E]t = {form}\n",
+    "  v/[E]t = {@form(name)}\n",
     fraction("  {@kcat} = ", constants.kcat, symbols),
     fraction("  {@km} = ", constants.km, symbols),
     fraction("  {@kcat}/{@km} = ", constants.kcat_over_km, symbols),
