@@ -143,6 +143,25 @@ pub fn Fraction.equals(self, other: Fraction) -> Bool {
     and @top.mul(other.bottom) == other.top.mul(@bottom)
 }
 
+pub fn Fraction.is_zero(self) -> Bool { @top.is_zero() }
+
+pub fn Fraction.minus(self, other: Fraction) -> Fraction {
+  Fraction {
+    top: @top.mul(other.bottom).sub(other.top.mul(@bottom)),
+    bottom: @bottom.mul(other.bottom),
+  }
+}
+
+pub fn Fraction.times(self, factor: Int) -> Fraction {
+  Fraction { top: @top.mul_int(factor), bottom: @bottom }
+}
+
+pub fn Fraction.reciprocal(self) -> Fraction { Fraction { top: @bottom, bottom: @top } }
+
+pub fn Fraction.over(self, other: Fraction) -> Fraction {
+  Fraction { top: @top.mul(other.bottom), bottom: @bottom.mul(other.top) }
+}
+
 // Returns each state's share, or none if there's no single steady state. The concentration of each
 // `absent` substance is zero.
 pub fn shares(sample: SampleMechanism, point: Point, absent: [Substance] = []) -> List<Fraction>? {

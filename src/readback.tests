@@ -1,6 +1,26 @@
 // Works out the value of a printed formula, as a student with a calculator would.
 import big { Integer }
 import system
+import ./model { Fraction }
+
+// Reads a paragraph that has a label and one formula, or two with a bar between them.
+pub fn evaluate_fraction(paragraph: Str, value_of: fn(Str) -> Integer) -> Fraction {
+  lines = paragraph.lines().map(line => {
+    line.cut_text(" = ").1 else line.cut_text(" -> ").1 else line.cut_text(" ~ ").1 else line
+  })
+
+  match lines.split_where(line => line.trim().trim_chars("-").is_empty()) {
+    [above] => Fraction {
+      top: evaluate_text(above.join(" "), value_of),
+      bottom: Integer.from_int(1),
+    }
+    [above, below] => Fraction {
+      top: evaluate_text(above.join(" "), value_of),
+      bottom: evaluate_text(below.join(" "), value_of),
+    }
+    else => panic("too many bars")
+  }
+}
 
 // `value_of` is given each name, without its brackets.
 pub fn evaluate_text(formula: Str, value_of: fn(Str) -> Integer) -> Integer {

@@ -3,7 +3,7 @@ import big { Integer }
 import ./budget { Allowance, Budget, TooLarge }
 import ./model { Fraction, Point, SampleMechanism, Substance }
 import ./parse { parse }
-import ./readback { evaluate_text }
+import ./readback { evaluate_fraction, evaluate_text }
 
 // Returns what's printed, split at its blank lines.
 fn paragraphs(text: Str, plentiful: Str) -> List<Text> {
@@ -16,17 +16,8 @@ fn value_at(point: Point, formula: Str) -> Integer {
   evaluate_text(formula, name => point.value_of(name))
 }
 
-// Reads a paragraph that has one formula, or two with a bar between them.
 fn read_fraction(paragraph: Str, point: Point) -> Fraction {
-  body = paragraph.replace("v/[E]t =", "").replace("v/[E]t ->", "").replace("v/[E]t ~", "")
-  match body.lines().split_where(line => line.trim().trim_chars("-").is_empty()) {
-    [above] => Fraction { top: value_at(point, above.join(" ")), bottom: Integer.from_int(1) }
-    [above, below] => Fraction {
-      top: value_at(point, above.join(" ")),
-      bottom: value_at(point, below.join(" ")),
-    }
-    else => panic("too many bars")
-  }
+  evaluate_fraction(paragraph, name => point.value_of(name))
 }
 
 test "the printed rate law and shares match the model" (sample: SampleMechanism, point: Point) {
@@ -75,9 +66,12 @@ test "without some substances, the law and shares match the model's with none of
 }
 
 // Returns the derivation, or none if it doesn't fit.
-fn derivation_within(take allowance: Allowance, mechanism: Mechanism) -> Text? {
+fn derivation_within(take allowance: Allowance, mechanism: Mechanism, varied: [Symbol]) -> Text? {
   with Budget = edit allowance {
-    text = derivation(mechanism, mechanism.binding_substances()) catch TooLarge(_) { return none }
+    text = derivation(mechanism, mechanism.binding_substances(), varied) catch TooLarge(_) {
+      return none
+    }
+
     text
   }
 }
@@ -88,19 +82,24 @@ test "whatever the budget, a derivation is whole or it's refused" (
   sample: SampleMechanism,
   byte_doublings: Doublings,
   step_doublings: Doublings,
+  vary: Bool,
 ) {
   mechanism = parse(sample.text())
+  varied = mechanism.binding_substances().filter(_ => vary)
   allowance = Allowance { bytes: 1 << byte_doublings, steps: 1 << step_doublings }
   whole = derivation(
     mechanism,
     mechanism.binding_substances(),
+    varied,
   ) catch steady_state.NoSingleSteadyState(trapped) {
-    expect derivation_within(allowance, mechanism) fails steady_state.NoSingleSteadyState { groups }
-      and groups == trapped.groups
+    expect derivation_within(allowance, mechanism, varied) fails steady_state.NoSingleSteadyState {
+      groups,
+    } and groups == trapped.groups
+
     return
   }
 
-  if derivation_within(allowance, mechanism) is some(text) {
+  if derivation_within(allowance, mechanism, varied) is some(text) {
     // Neither the memory nor the work can be less than it takes to write the text.
     expect text == whole and text.size <= min(allowance.bytes, allowance.steps)
   }
