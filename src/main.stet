@@ -45,14 +45,15 @@ fn choose_substances(mechanism: Mechanism, option: Str, names: [Text]) -> List<S
     }
   }
 
-  var chosen = List<Symbol>()
+  substances = mechanism.substances_named(names)
+  var chosen = Set<Symbol>()
   for name in names {
-    substance = mechanism.substance_named(name)
+    substance = substances.get(name)
       else fail Failure.bad_input("{option}: {name} isn't a substance in any step")
-    chosen.push_unique(substance)
+    chosen.add(substance)
   }
 
-  chosen
+  chosen.keys()
 }
 
 fn check_present(option: Str, names: [Text], absent: [Text]) {

@@ -52,6 +52,25 @@ pub fn Mechanism.leave_out(edit self, substances: [Symbol]) {
 
 pub fn Mechanism.substance_named(self, name: Str) -> Symbol? { @symbols.find(:concentration(name)) }
 
+// Looks up many names in one pass. A name that isn't a substance is left out.
+pub fn Mechanism.substances_named(self, names: [Text]) -> Map<Text, Symbol> {
+  claim every name in names { result.get(name) == @substance_named(name) }
+
+  wanted = Set.of(names)
+  var found = Map<Text, Symbol>()
+  for symbol, quantity in @symbols {
+    invariant every name in names {
+      found.get(name) == @symbols[..symbol].find(:concentration(name))
+    }
+
+    if quantity is :concentration(name) and wanted.has(name) and not found.has(name) {
+      found[name] = symbol
+    }
+  }
+
+  found
+}
+
 // The substances that bind in some step. No other concentration can affect the rate.
 pub fn Mechanism.binding_substances(self) -> List<Symbol> {
   claim every substance: Symbol {
