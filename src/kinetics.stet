@@ -1,4 +1,7 @@
 // Reads kcat, Km and inhibition constants off a rate.
+//
+// Each ratio has to be in lowest terms. Then no common factor can hide its form, which shows in the
+// powers that its terms have.
 import ./budget { Budget }
 import ./monomial { Symbol }
 import ./polynomial { Polynomial }
@@ -7,20 +10,20 @@ import ./rate_law { Ratio, lowest_terms }
 // A rate is kcat [S] / (Km + [S]).
 pub data Constants { kcat: Ratio, km: Ratio, kcat_over_km: Ratio }
 
-// Returns none unless the rate has that form. The rate has to be in lowest terms, so that no common
-// factor hides it.
+// Returns none unless the rate has that form.
 pub fn constants(rate: Ratio, substance: Symbol) -> Constants? {
-  above = try linear(rate.numerator, substance)
-  if not above.intercept.is_zero() or above.slope.is_zero() { return none }
+  if dependence(rate.numerator, substance) is not :proportional { return none }
+  if dependence(rate.denominator, substance) is not :linear { return none }
 
-  below = try linear(rate.denominator, substance)
-  if below.intercept.is_zero() or below.slope.is_zero() { return none }
-
-  held = above.hold() + below.hold()
+  // The rate is scale [S] / (intercept + slope [S]).
+  scale = rate.numerator.coefficient(substance, 1)
+  intercept = rate.denominator.coefficient(substance, 0)
+  slope = rate.denominator.coefficient(substance, 1)
+  held = scale.hold() + intercept.hold() + slope.hold()
   found = Constants {
-    kcat: lowest_terms(above.slope, below.slope),
-    km: lowest_terms(below.intercept, below.slope),
-    kcat_over_km: lowest_terms(above.slope, below.intercept),
+    kcat: lowest_terms(scale, slope),
+    km: lowest_terms(intercept, slope),
+    kcat_over_km: lowest_terms(scale, intercept),
   }
 
   Budget.release(held)
@@ -33,41 +36,57 @@ pub data Inhibition { kic: Ratio?, kiu: Ratio? } where kic is not none or kiu is
 
 // Returns none unless the substance is a linear inhibitor.
 pub fn inhibition(found: Constants, substance: Symbol) -> Inhibition? {
-  below_kcat_over_km = try linear_divisor(found.kcat_over_km, substance)
-  below_kcat = try linear_divisor(found.kcat, substance)
-  held = below_kcat_over_km.hold() + below_kcat.hold()
-  (kic, kiu) = (below_kcat_over_km.doubling_point(), below_kcat.doubling_point())
-  Budget.release(held)
+  has_kic = try is_divided(found.kcat_over_km, substance)
+  has_kiu = try is_divided(found.kcat, substance)
+  if not has_kic and not has_kiu { return none }
 
-  if kic is none and kiu is none { none } else { Inhibition { kic, kiu } }
+  Inhibition {
+    kic: if has_kic { halving_point(found.kcat_over_km, substance) } else { none },
+    kiu: if has_kiu { halving_point(found.kcat, substance) } else { none },
+  }
 }
 
-// Returns the denominator, if the ratio's reciprocal is linear in the substance, and isn't zero
-// without it. The ratio has to be in lowest terms.
-fn linear_divisor(ratio: Ratio, substance: Symbol) -> Linear? {
-  if degree(ratio.numerator, substance) > 0 { return none }
-  below = try linear(ratio.denominator, substance)
-  if below.intercept.is_zero() { none } else { below }
+// Says whether the substance divides the ratio by some (1 + [X]/K), or leaves it alone. Returns
+// none if it does neither.
+fn is_divided(ratio: Ratio, substance: Symbol) -> Bool? {
+  if dependence(ratio.numerator, substance) is not :constant { return none }
+  match dependence(ratio.denominator, substance) {
+    :constant => false
+    :linear => true
+    :proportional | :other => none
+  }
 }
 
-// A polynomial as intercept + slope [X], where both are free of [X].
-data Linear { intercept: Polynomial, slope: Polynomial }
-
-fn Linear.hold(self) -> Int { @intercept.hold() + @slope.hold() }
-
-// The K for which this is intercept (1 + [X]/K), or none if it doesn't depend on [X].
-fn Linear.doubling_point(self) -> Ratio? {
-  if @slope.is_zero() { none } else { lowest_terms(@intercept, @slope) }
+// That K, which is the concentration that halves the ratio.
+fn halving_point(ratio: Ratio, substance: Symbol) -> Ratio {
+  lowest_terms(
+    ratio.denominator.coefficient(substance, 0),
+    ratio.denominator.coefficient(substance, 1),
+  )
 }
 
-// Returns none if the polynomial has a higher power of the substance.
-fn linear(whole: Polynomial, substance: Symbol) -> Linear? {
-  if degree(whole, substance) > 1 { return none }
-  Linear { intercept: whole.coefficient(substance, 0), slope: whole.coefficient(substance, 1) }
-}
+// How a polynomial depends on [X]. Here a and b are nonzero, and free of [X].
+type Dependence =
+  | constant      // a
+  | proportional  // b [X]
+  | linear        // a + b [X]
+  | other
 
-// This is counted, since it may be asked for each pair of substances.
-fn degree(whole: Polynomial, substance: Symbol) -> Size {
-  Budget.spend(5 * budget.scan_steps(whole.terms.size) + whole.words())
-  whole.degree(substance)
+fn dependence(whole: Polynomial, substance: Symbol) -> Dependence {
+  Budget.spend(3 * budget.scan_steps(whole.terms.size) + whole.words())
+  var has_zeroth = false, has_first = false, has_higher = false
+  for term in whole.terms {
+    match term.monomial.power_of(substance) {
+      0 => has_zeroth = true
+      1 => has_first = true
+      else => has_higher = true
+    }
+  }
+
+  match (has_zeroth, has_first, has_higher) {
+    (true, false, false) => :constant
+    (false, true, false) => :proportional
+    (true, true, false) => :linear
+    else => :other
+  }
 }
