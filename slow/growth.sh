@@ -1,7 +1,7 @@
 #!/bin/sh
 # Grows each shape of mechanism until the built program, $PROGRAM, refuses it. At every size, the
 # run has to keep to the limits, and either print a derivation or say that it's too large. Run it
-# in an empty folder. It takes about seven minutes.
+# in an empty folder. It takes about ten minutes.
 set -eu
 . "$(dirname "$0")/../test/limits.inc"
 
@@ -31,7 +31,13 @@ grow powers same 10000 40000 160000
 grow digits distinct 3000 30000 300000
 grow drain distinct 30000 300000
 
+# The kinetic constants count too.
+options='--vary S -p S'
+grow inhibitors distinct 2000 4000 8000
+grow activators distinct 30000 100000 400000
+
 # Trapped groups are shown at sizes that are far too large to solve.
+options=
 extra_lines='states: Lost'
 for shape in ring drain star; do
   run_within_limits $shape 300000 distinct

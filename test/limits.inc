@@ -21,7 +21,7 @@ mechanism() {
     }
     BEGIN {
       print "product: P"
-      if (shape != "sites") print "E0 + S -> E0 + P : k"
+      if (shape !~ /^(sites|inhibitors|activators)$/) print "E0 + S -> E0 + P : k"
       if (shape == "sites") {
         states(2 ^ n)
         for (s = 0; s < 2 ^ n; s++) for (i = 0; i < n; i++) if (int(s / 2 ^ i) % 2 == 0) {
@@ -55,6 +55,17 @@ mechanism() {
           print "E0 + S" i " -> E1 : " k("a", i)
           print "E1 + T" i " -> E0 + P : " k("b", i)
         }
+      } else if (shape == "inhibitors") {
+        states(n + 2)
+        print "E0 + S -> E1 : k\nE1 -> E0 + P : j"
+        for (i = 0; i < n; i++) print "E0 + I" i " <-> E" i + 2 " : " k("a", i) ", 1"
+      } else if (shape == "activators") {
+        states(2)
+        print "E0 + S -> E1 : k"
+        for (i = 0; i < n; i++) print "E1 + A" i " -> E0 + P : " k("a", i)
+      } else if (shape == "byproducts") {
+        states(1)
+        for (i = 0; i < n; i++) print "E0 -> E0 + Q" i " : " k("a", i)
       } else if (shape == "powers") {
         states(4)
         for (i = 0; i < 4; i++) {
@@ -71,13 +82,13 @@ mechanism() {
     }'
 }
 
-# Runs the program on the mechanism that the arguments describe, with any lines in $extra_lines.
-# Sets $code, and leaves what's printed in the files out and err. A run that passes 2 GB or two and
-# a half minutes is stopped, and fails the script.
+# Runs the program on the mechanism that the arguments describe, with any lines in $extra_lines
+# and any options in $options. Sets $code, and leaves what's printed in the files out and err. A run
+# that passes 2 GB or two and a half minutes is stopped, and fails the script.
 run_within_limits() {
   { mechanism "$@"; echo "${extra_lines:-}"; } > in
   started=$(date +%s)
-  "$PROGRAM" in > out 2> err &
+  "$PROGRAM" in ${options:-} > out 2> err &
   pid=$!
   while kill -0 "$pid" 2> /dev/null; do
     kilobytes=$(awk '/^VmHWM/ { print $2 }' "/proc/$pid/status" 2> /dev/null || true)
