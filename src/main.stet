@@ -37,7 +37,7 @@ fn read_text(file: cli.FileOrDash?) -> Text {
 }
 
 fn choose_substances(mechanism: Mechanism, option: Str, names: [Text]) -> List<Symbol> {
-  // No name is dropped: each is chosen, or else there's a message.
+  // No name is dropped: each is chosen, or else there's a message. Nothing else is chosen.
   claim fails == names.any(name => not mechanism.symbols.has(:concentration(name)))
   claim if succeeds {
     every name in names {
@@ -45,9 +45,20 @@ fn choose_substances(mechanism: Mechanism, option: Str, names: [Text]) -> List<S
     }
   }
 
+  claim if succeeds {
+    every chosen in result {
+      any name in names { mechanism.substance_named(name) == chosen }
+    }
+  }
+
   substances = mechanism.substances_named(names)
   var chosen = Set<Symbol>()
-  for name in names {
+  for done, name in names {
+    invariant every symbol: Symbol {
+      chosen.has(symbol)
+        == any earlier in names[..done] { mechanism.substance_named(earlier) == symbol }
+    }
+
     substance = substances.get(name)
       else fail Failure.bad_input("{option}: {name} isn't a substance in any step")
     chosen.add(substance)

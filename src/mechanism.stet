@@ -30,6 +30,11 @@ pub spec fn Step.speed(self, weights: [Polynomial], at: Values) -> Int {
   weight.value(at) * @rate.value(at)
 }
 
+// The steps that bind none of these substances.
+pub spec fn steps_without(steps: [Step], substances: [Symbol]) -> [Step] {
+  steps.filter(step => not step.bound.any(substance => substances.has(substance)))
+}
+
 pub data Mechanism {
   states: List<Text>,
   symbols: List<Quantity>,  // These are in the order in which they were first written.
@@ -41,8 +46,7 @@ pub data Mechanism {
 // Sets these concentrations to zero, so that no step that binds one can happen. Like reading, this
 // is outside the budget, since the trapped groups depend on it.
 pub fn Mechanism.leave_out(edit self, substances: [Symbol]) {
-  claim @steps
-    == (old @steps).filter(step => not step.bound.any(substance => substances.has(substance)))
+  claim @steps == steps_without(old @steps, substances)
   claim self == Mechanism { ..old self, steps: @steps, absent: old @absent + substances }
 
   missing = Set.of(substances)

@@ -19,6 +19,10 @@ pub spec data Values { numbers: List<Int> }
 
 pub spec fn Values.of(self, symbol: Symbol) -> Int { @numbers.get(symbol) else 0 }
 
+pub spec fn Values.differs_only_in(self, other: Values, symbol: Symbol) -> Bool {
+  every each: Symbol { each == symbol or @of(each) == other.of(each) }
+}
+
 pub spec fn Monomial.value(self, at: Values) -> Int { product(@factors, at) }
 
 pub spec fn product(symbols: [Symbol], at: Values) -> Int {
@@ -34,6 +38,17 @@ pub spec fn Monomial.value_without(self, symbol: Symbol, at: Values) -> Int {
 pub proof fn product_of_repeats(symbols: [Symbol], symbol: Symbol, at: Values) {
   require every each in symbols { each == symbol }
   claim product(symbols, at) == at.of(symbol).power(symbols.size)
+}
+
+pub proof fn product_splits(symbols: [Symbol], symbol: Symbol, at: Values, other: Values) {
+  require other.differs_only_in(at, symbol)
+  claim product(symbols, other)
+    == product(symbols.filter(factor => factor != symbol), at)
+      * other.of(symbol).power(symbols.count_of(symbol))
+
+  if symbols.size > 0 {
+    product_splits(symbols[..symbols.size - 1], symbol, at, other)
+  }
 }
 
 proof fn factor_comes_out(symbols: [Symbol], position: Int, at: Values) {

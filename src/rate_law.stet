@@ -5,7 +5,7 @@ import ./budget { Budget }
 import ./common_factor
 import ./division
 import ./mechanism { Mechanism }
-import ./monomial { Symbol, Values, product }
+import ./monomial { Symbol, Values, product_splits }
 import ./polynomial { Polynomial, Term, multiplier_of, total_value }
 import ./steady_state { SteadyState }
 
@@ -15,7 +15,7 @@ pub data Ratio { numerator: Polynomial, denominator: Polynomial }
 pub fn Ratio.hold(self) -> Int { @numerator.hold() + @denominator.hold() }
 
 // The ratio has the value `top / bottom`, unless that divides by zero.
-spec fn Ratio.equals(self, top: Int, bottom: Int, at: Values) -> Bool {
+pub spec fn Ratio.equals(self, top: Int, bottom: Int, at: Values) -> Bool {
   bottom == 0
     or (@denominator.value(at) != 0
       and @numerator.value(at) * bottom == top * @denominator.value(at))
@@ -116,8 +116,7 @@ spec data Large { number: Int }
 
 // `far` has the same values as `at`, except that the substance's is above `threshold`.
 spec fn is_beyond(far: Values, at: Values, substance: Symbol, threshold: Int) -> Bool {
-  far.of(substance) > threshold
-    and every other: Symbol { other == substance or far.of(other) == at.of(other) }
+  far.of(substance) > threshold and far.differs_only_in(at, substance)
 }
 
 // At `far`, the law is as near to the limit as `precision` asks. It's within 1 / precision of a

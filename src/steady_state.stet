@@ -1,10 +1,14 @@
 // Works out how an enzyme is shared among its states, once nothing changes any more.
+part proofs/absence
+
 import ./budget { Budget }
 import ./common_factor
 import ./division
 import ./elimination { Equation }
-import ./mechanism { Mechanism, State }
-import ./monomial { Values }
+import ./meaning { is_described_by, directions_in, has_rate, is_step_for, runs_at }
+import ./mechanism { Mechanism, Quantity, State, Step, steps_without }
+import ./syntax { Line, Rate }
+import ./monomial { Symbol, Values, product }
 import ./polynomial { Polynomial }
 import ./trapping
 

@@ -26,15 +26,6 @@ spec fn estimate(terms: [Term], symbol: Symbol, power: Int, at: Values, far: Val
   }
 }
 
-proof fn product_splits(symbols: [Symbol], symbol: Symbol, at: Values, far: Values) {
-  require is_beyond(far, at, symbol, 0)
-  claim product(symbols, far)
-    == product(symbols.filter(factor => factor != symbol), at)
-      * far.of(symbol).power(symbols.count_of(symbol))
-
-  if symbols.size > 0 { product_splits(symbols[..symbols.size - 1], symbol, at, far) }
-}
-
 proof fn multiplier_stays(terms: [Term], symbol: Symbol, power: Int, at: Values, far: Values) {
   require is_beyond(far, at, symbol, 0)
   claim multiplier_of(terms, symbol, power, far) == multiplier_of(terms, symbol, power, at)
