@@ -31,7 +31,6 @@ proof fn quotient_follows(found: Constants, scale: Int, intercept: Int, slope: I
   (km_top, km_bottom) = (found.km.numerator.value(at), found.km.denominator.value(at))
   (top, bottom) = (found.kcat_over_km.numerator.value(at), found.kcat_over_km.denominator.value(at))
   if km_top != 0 {
-    prove intercept != 0
     prove top * (kcat_bottom * km_top) * slope == kcat_top * km_bottom * bottom * slope
   }
 }
@@ -67,6 +66,8 @@ proof fn free_value_stays(whole: Polynomial, substance: Symbol, at: Values, othe
   claim whole.value(other) == whole.value(at)
 
   terms_make_line(whole.terms, substance, at, at)
+
+  // It's the same line at the other values, and it has no slope.
   terms_make_line(whole.terms, substance, at, other)
   missing_power_is_zero(whole.terms, substance, 1, at)
 }
@@ -81,6 +82,8 @@ proof fn free_ratio_stays(ratio: Ratio, substance: Symbol) {
     }
   } by {
     free_value_stays(ratio.numerator, substance, at, zero)
+
+    // The denominator stays too.
     free_value_stays(ratio.denominator, substance, at, zero)
   }
 }
@@ -106,6 +109,8 @@ proof fn constant_gives_ratio(constant: Ratio, ratio: Ratio, substance: Symbol) 
   } by {
     free_value_stays(ratio.numerator, substance, at, zero)
     terms_make_line(ratio.denominator.terms, substance, at, at)
+
+    // At zero, only the line's intercept is left.
     terms_make_line(ratio.denominator.terms, substance, at, zero)
   }
 }
