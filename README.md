@@ -1,6 +1,6 @@
 # ratelaw
 
-Derives an enzyme's steady rate law from its mechanism, as an exact ratio of polynomials with the terms collected by concentration. It also gives each state's share of the enzyme, and the limiting rate when a substance is plentiful.
+Derives an enzyme's steady rate law from its mechanism, as an exact ratio of polynomials with the terms collected by concentration. It also gives each state's share of the enzyme, the limiting rate when a substance is plentiful, and kcat, Km and inhibition constants.
 
 `stet build` writes the program to tmp/main. Given this file,
 
@@ -37,13 +37,59 @@ A mechanism with no single steady state is refused. `tmp/main examples/two-traps
 
 The exit code is 1 for such a mechanism, 2 for a mistake in the input or the options, 3 if the derivation couldn't be written, and 4 if the mechanism is too large. If a pipe's reader goes away, as `head` does, the command ends quietly with 141.
 
+## Initial rates and kinetic constants
+
+`--without X` sets [X] to zero, so no step that binds X can happen, though that step's other direction stays. `--vary S` gives kcat, Km and kcat/Km for S, and says what each other substance in the rate does. Given this file,
+
+    states: E, ES, EI
+    product: P
+    E + S <-> ES    : k1, k-1
+    ES    <-> E + P : k2, k-2
+    E + I <-> EI    : k3, k-3
+
+`tmp/main examples/initial-rate.txt --without P --vary S` begins with `With [P] = 0`. It prints the law, the shares and the limits for the steps that are left, and ends with
+
+    Kinetic constants for S
+
+      v/[E]t = kcat [S] / (Km + [S])
+
+      kcat = k2
+
+           k-3 (k-1 + k2) + k3 (k-1 + k2) [I]
+      Km = ----------------------------------
+           k1 k-3
+
+                k1 k2 k-3
+      kcat/Km = ----------------------------------
+                k-3 (k-1 + k2) + k3 (k-1 + k2) [I]
+
+      I is a competitive inhibitor
+
+            k-3
+      Kic = ---
+            k3
+
+If the rate doesn't have that form, with kcat and Km nonzero and free of [S], the section says that there are none, and the exit code is still 0. The constants may hold other concentrations, and kcat is negative if the product is being used up.
+
+X is a linear inhibitor if each of Km/kcat and 1/kcat either doesn't depend on [X], or is its value at [X] = 0 times a factor from this table. Any other X, such as a second substrate or a partial inhibitor, "affects the rate, but isn't a linear inhibitor".
+
+| Kind | Km/kcat is multiplied by | 1/kcat is multiplied by |
+|-|-|-|
+| competitive | 1 + [X]/Kic | |
+| uncompetitive | | 1 + [X]/Kiu |
+| mixed, or noncompetitive if Kic and Kiu are identical | 1 + [X]/Kic | 1 + [X]/Kiu |
+
+With `--plentiful B` as well, S's section is followed by the same for B's limiting rate. So `tmp/main examples/ping-pong.txt --vary A -p B` gives A's constants at any [B], and then when B is plentiful.
+
+Both options may be repeated, and a name that's given twice counts once. It's a mistake to give a name that isn't a substance, or to leave out one that's also varied or plentiful.
+
 ## Writing a mechanism
 
 | Line | Meaning |
 |-|-|
 | `states: E, EA, E*` | The enzyme's states. Any other name in a step is a substance. |
 | `E + A <-> EA : k1, k-1` | A reversible step, with its forward and backward constants. |
-| `EA -> E* + NAD+ : k2` | A one-way step. For an initial rate, write each product's release this way. |
+| `EA -> E* + NAD+ : k2` | A one-way step. For an initial rate, write each product's release this way, or use `--without`. |
 | `E* + S + S -> E : 2*a*k1` | Two molecules bind, and the constant is a product of names and whole numbers. |
 | `product: NAD+` | The substance whose net release is the rate. It's needed unless exactly one substance stands to the right of an arrow, which is then taken to be the product. |
 | `# text` | A comment, which can also follow any line. |
@@ -56,7 +102,7 @@ A sum of constants is written as two steps, one for each term. In a constant's n
 
 Formulas grow quickly: seven states that all lead to each other give 117,649 terms. So the command counts the memory and the work that a derivation takes, and allows **1 GB and 90 billion steps** by that count. With names of ordinary length, that keeps a real run under 2 GB and within about two minutes, on a computer that does a step in about a nanosecond. Past either limit, it prints nothing on standard output, says that the mechanism is too large, and exits with 4.
 
-The count depends on the input alone, so a mechanism gets the same answer on every machine. It includes the limiting rates, so asking for fewer can help. What counts is the working, which can be far longer than the answer.
+The count depends on the input and the options alone, so a mechanism gets the same answer on every machine. It includes the limiting rates and the kinetic constants, so asking for fewer can help. What counts is the working, which can be far longer than the answer.
 
 | Mechanism | Solved | Too large |
 |-|-|-|
@@ -66,7 +112,7 @@ The count depends on the input alone, so a mechanism gets the same answer on eve
 | Identical sites, with a state for each number filled, as in examples/two-sites.txt | 250 sites | 300 |
 | A ring of reversible steps, each with its own constants | 200 states | 250 |
 
-A mechanism with no single steady state has its groups shown however large it is. So reading a mechanism and finding its groups aren't limited. For a million states, they take a few seconds and up to about 1.3 GB.
+A mechanism with no single steady state has its groups shown however large it is. So reading a mechanism, leaving out steps and finding its groups aren't limited. For a million states, they take a few seconds and up to about 1.3 GB.
 
 ## How sure it is
 
@@ -76,22 +122,27 @@ Proved, for any run that doesn't stop at one of the checks below. What's said of
 - **The shares** add up to one, as an identity.
 - **The rate law** equals the net release of the product at those shares, wherever their denominator isn't zero.
 - **A limit** is the ratio of the law's highest terms in that substance, or zero if the denominator has the higher power. With enough of the substance, the law stays as near to a finite limit as you ask. If there's said to be none, the law's size passes any bound, and its ratio to what it grows as tends to one. This covers whole-number values at which the denominator's highest term isn't zero, nor the numerator's if the rate has no limit.
+- **Leaving out a substance** removes exactly the steps that bind it, and keeps the states, the symbols and the product. What's said here of shares, laws and groups then holds for the steps that are left. Shares that balance those also balance all of the steps that were written, once its concentration is zero.
+- **kcat and Km,** put back into their form, give exactly the rate that they came from, and the same values of them do so at every [S]. kcat/Km is their quotient. They're found exactly when the rate is written as a [S] / (b + c [S]), with a, b and c nonzero and free of [S]. This covers whole-number values at which c isn't zero.
+- **Kic and Kiu,** put back into their form, give exactly Km/kcat and 1/kcat, and if an inhibitor lacks one of them, that quantity doesn't depend on [X]. They're found exactly when each of kcat/Km and kcat is either free of [X] or written as a / (b + c [X]), and at least one has [X]. The same values are covered.
 - **Trapped groups.** No step leaves a group, and each of its states leads to all the others, so it can't be split. Every state leads to some group, so none is missed, and no two groups overlap.
 - **Refusal.** A mechanism is refused for its trapped groups exactly when there's no state that all of its states lead to, however large it is. The refusal holds those groups, and the exit code is 1. That this is the same as having no single steady state is a textbook result, which is tested here but not proved.
 - **All or nothing.** The derivation isn't printed until all of it has been worked out. If that fails because it's too large, the exit code is 4.
-- **Chosen substances.** Each name that `--plentiful` gives is among those chosen for a limit, unless one of them isn't a substance, which stops the run.
+- **Chosen substances.** The substances that are chosen for `--plentiful`, `--without` or `--vary` are exactly those that it names, unless one of the names isn't a substance, which stops the run.
 - **Lost output.** If writing the derivation fails, the exit code is 3. A closed pipe ends the command before that, with 141.
 
 The proofs start once a line has been split into its names and numbers, and stop before a formula or a group is turned into text. They rely on the claims of Stet's own libraries, such as its big numbers and its graph search.
 
 Checked on every run, with that proved arithmetic. If a check fails, the program stops and prints no formula:
 - The shares satisfy every state's balance equation, as an identity, and their denominator isn't the zero polynomial.
-- A factor that's canceled from a ratio multiplies back to what it was taken from. The proofs about the rate law and its limits rely on this check.
+- A factor that's canceled from a ratio multiplies back to what it was taken from. The proofs about the rate law, its limits and the kinetic constants rely on this check.
 
 Only tested:
 - Splitting a line into names and numbers, where a sign may stand in a name, that any other kind of line break inside a line is refused, that a valid mechanism is accepted, and choosing the product if no line names it.
 - Writing the formulas and the groups, and passing each result on to be printed. Tests read the printed law, shares and limits back, and compare their values with a separate model that uses King and Altman's diagrams. They draw mechanisms of one to six states, with reversible lines, up to three molecules on a side and up to three constants in a rate.
-- That the chosen substances' limits are printed once each, in order.
-- That the counts of memory and work are near the real ones, and so that a run keeps to 2 GB and two minutes, and that a small mechanism isn't called too large. test/too_large.sh tries a few mechanisms, and slow/growth.sh grows each of a dozen kinds until it's refused. A test also draws budgets, and finds that the derivation is either whole or refused.
-- That no share is negative, that the shares lose their common factors, and that the rate law and its limits are in lowest terms.
+- That the chosen substances' limits and constants are printed once each, in order, and that a substance can't be both left out and asked about.
+- That a rate which equals kcat [S] / (Km + [S]) always gets its constants, and a linear inhibitor its own. The proofs go by how a ratio is written, so this relies on its being in lowest terms.
+- Writing the kinetic constants, choosing which substances to list and naming each inhibitor's kind. Tests read them back, and compare them with a model that takes the printed rate at a few concentrations and draws straight lines through the results.
+- That the counts of memory and work are near the real ones, and so that a run keeps to 2 GB and two minutes, and that a small mechanism isn't called too large. test/too_large.sh tries a few mechanisms, and slow/growth.sh grows each of fifteen kinds until it's refused. A test also draws budgets, and finds that the derivation is either whole or refused.
+- That no share is negative, that the shares lose their common factors, and that the rate law, its limits and the kinetic constants are in lowest terms.
 - That the solver always finds an answer that passes the checks.
