@@ -143,6 +143,6 @@ Only tested:
 - That the chosen substances' limits and constants are printed once each, in order, and that a substance can't be both left out and asked about.
 - That a rate which equals kcat [S] / (Km + [S]) always gets its constants, and a linear inhibitor its own. The proofs go by how a ratio is written, so this relies on its being in lowest terms.
 - Writing the kinetic constants, choosing which substances to list and naming each inhibitor's kind. Tests read them back, and compare them with a model that takes the printed rate at a few concentrations and draws straight lines through the results.
-- That the counts of memory and work are near the real ones, and so that a run keeps to 2 GB and two minutes, and that a small mechanism isn't called too large. test/too_large.sh tries a few mechanisms, and slow/growth.sh grows each of fifteen kinds until it's refused. A test also draws budgets, and finds that the derivation is either whole or refused.
+- That the counts of memory and work are near the real ones, and so that a run keeps to 2 GB and two minutes, and that a small mechanism isn't called too large. test/too_large.sh tries a few mechanisms, and slow/growth.sh grows each of sixteen kinds until it's refused. A test also draws budgets, and finds that the derivation is either whole or refused.
 - That no share is negative, that the shares lose their common factors, and that the rate law, its limits and the kinetic constants are in lowest terms.
 - That the solver always finds an answer that passes the checks.

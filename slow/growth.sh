@@ -34,6 +34,7 @@ grow drain distinct 30000 300000
 # The kinetic constants count too.
 options='--vary S -p S'
 grow inhibitors distinct 2000 4000 8000
+grow displacers ones 3500 7800
 grow activators distinct 30000 100000 400000
 
 # Trapped groups are shown at sizes that are far too large to solve.

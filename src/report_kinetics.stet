@@ -1,4 +1,5 @@
-// Words the sections on kinetic constants.
+// Words the sections on kinetic constants. There can be millions of paragraphs, so each is counted
+// against the budget as it's written, with its wording and margins.
 part of report
 
 // What all of those sections share. `advice` ends each one that has no constants.
@@ -44,7 +45,7 @@ fn kinetic_sections(
   var sections = List<Text>()
   for substance in varied {
     heading = "Kinetic constants for {symbols[substance].label()}"
-    sections.push(keep("{heading}\n\n{wording.constants(law, substance, symbols)}"))
+    sections.push(keep("{heading}\n\n") + wording.constants(law, substance, symbols))
     for limit in saturated {
       if limit.substance == substance { continue }
       body = match limit.rate {
@@ -53,7 +54,7 @@ fn kinetic_sections(
       }
 
       sections.push(
-        keep("{heading} when {symbols[limit.substance].label()} is plentiful\n\n{body}")
+        keep("{heading} when {symbols[limit.substance].label()} is plentiful\n\n") + body
       )
     }
   }
@@ -64,7 +65,7 @@ fn kinetic_sections(
 fn Wording.form(self, name: Str) -> Text { "{@kcat} [{name}] / ({@km} + [{name}])" }
 
 fn Wording.no_constants(self, name: Str) -> Text {
-  "  There are none, since the rate isn't {@form(name)}.\n{@advice}"
+  keep("  There are none, since the rate isn't {@form(name)}.\n{@advice}")
 }
 
 fn Wording.constants(self, rate: Ratio, varied: Symbol, symbols: [Quantity]) -> Text {
@@ -72,16 +73,16 @@ fn Wording.constants(self, rate: Ratio, varied: Symbol, symbols: [Quantity]) -> 
   constants = kinetics.constants(rate, varied) else return @no_constants(name)
   held = constants.kcat.hold() + constants.km.hold() + constants.kcat_over_km.hold()
   var paragraphs: List<Text> = [
-    "  v/[E]t = {@form(name)}\n",
-    fraction("  {@kcat} = ", constants.kcat, symbols),
-    fraction("  {@km} = ", constants.km, symbols),
-    fraction("  {@kcat}/{@km} = ", constants.kcat_over_km, symbols),
+    keep("  v/[E]t = {@form(name)}\n"),
+    keep(fraction("  {@kcat} = ", constants.kcat, symbols)),
+    keep(fraction("  {@km} = ", constants.km, symbols)),
+    keep(fraction("  {@kcat}/{@km} = ", constants.kcat_over_km, symbols)),
   ]
 
   // Symbols are numbered in the order in which the input's steps first name them.
   for symbol in rate.numerator.symbols().union(rate.denominator.symbols()).keys().sorted() {
     if symbol != varied and symbols[symbol] is :concentration(_) {
-      paragraphs.push(@effect(constants, symbol, symbols))
+      paragraphs.push(keep(@effect(constants, symbol, symbols)))
     }
   }
 

@@ -21,7 +21,7 @@ mechanism() {
     }
     BEGIN {
       print "product: P"
-      if (shape !~ /^(sites|inhibitors|activators)$/) print "E0 + S -> E0 + P : k"
+      if (shape !~ /^(sites|inhibitors|activators|displacers)$/) print "E0 + S -> E0 + P : k"
       if (shape == "sites") {
         states(2 ^ n)
         for (s = 0; s < 2 ^ n; s++) for (i = 0; i < n; i++) if (int(s / 2 ^ i) % 2 == 0) {
@@ -63,6 +63,10 @@ mechanism() {
         states(2)
         print "E0 + S -> E1 : k"
         for (i = 0; i < n; i++) print "E1 + A" i " -> E0 + P : " k("a", i)
+      } else if (shape == "displacers") {
+        states(2)
+        print "E0 + S -> E1 : 1\nE1 -> E0 + P : 1"
+        for (i = 0; i < n; i++) print "E1 + I" i " -> E0 : " k("a", i)
       } else if (shape == "byproducts") {
         states(1)
         for (i = 0; i < n; i++) print "E0 -> E0 + Q" i " : " k("a", i)
