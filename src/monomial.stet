@@ -140,3 +140,6 @@ pub fn Monomial.power_of(self, symbol: Symbol) -> Size {
 
   @factors.count(factor => factor == symbol)
 }
+
+// Each of its symbols, once.
+pub fn Monomial.symbols(self) -> List<Symbol> { Set.of(@factors).keys() }
