@@ -1,0 +1,131 @@
+import big { Integer }
+import ./rate_law
+import ./samples { Sample, SampleTerm, evaluate, polynomial_of }
+
+// Reads a sum such as "2 A A + -1 k B". A, B and C are symbols 0 to 2.
+fn written(sum: Str) -> Polynomial {
+  Polynomial.of(sum.split('+').map(term => Term {
+    coefficient: Integer.from_int(term.words().filter_map(word => word.to_int()).first() else 1),
+    monomial: Monomial.of(term.words().filter_map(word => "ABCjk".find(word[0]))),
+  }))
+}
+
+fn ratio(above: Str, below: Str) -> Ratio {
+  Ratio { numerator: written(above), denominator: written(below) }
+}
+
+// A and B are plentiful.
+fn limit_of(above: Str, below: Str) -> Limit? { limit(ratio(above, below), [0, 1]) }
+
+test "a term that outgrows all others decides the limit" {
+  expect limit_of("2 k C A B + A", "2 j A B + A + B + 1") == :finite(ratio("k C", "j"))
+  expect limit_of(each("0", "k", "A + B"), "A B + 1") == :finite(ratio("0", "1"))
+}
+
+test "terms that take turns to lead give a limit only if they agree" {
+  expect limit_of("k A + k C B + j", "j A + j C B + 1") == :finite(ratio("k", "j"))
+  expect limit_of(each("k A + j B", "k A", "A + -1 B", "A + B + A A"), "A + B + 1") is none
+}
+
+test "a limit that's the same in either order may still depend on the speeds" {
+  expect limit_of("A B", "A A + B B") is none
+  expect limit_of("A A + j A B + B B", "A A + k A B + B B") is none
+  expect limit_of("A B", "A A + B B B") == :finite(ratio("0", "1"))
+}
+
+test "a limit that's the same in any fixed proportion may still depend on the speeds" {
+  expect limit_of("A", "A + B B") is none
+  expect limit_of("A A", "B") is none
+}
+
+// Canceling A + B from A^3 + B^3 leaves this denominator.
+test "a leading term of the denominator may be negative" {
+  expect limit_of("k A A + -1 k A B + k B B + 1", "A A + -1 A B + B B") == :finite(ratio("k", "1"))
+}
+
+test "an unbounded rate keeps each term that leads at some speeds, in lowest terms" {
+  expect limit_of("k A B + A", "j B + 1") == :unbounded(ratio("k A", "j"))
+  expect limit_of("k A + j B + 1", "C") == :unbounded(ratio("k A + j B", "C"))
+  expect limit_of("A B", "A + B + 1") == :unbounded(ratio("A B", "A + B"))
+  expect limit_of("A A + A B + 1", "A + B + 1") == :unbounded(ratio("A", "1"))
+  expect limit_of("A A + B B B", "A B") == :unbounded(ratio("A A + B B B", "A B"))
+}
+
+test "a rate whose leading terms pull both ways isn't said to grow" {
+  expect limit_of("k A + -1 j B", "1") is none
+  expect limit_of("k A + -1 j A B", "1") == :unbounded(ratio("-1 j A B", "1"))
+  expect limit_of("A + -1 C A + B", "1") == :unbounded(ratio("A + -1 C A + B", "1"))
+}
+
+// Like a law's denominator, it has only positive terms.
+fn positive(sample: Sample) -> Polynomial {
+  polynomial_of(sample.map(term => SampleTerm {
+    ..term,
+    coefficient: i8(Int(term.coefficient).floor_mod(3) + 1),
+  }))
+}
+
+test "one substance gives its usual limit" (above: Sample, below: Sample) {
+  law = Ratio { numerator: polynomial_of(above), denominator: positive(below) }
+  if law.denominator.is_zero() { return }
+  expect limit(law, [0]) == rate_law.limit(law, 0)
+}
+
+// The values of a ratio's two sides.
+fn sides(of: Ratio, point: [Integer]) -> (Integer, Integer) {
+  (evaluate(of.numerator, point), evaluate(of.denominator, point))
+}
+
+// The two differ by less than 10^-40 of `unit`.
+fn is_close(a: Integer, b: Integer, unit: Integer) -> Bool {
+  a.sub(b).mul(Integer.from_int(10).pow(40)).magnitude.compare(unit.magnitude) < 0
+}
+
+// A and B are huge, at each ratio of speeds that could matter for powers up to 2. Their multiples
+// tell apart the terms that tie.
+fn far_points() -> List<List<Integer>> {
+  huge = Integer.from_int(10).pow(100)
+  var points = List<List<Integer>>()
+  for (a, b) in [(1, 3), (1, 2), (2, 3), (1, 1), (3, 2), (2, 1), (3, 1)] {
+    for multiple in [1, 2, 3] {
+      points.push([huge.pow(a).mul_int(multiple), huge.pow(b), Integer.from_int(10_007)])
+    }
+  }
+
+  points
+}
+
+test "the verdict is what the rate does far out, in every direction" (
+  above: Sample,
+  below: Sample,
+  agreeing: Bool,
+) {
+  denominator = positive(below)
+  if denominator.is_zero() { return }
+
+  // Random terms seldom agree on a limit, so a multiple of the denominator may be added.
+  numerator = positive(above).plus(denominator.times(written(if agreeing { "C" } else { "0" })))
+  law = Ratio { numerator, denominator }
+  points = far_points()
+  rates = points.map(point => sides(law, point))
+  is_huge = rates.all(((top, bottom)) => is_close(bottom, Integer.from_int(0), top))
+
+  found = limit(law, [0, 1])
+  expect (found is some(:unbounded(_))) == is_huge
+  match found {
+    some(:finite(value)) => for (top, bottom) in rates {
+      (limit_top, limit_bottom) = sides(value, points[0])
+      expect is_close(top.mul(limit_bottom), limit_top.mul(bottom), bottom.mul(limit_bottom))
+    }
+    some(:unbounded(growth)) => for at, (top, bottom) in rates {
+      (growth_top, growth_bottom) = sides(growth, points[at])
+      expect is_close(top.mul(growth_bottom), growth_top.mul(bottom), growth_top.mul(bottom))
+    }
+    none => {
+      (first_top, first_bottom) = rates[0]
+      expect not rates.all(((top, bottom)) => {
+        is_close(top.mul(first_bottom), first_top.mul(bottom), bottom.mul(first_bottom))
+      })
+    }
+  }
+}
