@@ -104,7 +104,7 @@ fn check_constants(text: Str, without_product: Bool, seed: u64) {
 
   varied = mechanism.substance_named("s") else panic("there's no s")
   plentiful = mechanism.binding_substances().filter(substance => substance != varied)
-  printed = report.derivation(mechanism, plentiful, [
+  printed = report.derivation(mechanism, report.each_alone(plentiful), [
     varied,
   ]) catch steady_state.NoSingleSteadyState(_) {
     return

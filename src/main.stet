@@ -1,7 +1,8 @@
-// ratelaw [FILE] [--plentiful SUBSTANCE]... [--without SUBSTANCE]... [--vary SUBSTANCE]...
+// ratelaw [FILE] [--plentiful SUBSTANCES]... [--without SUBSTANCE]... [--vary SUBSTANCE]...
 import cli
 import io
 import printf
+import unicode
 import ./budget
 import ./mechanism { Mechanism }
 import ./monomial { Symbol }
@@ -16,14 +17,15 @@ import ./steady_state
 //   ES -> E + P  : k2
 data Options {
   file: cli.FileOrDash?,  // the mechanism (standard input if it's left out)
-  plentiful: List<Text>,  // give a limiting rate for each one named, not for each that binds
-  without: List<Text>,    // set its concentration to zero, as a product's is at first
-  vary: List<Text>,       // give kcat and Km for it
+  // give the limiting rate for one, or for a list such as A,B together, not for each that binds
+  plentiful: List<Text>,
+  without: List<Text>,  // set its concentration to zero, as a product's is at first
+  vary: List<Text>,     // give kcat and Km for it
 }
 
 Options is cli.Cli {
   file as "FILE",
-  plentiful as "-p --plentiful SUBSTANCE",
+  plentiful as "-p --plentiful SUBSTANCES",
   without as "--without SUBSTANCE",
   vary as "--vary SUBSTANCE"
 }
@@ -51,12 +53,35 @@ fn choose_substances(mechanism: Mechanism, option: Str, names: [Text]) -> List<S
     }
   }
 
-  substances = mechanism.substances_named(names)
+  look_up(mechanism.substances_named(names), option, names)
+}
+
+fn names_in(list: Str) -> List<Text> {
+  names = list.split(',').map(name => copy unicode.trim(name))
+  if names.has("") {
+    fail Failure.bad_input("--plentiful: a name is empty in \"{list}\"")
+  }
+
+  names
+}
+
+// A name counts once in its list, and a list counts once whatever its order.
+fn choose_lists(mechanism: Mechanism, lists: [List<Text>]) -> List<List<Symbol>> {
+  substances = mechanism.substances_named(lists.flat_map(names => names))
+  var chosen = List<List<Symbol>>(), seen = Set<List<Symbol>>()
+  for names in lists {
+    list = look_up(substances, "--plentiful", names)
+    if seen.add(list.sorted()) { chosen.push(list) }
+  }
+
+  chosen
+}
+
+fn look_up(substances: Map<Text, Symbol>, option: Str, names: [Text]) -> List<Symbol> {
   var chosen = Set<Symbol>()
   for done, name in names {
     invariant every symbol: Symbol {
-      chosen.has(symbol)
-        == any earlier in names[..done] { mechanism.substance_named(earlier) == symbol }
+      chosen.has(symbol) == any earlier in names[..done] { substances.get(earlier) == symbol }
     }
 
     substance = substances.get(name)
@@ -82,9 +107,10 @@ fn run(options: Options) {
   }
 
   absent = choose_substances(mechanism, "--without", options.without)
-  plentiful = choose_substances(mechanism, "--plentiful", options.plentiful)
+  lists = options.plentiful.map(list => names_in(list))
+  plentiful = choose_lists(mechanism, lists)
   varied = choose_substances(mechanism, "--vary", options.vary)
-  check_present("--plentiful", options.plentiful, options.without)
+  check_present("--plentiful", lists.flat_map(names => names), options.without)
   check_present("--vary", options.vary, options.without)
 
   mechanism.leave_out(absent)

@@ -865,8 +865,9 @@ test "a mistake in the options exits with 2, and nothing is derived" with scenar
   })
 }
 
-test "the help shows how to write a mechanism" with scenarios {
+test "the help shows how to write a mechanism, and a list" with scenarios {
   with_tool(() => {
+    expect run_command("--help").stdout.contains("a list such as A,B")
     expect run_command("--help").stdout.contains("E + S <-> ES : k1, k-1")
   })
 }
@@ -876,5 +877,402 @@ test "a reader that goes away ends the tool with 141" with scenarios {
     process = start_command("in")
     process.close_output()
     expect process.wait_for_exit(1m) == 141
+  })
+}
+
+// Several substances that are plentiful together.
+
+const ping_pong_bi_bi = """
+  states: E, EA, F, FB
+  product: Q
+  E + A <-> EA : k1, k-1
+  EA -> F + P : k2
+  F + B <-> FB : k3, k-3
+  FB -> E + Q : k4
+  """
+
+const three_substrates = """
+  states: E, EA, EAB, EABC, EQ
+  product: P
+  E + A <-> EA : k1, k-1
+  EA + B <-> EAB : k2, k-2
+  EAB + C -> EABC : k3
+  EABC -> EQ + P : k4
+  EQ <-> E + Q : k5, k-5
+  """
+
+const random_order = """
+  states: E, EA, EB, EAB
+  E + A <-> EA : a, a'
+  E + B <-> EB : b, b'
+  EA + B -> EAB : c
+  EB + A -> EAB : d
+  EAB -> E + P : k
+  """
+
+const never_saturated = """
+  states: E, EI
+  product: P
+  E + A + B -> E + P : k1
+  E + I <-> EI : k2, k-2
+  """
+
+const two_inhibitors = """
+  states: E, ES, EI, EJ
+  product: P
+  E + S <-> ES : k1, k-1
+  ES -> E + P : k2
+  E + I <-> EI : k3, k-3
+  E + J <-> EJ : k4, k-4
+  """
+
+test "a list has one section, and repeated names and lists count once" with scenarios {
+  stdout = """
+    Rate law (v is the net release of Q, and [E]t is the total enzyme)
+
+               k1 k2 k3 k4 [A] [B]
+      v/[E]t = ---------------------------------------------------------------------
+               k1 k2 (k-3 + k4) [A] + k3 k4 (k-1 + k2) [B] + k1 k3 (k2 + k4) [A] [B]
+
+    Share of the enzyme in each state
+
+      E  = k3 k4 (k-1 + k2) [B] / D
+      EA = k1 k3 k4 [A] [B] / D
+      F  = k1 k2 (k-3 + k4) [A] / D
+      FB = k1 k2 k3 [A] [B] / D
+
+      D  = k1 k2 (k-3 + k4) [A] + k3 k4 (k-1 + k2) [B] + k1 k3 (k2 + k4) [A] [B]
+
+    Limiting rate when B and A are plentiful
+
+                k2 k4
+      v/[E]t -> ---------
+                (k2 + k4)
+
+    Limiting rate when A is plentiful
+
+                k2 k3 k4 [B]
+      v/[E]t -> --------------------------------
+                k2 (k-3 + k4) + k3 (k2 + k4) [B]
+
+    """
+
+  with_tool(() => {
+    expect run_command("-p B,A -p A,A --plentiful 'A, B' -p A", input: ping_pong_bi_bi)
+      == CommandResult { stdout }
+  })
+}
+
+test "a list has kinetic constants unless the varied substance is in it" with scenarios {
+  stdout = """
+    Rate law (v is the net release of P, and [E]t is the total enzyme)
+
+               k1 k2 k3 k4 k5 [A] [B] [C]
+      v/[E]t = --------------------------------
+               k-1 k-2 k4 k5
+               + k1 k-2 k4 k5 [A]
+               + k-1 k3 k4 k5 [C]
+               + k-1 k-2 k4 k-5 [Q]
+               + k1 k2 k4 k5 [A] [B]
+               + k1 k3 k4 k5 [A] [C]
+               + k2 k3 k4 k5 [B] [C]
+               + k-1 k3 k4 k-5 [C] [Q]
+               + k1 k2 k3 (k4 + k5) [A] [B] [C]
+               + k2 k3 k4 k-5 [B] [C] [Q]
+
+    Share of the enzyme in each state
+
+      E    = (k-1 k-2 k4 k5 + k-1 k3 k4 k5 [C] + k2 k3 k4 k5 [B] [C]) / D
+      EA   = (k1 k-2 k4 k5 [A] + k1 k3 k4 k5 [A] [C]) / D
+      EAB  = k1 k2 k4 k5 [A] [B] / D
+      EABC = k1 k2 k3 k5 [A] [B] [C] / D
+      EQ   = (k-1 k-2 k4 k-5 [Q]
+             + k-1 k3 k4 k-5 [C] [Q]
+             + k1 k2 k3 k4 [A] [B] [C]
+             + k2 k3 k4 k-5 [B] [C] [Q]) / D
+
+      D    = k-1 k-2 k4 k5
+             + k1 k-2 k4 k5 [A]
+             + k-1 k3 k4 k5 [C]
+             + k-1 k-2 k4 k-5 [Q]
+             + k1 k2 k4 k5 [A] [B]
+             + k1 k3 k4 k5 [A] [C]
+             + k2 k3 k4 k5 [B] [C]
+             + k-1 k3 k4 k-5 [C] [Q]
+             + k1 k2 k3 (k4 + k5) [A] [B] [C]
+             + k2 k3 k4 k-5 [B] [C] [Q]
+
+    Limiting rate when A, B and C are plentiful
+
+                k4 k5
+      v/[E]t -> ---------
+                (k4 + k5)
+
+    Limiting rate when B and C are plentiful
+
+                k1 k4 k5 [A]
+      v/[E]t -> -------------------------------------
+                k4 k5 + k1 (k4 + k5) [A] + k4 k-5 [Q]
+
+    Kinetic constants for A
+
+      v/[E]t = kcat [A] / (Km + [A])
+
+             k2 k3 k4 k5 [B] [C]
+      kcat = -----------------------------------------------------------------
+             k-2 k4 k5 + k2 k4 k5 [B] + k3 k4 k5 [C] + k2 k3 (k4 + k5) [B] [C]
+
+           k-1 k-2 k4 k5
+           + k-1 k3 k4 k5 [C]
+           + k-1 k-2 k4 k-5 [Q]
+           + k2 k3 k4 k5 [B] [C]
+           + k-1 k3 k4 k-5 [C] [Q]
+           + k2 k3 k4 k-5 [B] [C] [Q]
+      Km = ----------------------------
+           k1 k-2 k4 k5
+           + k1 k2 k4 k5 [B]
+           + k1 k3 k4 k5 [C]
+           + k1 k2 k3 (k4 + k5) [B] [C]
+
+                k1 k2 k3 k5 [B] [C]
+      kcat/Km = -----------------------
+                k-1 k-2 k5
+                + k-1 k3 k5 [C]
+                + k-1 k-2 k-5 [Q]
+                + k2 k3 k5 [B] [C]
+                + k-1 k3 k-5 [C] [Q]
+                + k2 k3 k-5 [B] [C] [Q]
+
+      B affects the rate, but isn't a linear inhibitor
+
+      C affects the rate, but isn't a linear inhibitor
+
+      Q is a competitive inhibitor
+
+            k5
+      Kic = ---
+            k-5
+
+    Kinetic constants for A when B and C are plentiful
+
+      v/[E]t = kcat [A] / (Km + [A])
+
+             k4 k5
+      kcat = ---------
+             (k4 + k5)
+
+           k4 k5 + k4 k-5 [Q]
+      Km = ------------------
+           k1 (k4 + k5)
+
+                k1 k5
+      kcat/Km = ------------
+                k5 + k-5 [Q]
+
+      Q is a competitive inhibitor
+
+            k5
+      Kic = ---
+            k-5
+
+    """
+
+  with_tool(() => {
+    expect run_command("--vary A -p A,B,C -p B,C", input: three_substrates)
+      == CommandResult { stdout }
+  })
+}
+
+test "substrates that bind in either order have a limit together" with scenarios {
+  stdout = """
+    Rate law (v is the net release of P, and [E]t is the total enzyme)
+
+               k (a b' c + a' b d) [A] [B] + a c d k [A]^2 [B] + b c d k [A] [B]^2
+      v/[E]t = -------------------------------------------------------------------
+               a' b' k
+               + k (a b' + a' d) [A]
+               + k (a' b + b' c) [B]
+               + a d k [A]^2
+               + (a b' c + a' b d + c d k) [A] [B]
+               + b c k [B]^2
+               + a c d [A]^2 [B]
+               + b c d [A] [B]^2
+
+    Share of the enzyme in each state
+
+      E   = (a' b' k + a' d k [A] + b' c k [B] + c d k [A] [B]) / D
+      EA  = (a b' k [A] + a d k [A]^2) / D
+      EB  = (a' b k [B] + b c k [B]^2) / D
+      EAB = ((a b' c + a' b d) [A] [B] + a c d [A]^2 [B] + b c d [A] [B]^2) / D
+
+      D   = a' b' k
+            + k (a b' + a' d) [A]
+            + k (a' b + b' c) [B]
+            + a d k [A]^2
+            + (a b' c + a' b d + c d k) [A] [B]
+            + b c k [B]^2
+            + a c d [A]^2 [B]
+            + b c d [A] [B]^2
+
+    Limiting rate when A and B are plentiful
+
+      v/[E]t -> k
+
+    """
+
+  with_tool(() => {
+    expect run_command("-p A,B", input: random_order) == CommandResult { stdout }
+  })
+}
+
+test "a list may never saturate the enzyme" with scenarios {
+  stdout = """
+    Rate law (v is the net release of P, and [E]t is the total enzyme)
+
+               k1 k-2 [A] [B]
+      v/[E]t = --------------
+               k-2 + k2 [I]
+
+    Share of the enzyme in each state
+
+      E  = k-2 / D
+      EI = k2 [I] / D
+
+      D  = k-2 + k2 [I]
+
+    Limiting rate when A and B are plentiful
+
+      There is none, since A and B never saturate the enzyme. The rate grows as
+
+               k1 k-2 [A] [B]
+      v/[E]t ~ --------------
+               k-2 + k2 [I]
+
+    """
+
+  with_tool(() => {
+    expect run_command("-p A,B", input: never_saturated) == CommandResult { stdout }
+  })
+}
+
+test "a list whose limit is zero has no constants" with scenarios {
+  stdout = """
+    Rate law (v is the net release of P, and [E]t is the total enzyme)
+
+               k1 k2 k-3 k-4 [S]
+      v/[E]t = -----------------------
+               k-3 k-4 (k-1 + k2)
+               + k1 k-3 k-4 [S]
+               + k3 k-4 (k-1 + k2) [I]
+               + k-3 k4 (k-1 + k2) [J]
+
+    Share of the enzyme in each state
+
+      E  = k-3 k-4 (k-1 + k2) / D
+      ES = k1 k-3 k-4 [S] / D
+      EI = k3 k-4 (k-1 + k2) [I] / D
+      EJ = k-3 k4 (k-1 + k2) [J] / D
+
+      D  = k-3 k-4 (k-1 + k2)
+           + k1 k-3 k-4 [S]
+           + k3 k-4 (k-1 + k2) [I]
+           + k-3 k4 (k-1 + k2) [J]
+
+    Limiting rate when I and J are plentiful
+
+      v/[E]t -> 0
+
+    Kinetic constants for S
+
+      v/[E]t = kcat [S] / (Km + [S])
+
+      kcat = k2
+
+           k-3 k-4 (k-1 + k2) + k3 k-4 (k-1 + k2) [I] + k-3 k4 (k-1 + k2) [J]
+      Km = ------------------------------------------------------------------
+           k1 k-3 k-4
+
+                k1 k2 k-3 k-4
+      kcat/Km = ------------------------------------------------------------------
+                k-3 k-4 (k-1 + k2) + k3 k-4 (k-1 + k2) [I] + k-3 k4 (k-1 + k2) [J]
+
+      I is a competitive inhibitor
+
+            k-3 k-4 + k-3 k4 [J]
+      Kic = --------------------
+            k3 k-4
+
+      J is a competitive inhibitor
+
+            k-3 k-4 + k3 k-4 [I]
+      Kic = --------------------
+            k-3 k4
+
+    Kinetic constants for S when I and J are plentiful
+
+      There are none, since the rate isn't kcat [S] / (Km + [S]).
+
+    """
+
+  with_tool(() => {
+    expect run_command("-p I,J --vary S", input: two_inhibitors) == CommandResult { stdout }
+  })
+}
+
+test "a list whose rate depends on how they compare says so, and the rest is as usual"
+    with scenarios {
+  with_tool(() => {
+    input = inhibited + "\nES + A -> E + P + A : k4\nproduct: P"
+    usual = run_command("-p S --vary A", input: input).stdout
+    stdout = usual
+      .replace(
+        "Limiting rate when S",
+        """
+          Limiting rate when I and S are plentiful
+
+            There is none, since the rate depends on how I and S compare as they grow.
+
+          Limiting rate when S
+          """,
+      )
+      .replace(
+        "Kinetic constants for A when S",
+        """
+          Kinetic constants for A when I and S are plentiful
+
+            There are none, since the rate isn't kcat [A] / (Km + [A]).
+
+          Kinetic constants for A when S
+          """,
+      )
+    expect stdout.count("when I and S") == 2
+    expect run_command("-p I,S -p S --vary A", input: input) == CommandResult { stdout }
+    expect run_command("-p S,P", input: reversible).stdout
+      .ends_with("how S and P compare as they grow.\n")
+  })
+}
+
+test "each name in a list is checked, and none may be empty" with scenarios {
+  with_tool(() => {
+    expect run_command("-p A,Zn", input: ping_pong_bi_bi)
+      == bad_input("--plentiful: Zn isn't a substance in any step")
+    expect run_command("--without Q -p A,Q", input: three_substrates)
+      == bad_input("--plentiful: Q is also left out with --without")
+    for list in ["A,", ",A", "A, ,B", ""] {
+      expect run_command("-p '{list}'", input: ping_pong_bi_bi)
+        == bad_input("--plentiful: a name is empty in \"{list}\"")
+    }
+  })
+}
+
+test "only --plentiful takes a list, or ignores spaces" with scenarios {
+  with_tool(() => {
+    expect run_command("in -p ' S '") == CommandResult { stdout: michaelis_menten_output }
+    for option in ["--without", "--vary"] {
+      for name in ["S,P", " S"] {
+        expect run_command("in {option} '{name}'")
+          == bad_input("{option}: {name} isn't a substance in any step")
+      }
+    }
   })
 }

@@ -3,6 +3,7 @@ part report_kinetics
 
 import unicode
 import ./budget { Budget }
+import ./joint_limit
 import ./kinetics { Constants, Inhibition }
 import ./mechanism { Mechanism, Quantity, State }
 import ./monomial { Symbol }
@@ -14,9 +15,9 @@ import ./trapping
 
 const page_width = 80
 
-// Has a limiting rate for each substance in `plentiful`, or if that's empty, for each that binds.
-// Ends with the kinetic constants for each in `varied`.
-pub fn derivation(mechanism: Mechanism, plentiful: [Symbol], varied: [Symbol] = []) -> Text {
+// Has a limiting rate for each list in `plentiful`, or if there are none, for each substance that
+// binds. Ends with the kinetic constants for each in `varied`.
+pub fn derivation(mechanism: Mechanism, plentiful: [List<Symbol>], varied: [Symbol] = []) -> Text {
   // The groups come first, so a mechanism is never called too large in place of showing them.
   claim (fails steady_state.NoSingleSteadyState) == not trapping.has_common_destination(mechanism)
 
@@ -25,12 +26,21 @@ pub fn derivation(mechanism: Mechanism, plentiful: [Symbol], varied: [Symbol] = 
   _ = law.hold()
 
   var limit_sections = List<Text>(), saturated = List<Saturated>()
-  growing = if plentiful.is_empty() { mechanism.binding_substances() } else { copy plentiful }
-  for substance in growing {
-    limit = rate_law.limit(law, substance)
-    limit_sections.push(limit_section(mechanism, limit, substance))
-    if not plentiful.is_empty() and varied.any(other => other != substance) {
-      saturated.push(Saturated.of(substance, limit))
+  growing = if plentiful.is_empty() {
+    each_alone(mechanism.binding_substances())
+  } else {
+    copy plentiful
+  }
+
+  for substances in growing {
+    limit: Limit? = match substances {
+      [substance] => rate_law.limit(law, substance)
+      else => joint_limit.limit(law, substances)
+    }
+
+    limit_sections.push(limit_section(mechanism, limit, substances))
+    if not plentiful.is_empty() and varied.any(other => not substances.has(other)) {
+      saturated.push(Saturated.of(substances, limit, mechanism.symbols))
     }
   }
 
@@ -41,6 +51,10 @@ pub fn derivation(mechanism: Mechanism, plentiful: [Symbol], varied: [Symbol] = 
   }
 
   sections.join("\n")
+}
+
+pub fn each_alone(substances: [Symbol]) -> List<List<Symbol>> {
+  substances.map(substance => [substance])
 }
 
 pub fn refusal(mechanism: Mechanism, groups: [List<State>]) -> Text {
@@ -80,16 +94,29 @@ fn shares_section(mechanism: Mechanism, steady: SteadyState) -> Text {
     + equation("  {unicode.pad_end(total, widest)} = ", Formula.of(steady.total, mechanism.symbols))
 }
 
-fn limit_section(mechanism: Mechanism, limit: Limit, substance: Symbol) -> Text {
-  name = mechanism.symbols[substance].label()
+fn limit_section(mechanism: Mechanism, limit: Limit?, substances: [Symbol]) -> Text {
+  names = listed(substances, mechanism.symbols)
+  saturate = if substances.size == 1 { "saturates" } else { "saturate" }
   body = match limit {
-    :finite(ratio) => fraction("  v/[E]t -> ", ratio, mechanism.symbols)
-    :unbounded(ratio) =>
-      "  There is none, since {name} never saturates the enzyme. The rate grows as\n\n"
+    some(:finite(ratio)) => fraction("  v/[E]t -> ", ratio, mechanism.symbols)
+    some(:unbounded(ratio)) =>
+      "  There is none, since {names} never {saturate} the enzyme. The rate grows as\n\n"
         + fraction("  v/[E]t ~ ", ratio, mechanism.symbols)
+    none => "  There is none, since the rate depends on how {names} compare as they grow.\n"
   }
 
-  "Limiting rate when {name} is plentiful\n\n{body}"
+  "Limiting rate {when_plentiful(substances, mechanism.symbols)}\n\n{body}"
+}
+
+fn when_plentiful(substances: [Symbol], symbols: [Quantity]) -> Text {
+  "when {listed(substances, symbols)} {if substances.size == 1 { "is" } else { "are" }} plentiful"
+}
+
+// Writes "A", "A and B" or "A, B and C".
+fn listed(substances: [Symbol], symbols: [Quantity]) -> Text {
+  var names = substances.map(substance => symbols[substance].label())
+  last = names.pop() else panic("a list has a name")
+  if names.is_empty() { last } else { "{names.join(", ")} and {last}" }
 }
 
 // Adds primes to a label while a state or a constant has its name.

@@ -9,7 +9,7 @@ import ./readback { evaluate_fraction, evaluate_text }
 fn paragraphs(text: Str, plentiful: Str) -> List<Text> {
   mechanism = parse(text)
   substance = mechanism.substance_named(plentiful) else panic("no such substance")
-  derivation(mechanism, [substance]).split_text("\n\n").map(paragraph => copy paragraph)
+  derivation(mechanism, [[substance]]).split_text("\n\n").map(paragraph => copy paragraph)
 }
 
 fn value_at(point: Point, formula: Str) -> Integer {
@@ -68,7 +68,11 @@ test "without some substances, the law and shares match the model's with none of
 // Returns the derivation, or none if it doesn't fit.
 fn derivation_within(take allowance: Allowance, mechanism: Mechanism, varied: [Symbol]) -> Text? {
   with Budget = edit allowance {
-    text = derivation(mechanism, mechanism.binding_substances(), varied) catch TooLarge(_) {
+    text = derivation(
+      mechanism,
+      each_alone(mechanism.binding_substances()),
+      varied,
+    ) catch TooLarge(_) {
       return none
     }
 
@@ -89,7 +93,7 @@ test "whatever the budget, a derivation is whole or it's refused" (
   allowance = Allowance { bytes: 1 << byte_doublings, steps: 1 << step_doublings }
   whole = derivation(
     mechanism,
-    mechanism.binding_substances(),
+    each_alone(mechanism.binding_substances()),
     varied,
   ) catch steady_state.NoSingleSteadyState(trapped) {
     expect derivation_within(allowance, mechanism, varied) fails steady_state.NoSingleSteadyState {

@@ -23,14 +23,15 @@ fn Wording.of(mechanism: Mechanism, law: Ratio) -> Wording {
   }
 }
 
-// The limiting rate when a substance is plentiful, which is none if it grows without bound.
-data Saturated { substance: Symbol, rate: Ratio? }
+// The limiting rate when some substances are plentiful, if there is one. `when` ends a heading.
+data Saturated { substances: Set<Symbol>, when: Text, rate: Ratio? }
 
 // It's kept to the end of the run, since a limit can be slow to work out again.
-fn Saturated.of(substance: Symbol, take limit: Limit) -> Saturated {
-  :finite(rate) = take limit else return Saturated { substance, rate: none }
+fn Saturated.of(plentiful: [Symbol], take limit: Limit?, symbols: [Quantity]) -> Saturated {
+  (substances, when) = (Set.of(plentiful), when_plentiful(plentiful, symbols))
+  some(:finite(rate)) = take limit else return Saturated { substances, when, rate: none }
   _ = rate.hold()
-  Saturated { substance, rate }
+  Saturated { substances, when, rate }
 }
 
 fn kinetic_sections(
@@ -47,15 +48,13 @@ fn kinetic_sections(
     heading = "Kinetic constants for {symbols[substance].label()}"
     sections.push(keep("{heading}\n\n") + wording.constants(law, substance, symbols))
     for limit in saturated {
-      if limit.substance == substance { continue }
+      if limit.substances.has(substance) { continue }
       body = match limit.rate {
         some(rate) => wording.constants(rate, substance, symbols)
         none => wording.no_constants(symbols[substance].label())
       }
 
-      sections.push(
-        keep("{heading} when {symbols[limit.substance].label()} is plentiful\n\n") + body
-      )
+      sections.push(keep("{heading} {limit.when}\n\n") + body)
     }
   }
 

@@ -11,7 +11,7 @@ const two_sites: [u8] = embed "../examples/two-sites.txt"
 // Returns the output on one line, with a slash for each fraction's bar.
 fn derive(file: [u8], more_lines: Str = "") -> Text {
   mechanism = parse(file.utf8_lossy() + more_lines)
-  on_one_line(report.derivation(mechanism, mechanism.binding_substances()))
+  on_one_line(report.derivation(mechanism, report.each_alone(mechanism.binding_substances())))
 }
 
 fn on_one_line(text: Str) -> Text {
