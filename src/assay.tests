@@ -97,14 +97,17 @@ fn section(printed: Str, heading: Str) -> List<Text> {
   copy paragraphs[..end]
 }
 
-// Varies s, with the law and with each other substance plentiful.
+// Varies s, with the law and with the other substances plentiful, both alone and as a pair.
 fn check_constants(text: Str, without_product: Bool, seed: u64) {
   var mechanism = parse(text)
   if without_product { mechanism.leave_out([mechanism.product]) }
 
   varied = mechanism.substance_named("s") else panic("there's no s")
-  plentiful = mechanism.binding_substances().filter(substance => substance != varied)
-  printed = report.derivation(mechanism, report.each_alone(plentiful), [
+  binding = mechanism.binding_substances().filter(substance => substance != varied)
+  var plentiful = report.each_alone(binding)
+  if binding.size > 1 { plentiful.push(binding[..2]) }
+
+  printed = report.derivation(mechanism, plentiful, [
     varied,
   ]) catch steady_state.NoSingleSteadyState(_) {
     return
@@ -121,8 +124,12 @@ fn check_constants(text: Str, without_product: Bool, seed: u64) {
     expected_section(law, others, conditions),
     conditions,
   )
-  for substance in plentiful {
-    when = "when {names[substance]} is plentiful"
+  for list in plentiful {
+    when = match list {
+      [a, b] => "when {names[a]} and {names[b]} are plentiful"
+      else => "when {names[list[0]]} is plentiful"
+    }
+
     limit = section(printed, "Limiting rate {when}")[0]
     expected = if limit.contains("There is none") {
       none

@@ -1,7 +1,9 @@
 import ./common_factor
 import ./elimination
+import ./joint_limit
 import ./parse { parse }
 import ./polynomial { Polynomial }
+import ./rate_law { Ratio }
 import ./samples { Sample, polynomial_of }
 import ./steady_state
 
@@ -49,6 +51,7 @@ test "all that's held for a while is released" (a: Sample, b: Sample, common: Sa
   var allowance = Allowance { bytes: 1 << 30 }
   with Budget = edit allowance {
     _ = common_factor.greatest([left, right])
+    _ = joint_limit.limit(Ratio { numerator: right, denominator: left }, [0, 1])
     _ = mechanism.flow([left, right], _ => 1)
     _ = elimination.solve([
       Map.of_pairs([(0, left), (1, right), (2, planted)]),

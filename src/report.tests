@@ -1,5 +1,6 @@
 // These tests read the printed formulas back, and compare their values with the model's.
 import big { Integer }
+import random
 import ./budget { Allowance, Budget, TooLarge }
 import ./model { Fraction, Point, SampleMechanism, Substance }
 import ./parse { parse }
@@ -65,14 +66,16 @@ test "without some substances, the law and shares match the model's with none of
   expect_shares(shares, total, expected_shares, point)
 }
 
+// Each substance that binds, and then all of them together.
+fn alone_and_together(mechanism: Mechanism) -> List<List<Symbol>> {
+  binding = mechanism.binding_substances()
+  each_alone(binding) + [binding]
+}
+
 // Returns the derivation, or none if it doesn't fit.
 fn derivation_within(take allowance: Allowance, mechanism: Mechanism, varied: [Symbol]) -> Text? {
   with Budget = edit allowance {
-    text = derivation(
-      mechanism,
-      each_alone(mechanism.binding_substances()),
-      varied,
-    ) catch TooLarge(_) {
+    text = derivation(mechanism, alone_and_together(mechanism), varied) catch TooLarge(_) {
       return none
     }
 
@@ -93,7 +96,7 @@ test "whatever the budget, a derivation is whole or it's refused" (
   allowance = Allowance { bytes: 1 << byte_doublings, steps: 1 << step_doublings }
   whole = derivation(
     mechanism,
-    each_alone(mechanism.binding_substances()),
+    alone_and_together(mechanism),
     varied,
   ) catch steady_state.NoSingleSteadyState(trapped) {
     expect derivation_within(allowance, mechanism, varied) fails steady_state.NoSingleSteadyState {
@@ -141,6 +144,44 @@ test "the printed limit is what the model's rate approaches" (
   }
 
   expect gap.mul(Integer.from_int(10).pow(60)).compare(rate.bottom.mul(size)) < 0
+}
+
+type Speed = Int where 1 <= it <= 4
+
+// The tests above check the printed law against the model.
+test "a list's printed limit is what the printed law approaches, at any speeds" (
+  sample: SampleMechanism,
+  speeds: [Speed; 3],
+  seed: u64,
+) {
+  mechanism = parse(sample.text())
+  names: List<Text> = each(["s", "p"], ["i", "s"], ["p", "i", "s"])
+  list = names.filter_map(name => mechanism.substance_named(name))
+  text = derivation(mechanism, [list]) catch steady_state.NoSingleSteadyState(_) { return }
+  printed = text.split_text("\n\n").map(paragraph => copy paragraph)
+  last = printed[printed.size - 1]
+  if last.contains("compare as they grow") { return }
+
+  // The values are random, so that terms only cancel if their formulas do.
+  var rng = random.new(seed), values = Map<Text, Integer>()
+  for quantity in mechanism.symbols {
+    power = if names.find(quantity.label()) is some(at) { 300 * speeds[at] } else { 0 }
+    values[quantity.label()] =
+      Integer.from_int(10).pow(power).mul_int(rng.between(1, 1_000_000_000))
+  }
+
+  rate = evaluate_fraction(printed[1], name => values.get(name) else panic("unknown name"))
+  limit = evaluate_fraction(last, name => values.get(name) else panic("unknown name"))
+  gap = rate.minus(limit)
+  if last.contains("v/[E]t ~") {
+    expect is_tiny(rate.reciprocal()) and is_tiny(gap.over(limit))
+  } else {
+    expect is_tiny(gap) and names.all(name => not last.contains("[{name}]"))
+  }
+}
+
+fn is_tiny(value: Fraction) -> Bool {
+  value.top.abs().mul(Integer.from_int(10).pow(60)).compare(value.bottom.abs()) < 0
 }
 
 // The power to which the formula first raises the substance's concentration, or 0 if it hasn't it.

@@ -26,6 +26,13 @@ fn derive_constants(file: [u8], more_lines: Str = "") -> Text {
   on_one_line(report.derivation(mechanism, [], [substrate]))
 }
 
+test "Vmax is the rate when both substrates are plentiful" {
+  mechanism = parse(ordered_bi_bi.utf8_lossy())
+  substrates = ["A", "B"].filter_map(name => mechanism.substance_named(name))
+  expect on_one_line(report.derivation(mechanism, [substrates]))
+    .ends_with("when A and B are plentiful k3 k4 / (k3 + k4) + k-3 [P]")
+}
+
 test "enough substrate overcomes a competitive inhibitor" {
   text = derive(competitive_inhibition)
   expect text.contains("k1 k2 k-3 [S] / k-3 (k-1 + k2) + k1 k-3 [S] + k3 (k-1 + k2) [I] Share")
