@@ -1,7 +1,7 @@
 #!/bin/sh
 # Grows each shape of mechanism until the built program, $PROGRAM, refuses it. At every size, the
 # run has to keep to the limits, and either print a derivation or say that it's too large. Run it
-# in an empty folder. It takes about ten minutes.
+# in an empty folder. It takes about twelve minutes.
 set -eu
 . "$(dirname "$0")/../test/limits.inc"
 
@@ -36,6 +36,12 @@ options='--vary S -p S'
 grow inhibitors distinct 2000 4000 8000
 grow displacers ones 3500 7800
 grow activators distinct 30000 100000 400000
+
+# So do lists. Among the mixtures, it takes a search to tell which terms lead.
+options="-p $(list S 40)"
+grow mixtures ones 300 1000 4000
+options="-p $(list S 600),$(list T 600)"
+grow substances distinct 600 1200 2400
 
 # Trapped groups are shown at sizes that are far too large to solve.
 options=

@@ -17,7 +17,9 @@ fn Speeds.all_grow(self) -> Bool {
 
 // The product grows as t to this power.
 pub fn Speeds.order(self, product: Monomial) -> Integer {
-  Budget.spend((1 + @boosts.size) * (100 + product.factors.size + 4 * @base.magnitude.limbs.size))
+  Budget.spend(
+    (1 + @boosts.size) * (35 + product.factors.size / 4 + 2 * @base.magnitude.limbs.size)
+  )
   var order = @base.mul_int(product.factors.size)
   for boost in @boosts {
     order = order.add(boost.amount.mul_int(product.power_of(boost.symbol)))
@@ -61,9 +63,9 @@ pub fn Rivals.outgrow(self, product: Monomial) -> Bool {
 // Usually one rival is enough, which is far quicker to find.
 fn evidence(product: Monomial, rivals: [Monomial]) -> Evidence {
   for position, rival in reverse rivals {
-    Budget.spend(4)
+    Budget.spend(1)
     if rival.factors.size <= product.factors.size { continue }
-    Budget.spend(30 + 3 * rival.factors.size)
+    Budget.spend(15 + rival.factors.size)
     if rival.over(product) is not none {
       return :outgrown([Part { rival: position, weight: Integer.from_int(1) }])
     }

@@ -1,4 +1,5 @@
 import random
+import ./budget { Allowance }
 
 // Symbol 0 has the first power, and so on.
 fn product_of(powers: [Int]) -> Monomial {
@@ -28,6 +29,14 @@ test "rivals may outgrow together what neither does alone" {
 test "a product that only keeps up at one ratio of speeds isn't outgrown" {
   expect not outgrow([[2000, 0], [0, 2002]], [1000, 1001])
   expect outgrow([[2000, 0], [0, 2003]], [1000, 1001])
+}
+
+test "the search counts against the budget" {
+  ones = List.filled(100, 1)
+  rivals = List.filled_by(100, at => List.filled_by(100, each => if each == at { 101 } else { 0 }))
+  expect outgrow(rivals, ones)
+  with Budget = Allowance { bytes: 100_000 } { expect outgrow(rivals, ones) fails :memory }
+  with Budget = Allowance { steps: 10_000_000 } { expect outgrow(rivals, ones) fails :work }
 }
 
 type Power = Int where 0 <= it <= 3

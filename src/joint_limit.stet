@@ -18,7 +18,6 @@ pub fn limit(law: Ratio, substances: [Symbol]) -> Limit? {
   // Collecting copies the terms twice.
   held = 2 * (law.numerator.bytes() + law.denominator.bytes())
   Budget.hold(held)
-  Budget.spend(300 * (law.numerator.terms.size + law.denominator.terms.size))
 
   plentiful = Set.of(substances)
   found = limit_of_collected(
@@ -31,6 +30,7 @@ pub fn limit(law: Ratio, substances: [Symbol]) -> Limit? {
 }
 
 fn limit_of_collected(take above: Collected, take below: Collected) -> Limit? {
+  Budget.spend(500 * (above.size + below.size))
   denominator = Rivals.of(below.keys())
   below.retain((product, _) => not denominator.outgrow(product))
   above.retain((product, _) => not denominator.outgrow(product))

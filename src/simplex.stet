@@ -78,7 +78,7 @@ fn Basis.pay_for_pivot(self) {
   entries = (@rows.size + 1) * (@rows.size + 1)
   limbs = @rows.sum(row => row.entries.sum(entry => entry.magnitude.limbs.size))
   budget.need_room(bytes_of_bare_entry * entries + 8 * limbs)
-  Budget.spend(300 * entries + 4 * limbs * @speeds.base.magnitude.limbs.size)
+  Budget.spend(150 * entries + limbs * @speeds.base.magnitude.limbs.size)
 }
 
 fn Row.times(self, usage: [Int]) -> Integer {

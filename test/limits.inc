@@ -21,7 +21,7 @@ mechanism() {
     }
     BEGIN {
       print "product: P"
-      if (shape !~ /^(sites|inhibitors|activators|displacers)$/) print "E0 + S -> E0 + P : k"
+      if (shape !~ /^(sites|inhibitors|activators|displacers|substrates)$/) print "E0 + S -> E0 + P : k"
       if (shape == "sites") {
         states(2 ^ n)
         for (s = 0; s < 2 ^ n; s++) for (i = 0; i < n; i++) if (int(s / 2 ^ i) % 2 == 0) {
@@ -70,6 +70,18 @@ mechanism() {
       } else if (shape == "byproducts") {
         states(1)
         for (i = 0; i < n; i++) print "E0 -> E0 + Q" i " : " k("a", i)
+      } else if (shape == "substrates") {
+        states(n + 1)
+        for (i = 0; i < n; i++) print "E" i " + S" i " <-> E" i + 1 " : " k("a", i) ", " k("b", i)
+        print "E" n " -> E0 + P : k"
+      } else if (shape == "mixtures") {
+        states(1)
+        srand(1)
+        for (i = 0; i < n; i++) {
+          bound = ""
+          for (j = 0; j < 40; j++) bound = bound repeat(" + S" j, int(4 * rand()))
+          print "E0" bound " -> E0 + P : " k("a", i)
+        }
       } else if (shape == "powers") {
         states(4)
         for (i = 0; i < 4; i++) {
@@ -108,6 +120,9 @@ run_within_limits() {
   code=0
   wait "$pid" || code=$?
 }
+
+# `list S 3` prints S0,S1,S2.
+list() { seq -s , -f "$1%g" 0 $(($2 - 1)); }
 
 is_derived() { [ "$code" = 0 ] && grep -q '^Limiting rate' out && [ ! -s err ]; }
 is_too_large() { [ "$code" = 4 ] && grep -q 'too large' err && [ ! -s out ]; }

@@ -20,6 +20,15 @@ options='--vary S -p S'
 run_within_limits inhibitors 1000 distinct
 is_derived && [ "$(grep -c 'a competitive inhibitor$' out)" = 1000 ] || unexpected inhibitors
 
+# A long list is settled without trying its orders, whatever the verdict is.
+options="-p S,$(list I 1000) -p $(list I 1000)"
+run_within_limits inhibitors 1000 distinct
+is_derived && grep -q 'compare as they grow' out && grep -q -- '-> 0$' out || unexpected inhibitors
+
+options="-p $(list S 100)"
+run_within_limits substrates 100 ones
+is_derived && grep -q -- '-> k$' out || unexpected substrates
+
 # There's a section for each pair of substances, and even those with no constants add up.
 options=$(seq -f '--vary=Q%g' 0 9999; seq -f '--plentiful=Q%g' 0 9999)
 run_within_limits byproducts 10000 ones
