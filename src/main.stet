@@ -65,19 +65,96 @@ fn names_in(list: Str) -> List<Text> {
   names
 }
 
+// The list has each substance that's named, and no other.
+spec fn is_named_by(list: [Symbol], names: [Text], mechanism: Mechanism) -> Bool {
+  (every name in names {
+    any chosen in list { mechanism.substance_named(name) == chosen }
+  })
+    and (every chosen in list {
+      any name in names { mechanism.substance_named(name) == chosen }
+    })
+}
+
 // A name counts once in its list, and a list counts once whatever its order.
 fn choose_lists(mechanism: Mechanism, lists: [List<Text>]) -> List<List<Symbol>> {
-  substances = mechanism.substances_named(lists.flat_map(names => names))
-  var chosen = List<List<Symbol>>(), seen = Set<List<Symbol>>()
-  for names in lists {
-    list = look_up(substances, "--plentiful", names)
-    if seen.add(list.sorted()) { chosen.push(list) }
+  // No list is dropped: each is chosen, or else there's a message. Nothing else is chosen.
+  claim fails
+    == lists.any(names => names.any(name => not mechanism.symbols.has(:concentration(name))))
+  claim if succeeds {
+    every names in lists {
+      any list in result { is_named_by(list, names, mechanism) }
+    }
   }
 
-  chosen
+  claim if succeeds {
+    every list in result {
+      any names in lists { is_named_by(list, names, mechanism) }
+    }
+  }
+
+  substances = mechanism.substances_named(lists.flat_map(names => names))
+  var found = List<List<Symbol>>()
+  for done, names in lists {
+    invariant found.size == done
+    invariant every at in 0..done { is_named_by(found[at], lists[at], mechanism) }
+
+    prove every name in names { substances.get(name) == mechanism.substance_named(name) }
+    list = look_up(substances, "--plentiful", names)
+    prove is_named_by(list, names, mechanism)
+    found.push(list)
+  }
+
+  distinct = without_repeats(found)
+  prove every at in 0..lists.size {
+    any list in distinct { is_named_by(list, lists[at], mechanism) }
+  } by {
+    prove any list in distinct { is_permutation(list, found[at]) }
+    prove every list in distinct {
+      if is_permutation(list, found[at]) { is_named_by(list, lists[at], mechanism) }
+    }
+  }
+
+  distinct
+}
+
+// Keeps the first of those lists that differ only in their order.
+fn without_repeats(lists: [List<Symbol>]) -> List<List<Symbol>> {
+  claim every list in lists {
+    any kept in result { is_permutation(kept, list) }
+  }
+
+  claim every kept in result { lists.has(kept) }
+
+  var distinct = List<List<Symbol>>(), seen = Set<List<Symbol>>()
+  for done, list in lists {
+    invariant every sorted in seen {
+      any kept in distinct { is_permutation(kept, sorted) }
+    }
+
+    invariant every earlier in lists[..done] {
+      any kept in distinct { is_permutation(kept, earlier) }
+    }
+
+    if seen.add(list.sorted()) { distinct.push(list) }
+  }
+
+  distinct
 }
 
 fn look_up(substances: Map<Text, Symbol>, option: Str, names: [Text]) -> List<Symbol> {
+  claim fails == names.any(name => not substances.has(name))
+  claim if succeeds {
+    every name in names {
+      any chosen in result { substances.get(name) == chosen }
+    }
+  }
+
+  claim if succeeds {
+    every chosen in result {
+      any name in names { substances.get(name) == chosen }
+    }
+  }
+
   var chosen = Set<Symbol>()
   for done, name in names {
     invariant every symbol: Symbol {
