@@ -142,4 +142,8 @@ pub fn Monomial.power_of(self, symbol: Symbol) -> Size {
 }
 
 // Each of its symbols, once.
-pub fn Monomial.symbols(self) -> List<Symbol> { Set.of(@factors).keys() }
+pub fn Monomial.symbols(self) -> List<Symbol> {
+  claim every symbol in @factors { result.has(symbol) }
+
+  Set.of(@factors).keys()
+}
