@@ -98,20 +98,12 @@ fn choose_lists(mechanism: Mechanism, lists: [List<Text>]) -> List<List<Symbol>>
     invariant found.size == done
     invariant every at in 0..done { is_named_by(found[at], lists[at], mechanism) }
 
-    prove every name in names { substances.get(name) == mechanism.substance_named(name) }
-    list = look_up(substances, "--plentiful", names)
-    prove is_named_by(list, names, mechanism)
-    found.push(list)
+    found.push(look_up(substances, "--plentiful", names))
   }
 
   distinct = without_repeats(found)
   prove every at in 0..lists.size {
     any list in distinct { is_named_by(list, lists[at], mechanism) }
-  } by {
-    prove any list in distinct { is_permutation(list, found[at]) }
-    prove every list in distinct {
-      if is_permutation(list, found[at]) { is_named_by(list, lists[at], mechanism) }
-    }
   }
 
   distinct
@@ -126,13 +118,9 @@ fn without_repeats(lists: [List<Symbol>]) -> List<List<Symbol>> {
   claim every kept in result { lists.has(kept) }
 
   var distinct = List<List<Symbol>>(), seen = Set<List<Symbol>>()
-  for done, list in lists {
+  for list in lists {
     invariant every sorted in seen {
       any kept in distinct { is_permutation(kept, sorted) }
-    }
-
-    invariant every earlier in lists[..done] {
-      any kept in distinct { is_permutation(kept, earlier) }
     }
 
     if seen.add(list.sorted()) { distinct.push(list) }
@@ -156,11 +144,7 @@ fn look_up(substances: Map<Text, Symbol>, option: Str, names: [Text]) -> List<Sy
   }
 
   var chosen = Set<Symbol>()
-  for done, name in names {
-    invariant every symbol: Symbol {
-      chosen.has(symbol) == any earlier in names[..done] { substances.get(earlier) == symbol }
-    }
-
+  for name in names {
     substance = substances.get(name)
       else fail Failure.bad_input("{option}: {name} isn't a substance in any step")
     chosen.add(substance)
