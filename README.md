@@ -1,6 +1,6 @@
 # ratelaw
 
-Derives an enzyme's steady rate law from its mechanism, as an exact ratio of polynomials with the terms collected by concentration. It also gives each state's share of the enzyme, the limiting rate when a substance is plentiful, and kcat, Km and inhibition constants.
+Derives an enzyme's steady rate law from its mechanism, as an exact ratio of polynomials with the terms collected by concentration. It also gives each state's share of the enzyme, the limiting rate when one substance or several are plentiful, and kcat, Km and inhibition constants.
 
 `stet build` writes the program to tmp/main. Given this file,
 
@@ -27,7 +27,7 @@ Derives an enzyme's steady rate law from its mechanism, as an exact ratio of pol
 
       v/[E]t -> k2
 
-`--plentiful`, or `-p`, may be repeated. Each substance that's named gets one limit, taken one at a time, in the order in which they're first named, and a name that isn't a substance is a mistake. Without it, there's a limit for each substance that binds. Without a file, it reads standard input. examples/ has more mechanisms.
+`--plentiful`, or `-p`, may be repeated. Each substance or list gets one limit, in the order in which they're first given, and a name that isn't a substance is a mistake. Without it, there's a limit for each substance that binds. Without a file, it reads standard input. examples/ has more mechanisms.
 
 A mechanism with no single steady state is refused. `tmp/main examples/two-traps.txt` prints
 
@@ -36,6 +36,26 @@ A mechanism with no single steady state is refused. `tmp/main examples/two-traps
       group 2: X, Y
 
 The exit code is 1 for such a mechanism, 2 for a mistake in the input or the options, 3 if the derivation couldn't be written, and 4 if the mechanism is too large. If a pipe's reader goes away, as `head` does, the command ends quietly with 141.
+
+## Several substances plentiful together
+
+`--plentiful` also takes a list, with commas between the names. `tmp/main examples/ping-pong.txt -p A,B` ends with Vmax:
+
+    Limiting rate when A and B are plentiful
+
+                k2 k4
+      v/[E]t -> ---------
+                (k2 + k4)
+
+That's what the rate tends to as all of them grow, in whatever order and at whatever speeds. There may be no such value, as when a substrate competes with an inhibitor. Then the rest is printed as usual, the exit code is still 0, and `tmp/main examples/competitive-inhibition.txt -p S,I` ends with
+
+    Limiting rate when S and I are plentiful
+
+      There is none, since the rate depends on how S and I compare as they grow.
+
+If they never saturate the enzyme, the section gives what the rate grows as, which holds wherever that formula's terms don't cancel.
+
+Spaces around a name are ignored, and an empty name is a mistake. A name counts once in its list, and lists with the same names count once, where and as they were first given.
 
 ## Initial rates and kinetic constants
 
@@ -79,9 +99,9 @@ X is a linear inhibitor if each of Km/kcat and 1/kcat either doesn't depend on [
 | uncompetitive | | 1 + [X]/Kiu |
 | mixed, or noncompetitive if Kic and Kiu are identical | 1 + [X]/Kic | 1 + [X]/Kiu |
 
-With `--plentiful B` as well, S's section is followed by the same for B's limiting rate. So `tmp/main examples/ping-pong.txt --vary A -p B` gives A's constants at any [B], and then when B is plentiful.
+With `--plentiful B` as well, S's section is followed by the same for B's limiting rate. So `tmp/main examples/ping-pong.txt --vary A -p B` gives A's constants at any [B], and then when B is plentiful. A list such as `-p B,C` gets a section in the same way, unless it has the varied substance in it.
 
-Both options may be repeated, and a name that's given twice counts once. It's a mistake to give a name that isn't a substance, or to leave out one that's also varied or plentiful.
+Both options take one name and may be repeated, and a name that's given twice counts once. It's a mistake to give a name that isn't a substance, or to leave out one that's also varied or plentiful.
 
 ## Writing a mechanism
 
@@ -121,14 +141,15 @@ Proved, for any run that doesn't stop at one of the checks below. What's said of
 - **Arithmetic.** Sums and products of polynomials are exact. Terms combine or cancel only when their symbols and powers match, and those that match always combine.
 - **The shares** add up to one, as an identity.
 - **The rate law** equals the net release of the product at those shares, wherever their denominator isn't zero.
-- **A limit** is the ratio of the law's highest terms in that substance, or zero if the denominator has the higher power. With enough of the substance, the law stays as near to a finite limit as you ask. If there's said to be none, the law's size passes any bound, and its ratio to what it grows as tends to one. This covers whole-number values at which the denominator's highest term isn't zero, nor the numerator's if the rate has no limit.
+- **One substance's limit** is the ratio of the law's highest terms in that substance, or zero if the denominator has the higher power. With enough of the substance, the law stays as near to a finite limit as you ask. If there's said to be none, the law's size passes any bound, and its ratio to what it grows as tends to one. This covers whole-number values at which the denominator's highest term isn't zero, nor the numerator's if the rate has no limit.
+- **The terms that a list's limit drops.** One product of concentrations is called outgrown by some others exactly when one of those grows faster, whichever positive whole power of a common quantity each concentration grows as. This relies on a check below. Making a limit from the terms that are left is only tested.
 - **Leaving out a substance** removes exactly the steps that bind it, and keeps the states, the symbols and the product. What's said here of shares, laws and groups then holds for the steps that are left. Shares that balance those also balance all of the steps that were written, once its concentration is zero.
 - **kcat and Km,** put back into their form, give exactly the rate that they came from, and the same values of them do so at every [S]. kcat/Km is their quotient. They're found exactly when the rate is written as a [S] / (b + c [S]), with a, b and c nonzero and free of [S]. This covers whole-number values at which c isn't zero.
 - **Kic and Kiu,** put back into their form, give exactly Km/kcat and 1/kcat, and if an inhibitor lacks one of them, that quantity doesn't depend on [X]. They're found exactly when each of kcat/Km and kcat is either free of [X] or written as a / (b + c [X]), and at least one has [X]. The same values are covered.
 - **Trapped groups.** No step leaves a group, and each of its states leads to all the others, so it can't be split. Every state leads to some group, so none is missed, and no two groups overlap.
 - **Refusal.** A mechanism is refused for its trapped groups exactly when there's no state that all of its states lead to, however large it is. The refusal holds those groups, and the exit code is 1. That this is the same as having no single steady state is a textbook result, which is tested here but not proved.
 - **All or nothing.** The derivation isn't printed until all of it has been worked out. If that fails because it's too large, the exit code is 4.
-- **Chosen substances.** The substances that are chosen for `--plentiful`, `--without` or `--vary` are exactly those that it names, unless one of the names isn't a substance, which stops the run.
+- **Chosen substances.** The substances that are chosen for `--plentiful`, `--without` or `--vary` are exactly those that it names, unless one of the names isn't a substance, which stops the run. Each list that's given is chosen, in some order, and no other is. Splitting a list at its commas is only tested.
 - **Lost output.** If writing the derivation fails, the exit code is 3. A closed pipe ends the command before that, with 141.
 
 The proofs start once a line has been split into its names and numbers, and stop before a formula or a group is turned into text. They rely on the claims of Stet's own libraries, such as its big numbers and its graph search.
@@ -136,13 +157,15 @@ The proofs start once a line has been split into its names and numbers, and stop
 Checked on every run, with that proved arithmetic. If a check fails, the program stops and prints no formula:
 - The shares satisfy every state's balance equation, as an identity, and their denominator isn't the zero polynomial.
 - A factor that's canceled from a ratio multiplies back to what it was taken from. The proofs about the rate law, its limits and the kinetic constants rely on this check.
+- The search for whether a term is outgrown gives its evidence, which is either speeds at which the term keeps up, or an average of the others that's ahead of it.
 
 Only tested:
 - Splitting a line into names and numbers, where a sign may stand in a name, that any other kind of line break inside a line is refused, that a valid mechanism is accepted, and choosing the product if no line names it.
 - Writing the formulas and the groups, and passing each result on to be printed. Tests read the printed law, shares and limits back, and compare their values with a separate model that uses King and Altman's diagrams. They draw mechanisms of one to six states, with reversible lines, up to three molecules on a side and up to three constants in a rate.
-- That the chosen substances' limits and constants are printed once each, in order, and that a substance can't be both left out and asked about.
+- That a list's limit is what the law tends to, and that it's only said to have no finite limit when that's so. Tests work out the rate at huge concentrations, with several ratios of speeds, and compare it with the verdict and the formula.
+- That the chosen substances' and lists' limits and constants are printed once each, in order, and that a substance can't be both left out and asked about.
 - That a rate which equals kcat [S] / (Km + [S]) always gets its constants, and a linear inhibitor its own. The proofs go by how a ratio is written, so this relies on its being in lowest terms.
 - Writing the kinetic constants, choosing which substances to list and naming each inhibitor's kind. Tests read them back, and compare them with a model that takes the printed rate at a few concentrations and draws straight lines through the results.
-- That the counts of memory and work are near the real ones, and so that a run keeps to 2 GB and two minutes, and that a small mechanism isn't called too large. test/too_large.sh tries a few mechanisms, and slow/growth.sh grows each of sixteen kinds until it's refused. A test also draws budgets, and finds that the derivation is either whole or refused.
+- That the counts of memory and work are near the real ones, and so that a run keeps to 2 GB and two minutes, and that a small mechanism isn't called too large. test/too_large.sh tries a few mechanisms, and slow/growth.sh grows each of eighteen kinds until it's refused. A test also draws budgets, and finds that the derivation is either whole or refused.
 - That no share is negative, that the shares lose their common factors, and that the rate law, its limits and the kinetic constants are in lowest terms.
-- That the solver always finds an answer that passes the checks.
+- That the solver and the search for outgrown terms always find an answer that passes the checks.
