@@ -1,7 +1,7 @@
 #!/bin/sh
 # Grows each shape of mechanism until the built program, $PROGRAM, refuses it. At every size, the
 # run has to keep to the limits, and either print a derivation or say that it's too large. Run it
-# in an empty folder. It takes about twelve minutes.
+# in an empty folder. It takes about fifteen minutes.
 set -eu
 . "$(dirname "$0")/../test/limits.inc"
 
