@@ -136,34 +136,34 @@ A mechanism with no single steady state has its groups shown however large it is
 
 ## How sure it is
 
-Proved, for any run that doesn't stop at one of the checks below. What's said of formulas holds whenever they aren't refused as too large:
+These rules are proved. They cover any run that passes the checks listed below, and those about formulas apply unless the mechanism is refused as too large.
 - **Reading.** No line is skipped, unless it has only spaces or a comment. A line is what ends with LF or CR LF. Given the names and numbers on each line, the mechanism has exactly the states and steps that were written, and the product if a line names it. Each molecule and each constant counts as often as it's written. No name stands for more than one of a state, a substance and a constant.
 - **Arithmetic.** Sums and products of polynomials are exact. Terms combine or cancel only when their symbols and powers match, and those that match always combine.
 - **The shares** add up to one, as an identity.
 - **The rate law** equals the net release of the product at those shares, wherever their denominator isn't zero.
-- **One substance's limit** is the ratio of the law's highest terms in that substance, or zero if the denominator has the higher power. With enough of the substance, the law stays as near to a finite limit as you ask. If there's said to be none, the law's size passes any bound, and its ratio to what it grows as tends to one. This covers whole-number values at which the denominator's highest term isn't zero, nor the numerator's if the rate has no limit.
-- **The terms that a list's limit drops.** One product of concentrations is called outgrown by some others exactly when one of those grows faster, whichever positive whole power of a common quantity each concentration grows as. This relies on a check below. Making a limit from the terms that are left is only tested.
+- **One substance's limit** is what the law tends to: with enough of the substance, the law stays as near to it as you ask. If there's said to be none, the law's size passes any bound, and its ratio to what it grows as tends to one. This leaves out values at which the denominator's highest term in that substance is zero, or the numerator's if there's no limit.
+- **A list's limit is only tested, apart from one comparison.** Asked whether a product of concentrations, such as [A] [B], is outgrown by some others, the command says yes exactly when there are no speeds at which it keeps up with them all. Speeds here are powers, as when [A] grows as t^2 and [B] as t^3. Which terms are compared and dropped isn't proved.
 - **Leaving out a substance** removes exactly the steps that bind it, and keeps the states, the symbols and the product. What's said here of shares, laws and groups then holds for the steps that are left. Shares that balance those also balance all of the steps that were written, once its concentration is zero.
-- **kcat and Km,** put back into their form, give exactly the rate that they came from, and the same values of them do so at every [S]. kcat/Km is their quotient. They're found exactly when the rate is written as a [S] / (b + c [S]), with a, b and c nonzero and free of [S]. This covers whole-number values at which c isn't zero.
-- **Kic and Kiu,** put back into their form, give exactly Km/kcat and 1/kcat, and if an inhibitor lacks one of them, that quantity doesn't depend on [X]. They're found exactly when each of kcat/Km and kcat is either free of [X] or written as a / (b + c [X]), and at least one has [X]. The same values are covered.
+- **kcat and Km,** put back into their form, give exactly the rate that they came from, at every [S]. kcat/Km is their quotient. They're found exactly when the rate is written as a [S] / (b + c [S]), with a, b and c nonzero and free of [S]. This leaves out values at which c is zero.
+- **Kic and Kiu,** put back into their form, give exactly Km/kcat and 1/kcat, and if an inhibitor lacks one of them, that quantity doesn't depend on [X]. They're found exactly when each of kcat/Km and kcat is either free of [X] or written as a / (b + c [X]), and at least one has [X]. This too leaves out values at which c is zero.
 - **Trapped groups.** No step leaves a group, and each of its states leads to all the others, so it can't be split. Every state leads to some group, so none is missed, and no two groups overlap.
 - **Refusal.** A mechanism is refused for its trapped groups exactly when there's no state that all of its states lead to, however large it is. The refusal holds those groups, and the exit code is 1. That this is the same as having no single steady state is a textbook result, which is tested here but not proved.
 - **All or nothing.** The derivation isn't printed until all of it has been worked out. If that fails because it's too large, the exit code is 4.
-- **Chosen substances.** The substances that are chosen for `--plentiful`, `--without` or `--vary` are exactly those that it names, unless one of the names isn't a substance, which stops the run. Each list that's given is chosen, in some order, and no other is. Splitting a list at its commas is only tested.
+- **Chosen substances.** Looking up the names given to `--plentiful`, `--without` or `--vary` finds exactly those substances, or stops the run if a name isn't a substance. No list is dropped or made up.
 - **Lost output.** If writing the derivation fails, the exit code is 3. A closed pipe ends the command before that, with 141.
 
-The proofs start once a line has been split into its names and numbers, and stop before a formula or a group is turned into text. They rely on the claims of Stet's own libraries, such as its big numbers and its graph search.
+The proofs start once a line or a list has been split into its names and numbers, and stop before a formula or a group is turned into text. Where they put in values for the constants and concentrations, those are whole numbers. They rely on the claims of Stet's own libraries, such as its big numbers and its graph search.
 
 Checked on every run, with that proved arithmetic. If a check fails, the program stops and prints no formula:
 - The shares satisfy every state's balance equation, as an identity, and their denominator isn't the zero polynomial.
 - A factor that's canceled from a ratio multiplies back to what it was taken from. The proofs about the rate law, its limits and the kinetic constants rely on this check.
-- The search for whether a term is outgrown gives its evidence, which is either speeds at which the term keeps up, or an average of the others that's ahead of it.
+- Each comparison for a list's limit is right. If it needs a search, the search has to give evidence for its answer, and that evidence is checked.
 
 Only tested:
 - Splitting a line into names and numbers, where a sign may stand in a name, that any other kind of line break inside a line is refused, that a valid mechanism is accepted, and choosing the product if no line names it.
 - Writing the formulas and the groups, and passing each result on to be printed. Tests read the printed law, shares and limits back, and compare their values with a separate model that uses King and Altman's diagrams. They draw mechanisms of one to six states, with reversible lines, up to three molecules on a side and up to three constants in a rate.
 - That a list's limit is what the law tends to, and that it's only said to have no finite limit when that's so. Tests work out the rate at huge concentrations, with several ratios of speeds, and compare it with the verdict and the formula.
-- That the chosen substances' and lists' limits and constants are printed once each, in order, and that a substance can't be both left out and asked about.
+- Splitting a list at its commas, and acting on the options: that the chosen substances are left out, that their limits and constants are printed once each and in order, and that a substance can't be both left out and asked about.
 - That a rate which equals kcat [S] / (Km + [S]) always gets its constants, and a linear inhibitor its own. The proofs go by how a ratio is written, so this relies on its being in lowest terms.
 - Writing the kinetic constants, choosing which substances to list and naming each inhibitor's kind. Tests read them back, and compare them with a model that takes the printed rate at a few concentrations and draws straight lines through the results.
 - That the counts of memory and work are near the real ones, and so that a run keeps to 2 GB and two minutes, and that a small mechanism isn't called too large. test/too_large.sh tries a few mechanisms, and slow/growth.sh grows each of eighteen kinds until it's refused. A test also draws budgets, and finds that the derivation is either whole or refused.
