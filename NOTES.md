@@ -1,7 +1,7 @@
 # Notes
 
 ## Open questions
-- Does "plentiful together" mean at any speeds, or in fixed proportions? It's taken to mean any speeds, since only then is one answer right for every student. So [A] / ([A] + [B]^2) has no limit for `-p A,B`, although it tends to 0 in any fixed proportion.
+None.
 
 ## Rules that must always hold
 1. The shares add up to exactly one, whatever the constants and concentrations are.
@@ -33,6 +33,7 @@
 - Inhibitors come in the order in which the input's steps first name them, including the steps that are left out.
 - A mistake in an option's names is reported ahead of any trapped groups.
 - If the rate grows without bound, the output says so, and gives what it grows as. At values that make that formula zero, the rate grows more slowly, or not at all. A negative rate means that the product is being used up.
+- "Plentiful together" means at any speeds, and not in fixed proportions. So [A] / ([A] + [B]^2) has no limit for `-p A,B`, although it tends to 0 in any fixed proportion.
 - A list's rate is unbounded only if it grows however the substances compare. What it grows as keeps each term that leads at some speeds, so it may have sums, as [A] [B] / ([A] + [B]) does. If one product of the listed concentrations in its numerator has only plus signs and another only minus signs, as in k1 [S] - k-1 [P], the rate is said to depend on how they compare. If the signs turn on other values, the formula is given, and holds except where its terms cancel or nearly do.
 - Whether a list has a limit goes by the formulas, and not by what happens at particular values.
 - `--plentiful` ignores spaces around a single name too. `--without` and `--vary` take a name exactly as it's given, so a comma or a space there is a mistake.
