@@ -1216,6 +1216,8 @@ test "a list whose limit is zero has no constants" with scenarios {
 
   with_tool(() => {
     expect run_command("-p I,J --vary S", input: two_inhibitors) == CommandResult { stdout }
+    expect run_command("-p J,I --vary S", input: two_inhibitors)
+      == CommandResult { stdout: stdout.replace("I and J", "J and I") }
   })
 }
 
@@ -1240,7 +1242,7 @@ test "a list whose rate depends on how they compare says so, and the rest is as 
         """
           Kinetic constants for A when I and S are plentiful
 
-            There are none, since the rate isn't kcat [A] / (Km + [A]).
+            There are none, since the rate depends on how I and S compare as they grow.
 
           Kinetic constants for A when S
           """,
@@ -1249,6 +1251,123 @@ test "a list whose rate depends on how they compare says so, and the rest is as 
     expect run_command("-p I,S -p S --vary A", input: input) == CommandResult { stdout }
     expect run_command("-p S,P", input: reversible).stdout
       .ends_with("how S and P compare as they grow.\n")
+  })
+}
+
+test "a list whose rate depends on how they compare has no constants for that reason"
+    with scenarios {
+  input = """
+    states: E, EA, EAB, EQ, EAI
+    product: P
+    E + A  <-> EA     : k1, k-1
+    EA + B <-> EAB    : k2, k-2
+    EAB    <-> EQ + P : k3, k-3
+    EQ     <-> E + Q  : k4, k-4
+    EA + I <-> EAI    : k5, k-5
+    """
+
+  stdout = """
+    With [P] = 0, [Q] = 0
+
+    Rate law (v is the net release of P, and [E]t is the total enzyme)
+
+               k1 k2 k3 k4 k-5 [A] [B]
+      v/[E]t = -----------------------------
+               k-1 k4 k-5 (k-2 + k3)
+               + k1 k4 k-5 (k-2 + k3) [A]
+               + k2 k3 k4 k-5 [B]
+               + k1 k2 k-5 (k3 + k4) [A] [B]
+               + k1 k4 k5 (k-2 + k3) [A] [I]
+
+    Share of the enzyme in each state
+
+      E   = (k-1 k4 k-5 (k-2 + k3) + k2 k3 k4 k-5 [B]) / D
+      EA  = k1 k4 k-5 (k-2 + k3) [A] / D
+      EAB = k1 k2 k4 k-5 [A] [B] / D
+      EQ  = k1 k2 k3 k-5 [A] [B] / D
+      EAI = k1 k4 k5 (k-2 + k3) [A] [I] / D
+
+      D   = k-1 k4 k-5 (k-2 + k3)
+            + k1 k4 k-5 (k-2 + k3) [A]
+            + k2 k3 k4 k-5 [B]
+            + k1 k2 k-5 (k3 + k4) [A] [B]
+            + k1 k4 k5 (k-2 + k3) [A] [I]
+
+    Limiting rate when B and I are plentiful
+
+      There is none, since the rate depends on how B and I compare as they grow.
+
+    Kinetic constants for A
+
+      v/[E]t = kcat [A] / (Km + [A])
+
+             k2 k3 k4 k-5 [B]
+      kcat = ---------------------------------------------------------------
+             k4 k-5 (k-2 + k3) + k2 k-5 (k3 + k4) [B] + k4 k5 (k-2 + k3) [I]
+
+           k-1 k4 k-5 (k-2 + k3) + k2 k3 k4 k-5 [B]
+      Km = ------------------------------------------------------------------------
+           k1 k4 k-5 (k-2 + k3) + k1 k2 k-5 (k3 + k4) [B] + k1 k4 k5 (k-2 + k3) [I]
+
+                k1 k2 k3 [B]
+      kcat/Km = --------------------------
+                k-1 (k-2 + k3) + k2 k3 [B]
+
+      B affects the rate, but isn't a linear inhibitor
+
+      I is an uncompetitive inhibitor
+
+            k4 k-5 (k-2 + k3) + k2 k-5 (k3 + k4) [B]
+      Kiu = ----------------------------------------
+            k4 k5 (k-2 + k3)
+
+    Kinetic constants for A when B and I are plentiful
+
+      There are none, since the rate depends on how B and I compare as they grow.
+
+    """
+
+  with_tool(() => {
+    expect run_command("--without P --without Q -p B,I --vary A", input: input)
+      == CommandResult { stdout }
+  })
+}
+
+test "the advice follows that reason too" with scenarios {
+  stdout = """
+    Rate law (v is the net release of P, and [E]t is the total enzyme)
+
+               k1 k2 k-3 [S] - k-1 k-2 k-3 [P]
+      v/[E]t = -------------------------------------------------------------
+               k-3 (k-1 + k2) + k1 k-3 [S] + k-2 k-3 [P] + k3 (k-1 + k2) [I]
+
+    Share of the enzyme in each state
+
+      E  = k-3 (k-1 + k2) / D
+      ES = (k1 k-3 [S] + k-2 k-3 [P]) / D
+      EI = k3 (k-1 + k2) [I] / D
+
+      D  = k-3 (k-1 + k2) + k1 k-3 [S] + k-2 k-3 [P] + k3 (k-1 + k2) [I]
+
+    Limiting rate when P and I are plentiful
+
+      There is none, since the rate depends on how P and I compare as they grow.
+
+    Kinetic constants for S
+
+      There are none, since the rate isn't kcat [S] / (Km + [S]).
+      For an initial rate, leave out a product with --without.
+
+    Kinetic constants for S when P and I are plentiful
+
+      There are none, since the rate depends on how P and I compare as they grow.
+      For an initial rate, leave out a product with --without.
+
+    """
+
+  with_tool(() => {
+    expect run_command("-p P,I --vary S", input: "{reversible}states: EI\nE + I <-> EI : k3, k-3")
+      == CommandResult { stdout }
   })
 }
 
