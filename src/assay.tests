@@ -122,8 +122,10 @@ fn check_constants(text: Str, without_product: Bool, seed: u64) {
   check_section(
     section(printed, "constants for s"),
     expected_section(law, others, conditions),
+    wrong_form,
     conditions,
   )
+
   for list in plentiful {
     when = match list {
       [a, b] => "when {names[a]} and {names[b]} are plentiful"
@@ -137,13 +139,28 @@ fn check_constants(text: Str, without_product: Bool, seed: u64) {
       expected_section(limit, others, conditions)
     }
 
-    check_section(section(printed, "constants for s {when}"), expected, conditions)
+    // The constants give the limit's own reason, word for word, if that's how the list compares.
+    reason = if limit.contains("compare") {
+      limit.trim_prefix("  There is none, since ")
+    } else {
+      wrong_form
+    }
+
+    check_section(section(printed, "constants for s {when}"), expected, reason, conditions)
   }
 }
 
-fn check_section(paragraphs: [Text], expected: List<Expected>?, conditions: Conditions) {
+const wrong_form = "the rate isn't kcat [s] / (Km + [s])."
+
+// `reason` is what the section has to say if there are no constants.
+fn check_section(
+  paragraphs: [Text],
+  expected: List<Expected>?,
+  reason: Str,
+  conditions: Conditions,
+) {
   items = expected else {
-    expect paragraphs is [only] and only.starts_with("  There are none")
+    expect paragraphs is [only] and only.lines()[0] == "  There are none, since {reason}"
     return
   }
 
@@ -196,14 +213,25 @@ fn Addition.lines(self, state: Str) -> Text {
   }
 }
 
+fn enzyme_with(additions: [Addition]) -> Text {
+  var text = "states: free, bound, changed\nproduct: p\nfree + s <-> bound : k1, k-1\n"
+    + "bound -> changed + p : k2\nchanged -> free : k3\n"
+  for number, addition in additions { text.add(addition.lines("X{number}")) }
+  text
+}
+
 test "an inhibited enzyme's constants are those that its rate gives" (
   additions: Additions,
   without_product: Bool,
   seed: u64,
 ) {
-  var text = "states: free, bound, changed\nproduct: p\nfree + s <-> bound : k1, k-1\n"
-    + "bound -> changed + p : k2\nchanged -> free : k3\n"
-  for number, addition in additions { text.add(addition.lines("X{number}")) }
+  check_constants(enzyme_with(additions), without_product, seed)
+}
 
-  check_constants(text, without_product, seed)
+// Together, these give limits that are zero, finite or a matter of how the two compare.
+test "with two ligands plentiful, the constants or their reason agree with the limit" {
+  (first, second) = (each(Form.all), each(Form.all))
+  rival: Addition =
+    each(:dead_end(second, :j, :b, :c), :partial(second, :j, :c), :activation(second, :j, :c))
+  check_constants(enzyme_with([:dead_end(first, :i, :a, :b), rival]), true, 1)
 }
