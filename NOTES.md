@@ -17,6 +17,7 @@ None.
 11. Whether a mechanism is too large depends on the input and the options alone, and never on the clock or the machine.
 12. Put back into their form, the printed kcat and Km give exactly the rate that they came from. So do Kic and Kiu. A rate that has the form always gets them.
 13. Without a substance, the shares still add up to one and balance, or the trapped groups are shown.
+14. When a list has no kinetic constants, the reason that's given agrees with its limiting rate's section.
 
 ## Other rules
 - The rate is the net release of one substance, the product, for each unit of enzyme.
@@ -28,7 +29,7 @@ None.
 - Two steps between the same states both count, even if they're written alike. A step may also lead from a state to itself.
 - An exact common factor of a ratio is canceled, so the rate law and each limit are in lowest terms. The shares keep one denominator, and lose only the factors that they all have.
 - That denominator is called D, with primes added while a state or a constant has that name. So it is with kcat, Km, Kic and Kiu, wherever they're labels.
-- A rate has kinetic constants if it equals kcat [S] / (Km + [S]), where both are nonzero and free of [S]. A limiting rate that's zero or unbounded has none, and nor does a list whose rate depends on how its substances compare. The advice to leave out a product always goes by the signs in the law's numerator.
+- A rate has kinetic constants if it equals kcat [S] / (Km + [S]), where both are nonzero and free of [S]. A limiting rate that's zero or unbounded has none, and is said not to have that form. The advice to leave out a product follows either reason for having none, and always goes by the signs in the law's numerator.
 - Whether a rate has that form, what kind an inhibitor is and whether Kic and Kiu are identical all go by the formulas, and not by what happens at particular values.
 - Inhibitors come in the order in which the input's steps first name them, including the steps that are left out.
 - A mistake in an option's names is reported ahead of any trapped groups.

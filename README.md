@@ -99,7 +99,7 @@ X is a linear inhibitor if each of Km/kcat and 1/kcat either doesn't depend on [
 | uncompetitive | | 1 + [X]/Kiu |
 | mixed, or noncompetitive if Kic and Kiu are identical | 1 + [X]/Kic | 1 + [X]/Kiu |
 
-With `--plentiful B` as well, S's section is followed by the same for B's limiting rate. So `tmp/main examples/ping-pong.txt --vary A -p B` gives A's constants at any [B], and then when B is plentiful. A list such as `-p B,C` gets a section in the same way, unless it has the varied substance in it.
+With `--plentiful B` as well, S's section is followed by the same for B's limiting rate. So `tmp/main examples/ping-pong.txt --vary A -p B` gives A's constants at any [B], and then when B is plentiful. A list such as `-p B,C` gets a section in the same way, unless it has the varied substance in it. If its rate depends on how its substances compare, there are no constants, and the section gives that as the reason.
 
 Both options take one name and may be repeated, and a name that's given twice counts once. It's a mistake to give a name that isn't a substance, or to leave out one that's also varied or plentiful.
 
@@ -165,7 +165,7 @@ Only tested:
 - That a list's limit is what the law tends to, and that it's only said to have no finite limit when that's so. Tests work out the rate at huge concentrations, with several ratios of speeds, and compare it with the verdict and the formula.
 - Splitting a list at its commas, and acting on the options: that the chosen substances are left out, that their limits and constants are printed once each and in order, and that a substance can't be both left out and asked about.
 - That a rate which equals kcat [S] / (Km + [S]) always gets its constants, and a linear inhibitor its own. The proofs go by how a ratio is written, so this relies on its being in lowest terms.
-- Writing the kinetic constants, choosing which substances to list and naming each inhibitor's kind. Tests read them back, and compare them with a model that takes the printed rate at a few concentrations and draws straight lines through the results.
+- Writing the kinetic constants or the reason that there are none, choosing which substances to list and naming each inhibitor's kind. Tests read them back, and compare them with a model that takes the printed rate at a few concentrations and draws straight lines through the results.
 - That the counts of memory and work are near the real ones, and so that a run keeps to 2 GB and two minutes, and that a small mechanism isn't called too large. test/too_large.sh tries a few mechanisms, and slow/growth.sh grows each of eighteen kinds until it's refused. A test also draws budgets, and finds that the derivation is either whole or refused.
 - That no share is negative, that the shares lose their common factors, and that the rate law, its limits and the kinetic constants are in lowest terms.
 - That the solver and the search for outgrown terms always find an answer that passes the checks.

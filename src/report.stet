@@ -102,11 +102,13 @@ fn limit_section(mechanism: Mechanism, limit: Limit?, substances: [Symbol]) -> T
     some(:unbounded(ratio)) =>
       "  There is none, since {names} never {saturate} the enzyme. The rate grows as\n\n"
         + fraction("  v/[E]t ~ ", ratio, mechanism.symbols)
-    none => "  There is none, since the rate depends on how {names} compare as they grow.\n"
+    none => "  There is none, since {depends_on_speeds(names)}.\n"
   }
 
   "Limiting rate {when_plentiful(substances, mechanism.symbols)}\n\n{body}"
 }
+
+fn depends_on_speeds(names: Str) -> Text { "the rate depends on how {names} compare as they grow" }
 
 fn when_plentiful(substances: [Symbol], symbols: [Quantity]) -> Text {
   "when {listed(substances, symbols)} {if substances.size == 1 { "is" } else { "are" }} plentiful"

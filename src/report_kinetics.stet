@@ -23,15 +23,22 @@ fn Wording.of(mechanism: Mechanism, law: Ratio) -> Wording {
   }
 }
 
-// The limiting rate when some substances are plentiful, if there is one. `when` ends a heading.
-data Saturated { substances: Set<Symbol>, when: Text, rate: Ratio? }
+// What the rate comes to when some substances are plentiful. `when` ends a heading.
+data Saturated { substances: Set<Symbol>, when: Text, outcome: Outcome }
+type Outcome = finite(Ratio) | unbounded | no_limit(reason: Text)
 
 // It's kept to the end of the run, since a limit can be slow to work out again.
 fn Saturated.of(plentiful: [Symbol], take limit: Limit?, symbols: [Quantity]) -> Saturated {
-  (substances, when) = (Set.of(plentiful), when_plentiful(plentiful, symbols))
-  some(:finite(rate)) = take limit else return Saturated { substances, when, rate: none }
-  _ = rate.hold()
-  Saturated { substances, when, rate }
+  outcome: Outcome = match take limit {
+    some(:finite(rate)) => {
+      _ = rate.hold()
+      :finite(rate)
+    }
+    some(:unbounded(_)) => :unbounded
+    none => :no_limit(depends_on_speeds(listed(plentiful, symbols)))
+  }
+
+  Saturated { substances: Set.of(plentiful), when: when_plentiful(plentiful, symbols), outcome }
 }
 
 fn kinetic_sections(
@@ -49,9 +56,10 @@ fn kinetic_sections(
     sections.push(keep("{heading}\n\n") + wording.constants(law, substance, symbols))
     for limit in saturated {
       if limit.substances.has(substance) { continue }
-      body = match limit.rate {
-        some(rate) => wording.constants(rate, substance, symbols)
-        none => wording.no_constants(symbols[substance].label())
+      body = match limit.outcome {
+        :finite(rate) => wording.constants(rate, substance, symbols)
+        :unbounded => wording.wrong_form(symbols[substance].label())
+        :no_limit(reason) => wording.no_constants(reason)
       }
 
       sections.push(keep("{heading} {limit.when}\n\n") + body)
@@ -63,13 +71,15 @@ fn kinetic_sections(
 
 fn Wording.form(self, name: Str) -> Text { "{@kcat} [{name}] / ({@km} + [{name}])" }
 
-fn Wording.no_constants(self, name: Str) -> Text {
-  keep("  There are none, since the rate isn't {@form(name)}.\n{@advice}")
+fn Wording.no_constants(self, reason: Str) -> Text {
+  keep("  There are none, since {reason}.\n{@advice}")
 }
+
+fn Wording.wrong_form(self, name: Str) -> Text { @no_constants("the rate isn't {@form(name)}") }
 
 fn Wording.constants(self, rate: Ratio, varied: Symbol, symbols: [Quantity]) -> Text {
   name = symbols[varied].label()
-  constants = kinetics.constants(rate, varied) else return @no_constants(name)
+  constants = kinetics.constants(rate, varied) else return @wrong_form(name)
   held = constants.kcat.hold() + constants.km.hold() + constants.kcat_over_km.hold()
   var paragraphs: List<Text> = [
     keep("  v/[E]t = {@form(name)}\n"),
