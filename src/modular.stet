@@ -1,0 +1,90 @@
+// Arithmetic modulo a prime that's drawn at random.
+import big { Integer }
+import random { Rng }
+import ./budget { Budget }
+
+// A remainder, so it's less than its field's prime.
+pub type Residue = u64
+
+// The whole numbers modulo `prime`, which is small enough for a sum of residues to fit in a u64.
+pub type Field { pub readonly prime: u64 } where 3 <= prime < 1 << 62
+
+// The steps for a product of residues, and a sum to go with it. Loops count these themselves.
+pub const product_steps = 5
+
+// With primes of the full size, bad luck is too rare to meet. Tests ask for small ones to meet it.
+pub data Dice { rng: Rng, prime_bits: PrimeBits = 62 }
+type PrimeBits = Int where 2 <= it <= 62
+
+pub fn Dice.field(edit self) -> Field {
+  Budget.spend(4000 * product_steps)
+  loop {
+    odd = @rng.between(1 << (@prime_bits - 1), (1 << @prime_bits) - 1) | 1
+    if is_prime(odd) { return Field { prime: u64(odd) } }
+  }
+}
+
+pub fn Dice.residue(edit self, field: Field) -> Residue { u64(@rng.below(Int(field.prime))) }
+
+// No composite number below 2^64 passes Miller and Rabin's test for all of these.
+const witnesses = [2, 3, 5, 7, 11, 13, 17, 19, 23, 29, 31, 37]
+
+fn is_prime(number: Int) -> Bool {
+  if witnesses.any(witness => number % witness == 0) { return witnesses.has(number) }
+
+  // Products and powers work modulo any number.
+  candidate = Field { prime: u64(number) }
+  halvings = u64(number - 1).trailing_zeros()
+  witnesses.all(witness => {
+    var root = candidate.power(u64(witness), (number - 1) >> halvings)
+    if root == 1 { return true }
+    for _ in 0..halvings {
+      if root == u64(number - 1) { return true }
+      root = candidate.times(root, root)
+    }
+
+    false
+  })
+}
+
+pub fn Field.plus(self, a: Residue, b: Residue) -> Residue {
+  if a + b >= @prime { a + b - @prime } else { a + b }
+}
+
+pub fn Field.minus(self, a: Residue, b: Residue) -> Residue { @plus(a, @prime - b) }
+
+pub fn Field.times(self, a: Residue, b: Residue) -> Residue {
+  a.mul_high(b).div_wide(a *% b, @prime).1
+}
+
+pub fn Field.power(self, base: Residue, exponent: Int) -> Residue {
+  require exponent >= 1
+
+  var product = base
+  for bit in reverse 0..exponent.bit_width() - 1 {
+    product = @times(product, product)
+    if (exponent >> bit) & 1 == 1 { product = @times(product, base) }
+  }
+
+  product
+}
+
+// Zero has none.
+pub fn Field.reciprocal(self, a: Residue) -> Residue? {
+  Budget.spend(150 * product_steps)
+  if a == 0 { none } else { @power(a, Int(@prime) - 2) }
+}
+
+pub fn Field.residue_of(self, number: Integer) -> Residue {
+  // Dividing at each limb would be slow. Multiplying by these keeps the rest within two limbs.
+  base = u64(1).div_wide(0, @prime).1
+  base_squared = @times(base, base)
+  var high: u64 = 0, low: u64 = 0
+  for limb in reverse number.magnitude.limbs {
+    rest = i128(high) * base_squared + i128(low) * base + limb
+    (high, low) = (u64(rest >> 64), u64.wrap(rest))
+  }
+
+  residue = (high % @prime).div_wide(low, @prime).1
+  if number.negative { @minus(0, residue) } else { residue }
+}
