@@ -43,6 +43,7 @@ None.
 - Names start with a letter, and are compared exactly, so case matters and the micro sign isn't a Greek mu. They may have digits, `_` and `'`. A state or a substance may also have `*`, `.`, `·` and `-`, and end with plus signs.
 - `<=>` and `⇌` mean the same as `<->`, and `→` the same as `->`.
 - Output is wrapped between terms at 80 columns. A longer term isn't split, and nor is a heading, a sentence or the line that lists what's left out.
+- No particular number makes a mechanism far slower than its neighbors do.
 - The limit on time outranks the one on memory, so a mechanism that needs under 500 MB is still refused if it needs too much work. Work is counted and not timed, so that refusal comes after anything from one minute to two. Some mechanisms of a dozen states that share two or three constants are like this, since canceling their law is slow.
 - Work on multipliers with tens of thousands of digits is counted at its worst. So a ring of eight states with patterned 90,000-digit multipliers is refused, although it would take only 300 MB and 20 seconds.
 - The whole input is always read, since only that tells whether there are several trapped groups. With more than a million states or so, that can pass 2 GB. Reading a number with millions of digits isn't limited either.

@@ -1,6 +1,9 @@
 // Finds the greatest common divisor of polynomials.
+import random { Rng }
 import ./budget { Budget }
 import ./division
+import ./image { Point }
+import ./modular { Dice }
 import ./monomial { Symbol }
 import ./polynomial { Polynomial, common_term }
 import ./shared_degree
@@ -41,17 +44,36 @@ fn greatest_of_two(a: Polynomial, b: Polynomial) -> Polynomial {
   unshared = in_a.union(in_b).difference(in_a.intersection(in_b))
   if not unshared.is_empty() { return greatest_free_of(a, b, unshared) }
 
+  var dice = dice_for(a, b)
+  point = Point.draw(in_a.keys(), edit dice)
+
   // Euclid's algorithm is slow on long polynomials, so it's the last resort. It's given the symbol
   // whose power has the least way to come down.
   var candidates = List<(Int, Symbol)>()
   for symbol in in_a {
-    bound = shared_degree.upper_bound(a, b, symbol)
+    bound = shared_degree.upper_bound(a, b, symbol, point)
     if bound == 0 { return greatest_free_of(a, b, Set.of([symbol])) }
     candidates.push((min(a.degree(symbol), b.degree(symbol)) - bound, symbol))
   }
 
   (_, symbol) = candidates.min() else panic("without symbols both are 1, and 1 divides 1")
   greatest_free_of(a, b, Set.of([symbol])).times(euclid(a, b, symbol))
+}
+
+// Any fixed prime or value would be unlucky for a mechanism that has it as a constant. So they're
+// drawn from a seed that changes with every coefficient, though it's the same in every run.
+fn dice_for(a: Polynomial, b: Polynomial) -> Dice {
+  Dice { rng: stirred(stirred(random.new(0), a), b) }
+}
+
+fn stirred(start: Rng, whole: Polynomial) -> Rng {
+  var rng = start
+  for term in whole.terms {
+    Budget.spend(5 * term.limbs())
+    for limb in term.coefficient.magnitude.limbs { rng = random.new(rng.next() ^ limb) }
+  }
+
+  rng
 }
 
 // The greatest common factor that has none of `symbols`. It has to divide whatever each product of

@@ -52,3 +52,14 @@ test "the factor divides both, and has any that was put in" (a: Sample, b: Sampl
   expect division.quotient(left, found) is not none and division.quotient(right, found) is not none
   expect division.quotient(found, planted) is not none
 }
+
+fn first_prime(coefficient: Int) -> u64 {
+  whole = symbol(0).times(Polynomial.number(coefficient)).plus(symbol(1))
+  var dice = dice_for(whole, whole.plus(symbol(0)))
+  dice.field().prime
+}
+
+test "a prime isn't drawn again once it's made a coefficient" {
+  prime = first_prime(2)
+  expect first_prime(2) == prime and first_prime(Int(prime)) != prime
+}
