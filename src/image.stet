@@ -53,6 +53,38 @@ pub fn at(point: Point, polynomial: Polynomial, kept: Symbol) -> Image {
   coefficients
 }
 
+// Images at `count` points. The first is `point`, and from each to the next, every `moving` symbol
+// is multiplied by its first value. That takes only one product for each term.
+pub fn series(
+  point: Point,
+  polynomial: Polynomial,
+  kept: Symbol,
+  moving: Set<Symbol>,
+  count: Size,
+) -> List<Image> {
+  size = polynomial.degree(kept) + 1
+  budget.need_room(count * (40 + 8 * size))
+  Budget.spend(polynomial.words() + count * (50 + size + product_steps * polynomial.terms.size))
+  var terms = polynomial.terms.map(term => MovingTerm {
+    power: term.monomial.power_of(kept),
+    value: point.value_without(term, kept),
+    ratio: point.product(term.monomial, symbol => moving.has(symbol)),
+  })
+
+  List.filled_by(count, _ => {
+    var coefficients = List<Residue>.filled(size, 0)
+    for edit term in terms {
+      coefficients[term.power] = point.field.plus(coefficients[term.power], term.value)
+      term.value = point.field.times(term.value, term.ratio)
+    }
+
+    trim(edit coefficients)
+    coefficients
+  })
+}
+
+data MovingTerm { power: Size, value: Residue, ratio: Residue }
+
 // Euclid's algorithm. Any multiple of the result would do as well.
 pub fn common_factor(take a: Image, take b: Image, field: Field) -> Image {
   var dividend = a, divisor = b

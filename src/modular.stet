@@ -88,3 +88,8 @@ pub fn Field.residue_of(self, number: Integer) -> Residue {
   residue = (high % @prime).div_wide(low, @prime).1
   if number.negative { @minus(0, residue) } else { residue }
 }
+
+// Of the whole numbers with this residue, the one that's nearest to zero.
+pub fn Field.number_of(self, a: Residue) -> Int {
+  if a > @prime / 2 { Int(a) - Int(@prime) } else { Int(a) }
+}
