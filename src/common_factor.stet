@@ -1,8 +1,12 @@
 // Finds the greatest common divisor of polynomials.
+//
+// Euclid's algorithm won't do for the polynomials themselves, since its remainders can be vastly
+// longer than they are. It's only run on their images, and the factor is rebuilt from the results.
 import random { Rng }
 import ./budget { Budget }
 import ./division
 import ./image { Point }
+import ./interpolation
 import ./modular { Dice }
 import ./monomial { Symbol }
 import ./polynomial { Polynomial, common_term }
@@ -45,19 +49,37 @@ fn greatest_of_two(a: Polynomial, b: Polynomial) -> Polynomial {
   if not unshared.is_empty() { return greatest_free_of(a, b, unshared) }
 
   var dice = dice_for(a, b)
-  point = Point.draw(in_a.keys(), edit dice)
+  greatest_by_images(a, b, in_a.keys(), edit dice)
+}
 
-  // Euclid's algorithm is slow on long polynomials, so it's the last resort. It's given the symbol
-  // whose power has the least way to come down.
-  var candidates = List<(Int, Symbol)>()
-  for symbol in in_a {
-    bound = shared_degree.upper_bound(a, b, symbol, point)
-    if bound == 0 { return greatest_free_of(a, b, Set.of([symbol])) }
-    candidates.push((min(a.degree(symbol), b.degree(symbol)) - bound, symbol))
+// Both polynomials have just these symbols. Bad luck only leads to another try.
+fn greatest_by_images(
+  a: Polynomial,
+  b: Polynomial,
+  symbols: [Symbol],
+  edit dice: Dice,
+) -> Polynomial {
+  loop {
+    point = Point.draw(symbols, edit dice)
+    var bounds = Map<Symbol, Size>()
+    for symbol in symbols {
+      bound = shared_degree.upper_bound(a, b, symbol, point)
+      if bound == 0 { return greatest_free_of(a, b, Set.of([symbol])) }
+      bounds[symbol] = bound
+    }
+
+    // A common factor that reaches the bound leaves no other that has the symbol.
+    (symbol, factor) = likely_factor(a, b, bounds, edit dice) else continue
+    held = factor.hold()
+    is_right = bounds.get(symbol) == factor.degree(symbol)
+      and division.quotient(a, factor) is not none
+      and division.quotient(b, factor) is not none
+    Budget.release(held)
+
+    if is_right {
+      return greatest_free_of(a, b, Set.of([symbol])).times(factor)
+    }
   }
-
-  (_, symbol) = candidates.min() else panic("without symbols both are 1, and 1 divides 1")
-  greatest_free_of(a, b, Set.of([symbol])).times(euclid(a, b, symbol))
 }
 
 // Any fixed prime or value would be unlucky for a mechanism that has it as a constant. So they're
@@ -84,35 +106,77 @@ fn greatest_free_of(a: Polynomial, b: Polynomial, symbols: Set<Symbol>) -> Polyn
   greatest(from_a + from_b)
 }
 
-// The product of the common factors that do have `symbol`.
-fn euclid(a: Polynomial, b: Polynomial, symbol: Symbol) -> Polynomial {
-  var dividend = a, divisor = b
-  if dividend.degree(symbol) < divisor.degree(symbol) { swap(edit dividend, edit divisor) }
-
-  loop {
-    held = dividend.hold() + divisor.hold()
-    content = greatest(divisor.collect(other => other == symbol).values())
-    divisor = division.cancel(divisor, content)
-    is_factor = division.quotient(dividend, divisor) is not none
-    Budget.release(held)
-
-    if is_factor { return without_common_term(divisor) }
-    dividend = scaled_remainder(dividend, divisor, symbol)
-    swap(edit dividend, edit divisor)
-  }
+// The product of the factors that do have `symbol`.
+fn factors_with(whole: Polynomial, symbol: Symbol) -> Polynomial {
+  free = greatest(whole.collect(other => other == symbol).values())
+  without_common_term(division.cancel(whole, free))
 }
 
-// The remainder of a division in `symbol`, times whatever it takes to avoid fractions.
-fn scaled_remainder(take dividend: Polynomial, divisor: Polynomial, symbol: Symbol) -> Polynomial {
-  degree = divisor.degree(symbol)
-  leading = divisor.coefficient(symbol, degree)
+// Chooses a symbol, and guesses the product of the common factors that have it. Even a wrong guess
+// has no factor that's free of the symbol.
+fn likely_factor(
+  a: Polynomial,
+  b: Polynomial,
+  bounds: Map<Symbol, Size>,
+  edit dice: Dice,
+) -> (Symbol, Polynomial)? {
+  if b.terms.size < a.terms.size { return likely_factor(b, a, bounds, edit dice) }
 
-  var rest = dividend
-  while not rest.is_zero() and rest.degree(symbol) >= degree {
-    highest = rest.degree(symbol)
-    multiplier = rest.coefficient(symbol, highest).times(Polynomial.power(symbol, highest - degree))
-    rest = rest.times(leading).minus(divisor.times(multiplier))
+  // If either has no more of a symbol than they share, then all of its factors with it are shared.
+  for symbol, bound in bounds {
+    if bound == a.degree(symbol) { return (symbol, factors_with(a, symbol)) }
+    if bound == b.degree(symbol) { return (symbol, factors_with(b, symbol)) }
   }
 
-  rest
+  kept = bounds.keys().min_by(symbol => effort(a, symbol))
+    else panic("without symbols both are 1, and 1 divides 1")
+  whole = factors_with(a, kept)
+  held = whole.hold()
+  factor = interpolated_factor(whole, b, kept, bounds, edit dice)
+  Budget.release(held)
+  (kept, try factor)
+}
+
+// Roughly how the work of interpolating compares, if the images keep this symbol. What's rebuilt
+// grows with the multiplier of its highest power, and the work on each image with that power.
+fn effort(whole: Polynomial, kept: Symbol) -> F64 {
+  degree = whole.degree(kept)
+  F64(whole.coefficient(kept, degree).terms.size)
+    * (F64(whole.terms.size) / F64(degree) + F64(degree))
+}
+
+// Every factor of `whole` has the kept symbol. Of the part that it shares with `other` and the part
+// that it doesn't, this rebuilds the one with the lower powers, which is usually the shorter.
+fn interpolated_factor(
+  whole: Polynomial,
+  other: Polynomial,
+  kept: Symbol,
+  bounds: Map<Symbol, Size>,
+  edit dice: Dice,
+) -> Polynomial? {
+  degrees = Map.of(bounds.keys(), symbol => (symbol, whole.degree(symbol)))
+  is_mostly_shared = 2 * bounds.values().sum() > degrees.values().sum()
+  scaled = try interpolation.rebuild(kept, degrees, edit dice, (point, moving, count) => {
+    field = point.field
+    others = image.series(point, other, kept, moving, count)
+    var parts = image.series(point, whole, kept, moving, count)
+    for at, edit part in parts {
+      if degrees.get(kept) != part.size - 1 { return none }
+      leading = part[part.size - 1]
+      shared = image.common_factor(part, others[at], field)
+      if bounds.get(kept) != shared.size - 1 { return none }
+
+      // Images only give a part up to a multiple. It's scaled to lead as `whole` does, which
+      // multiplies it by a polynomial that's free of the kept symbol.
+      part = if is_mostly_shared { image.divide(edit part, shared, field) } else { shared }
+      scale = field.times(leading, try field.reciprocal(part[part.size - 1]))
+      for edit coefficient in part { coefficient = field.times(coefficient, scale) }
+    }
+
+    parts
+  })
+
+  if scaled.is_zero() { return none }
+  part = factors_with(scaled, kept)
+  if is_mostly_shared { division.quotient(whole, part) } else { part }
 }
