@@ -21,12 +21,19 @@ mechanism() {
     }
     BEGIN {
       print "product: P"
-      if (shape !~ /^(sites|inhibitors|activators|displacers|substrates)$/) print "E0 + S -> E0 + P : k"
+      if (shape !~ /^(sites|row|inhibitors|activators|displacers|substrates)$/) print "E0 + S -> E0 + P : k"
       if (shape == "sites") {
         states(2 ^ n)
         for (s = 0; s < 2 ^ n; s++) for (i = 0; i < n; i++) if (int(s / 2 ^ i) % 2 == 0) {
           print "E" s " + S <-> E" s + 2 ^ i " : " k("a", i) ", " k("b", i)
           print "E" s + 2 ^ i " -> E" s " + P : " k("c", i)
+        }
+      } else if (shape == "row") {
+        print "states: E" int(n / 2)
+        for (i = 0; i <= n; i++) if (i != int(n / 2)) print "states: E" i
+        for (i = 0; i < n; i++) {
+          print "E" i " + S <-> E" i + 1 " : " n - i "*a, " i + 1 "*b"
+          print "E" i + 1 " -> E" i " + P : " i + 1 "*c"
         }
       } else if (shape == "complete") {
         states(n)
