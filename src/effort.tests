@@ -171,3 +171,16 @@ test "two identical branches are derived in any order, however they're linked" (
 
   expect_derived_in_any_order(written, edit rng)
 }
+
+type SiteCount = Int where 1 <= it <= 24
+
+test "a row of states takes about the same work in any order" (sites: SiteCount, seed: u64) {
+  var written = Written { states: List.filled_by(sites + 1, filled => "E{filled}") }
+  for filled in 1..=sites {
+    written.steps.push("E{filled - 1} + S <-> E{filled} : {sites - filled + 1}*a, {filled}*b")
+    written.steps.push("E{filled} -> E{filled - 1} + P : {filled}*c")
+  }
+
+  var rng = random.new(seed)
+  expect 2 * derive(written.shuffled(edit rng).text()).steps <= 3 * derive(written.text()).steps
+}
