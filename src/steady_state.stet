@@ -71,8 +71,12 @@ pub fn solve(mechanism: Mechanism) -> SteadyState {
 fn weights_within(mechanism: Mechanism, group: [State]) -> List<Polynomial> {
   claim if succeeds { result.size == mechanism.states.size }
 
-  // The first state's equation follows from the others, since the enzyme is conserved.
-  solution = elimination.solve(group[1..].map(state => balance_equation(mechanism, group, state)))
+  // One state's equation follows from the others, since the enzyme is conserved.
+  spare = end_of_row(mechanism, group) else group[0]
+  solution = elimination.solve(
+    group.filter(state => state != spare).map(state => balance_equation(mechanism, group, state))
+  )
+
   for weight in solution { _ = weight.hold() }
 
   // Every term of the solution has the same sign, which cancels along with the common factor.
@@ -89,6 +93,25 @@ fn weights_within(mechanism: Mechanism, group: [State]) -> List<Polynomial> {
   }
 
   weights
+}
+
+// Returns none unless the group's states are in a row, with steps only between neighbors. Leaving
+// out an equation from the middle of a row would cut it in two, and the second part might then be
+// solved from the cut outward, with far longer working.
+fn end_of_row(mechanism: Mechanism, group: [State]) -> State? {
+  Budget.spend(100 * mechanism.steps.size + mechanism.states.size)
+  members = Set.of(group)
+  var links = Set<(State, State)>(), neighbors = List.filled(mechanism.states.size, 0)
+  for step in mechanism.steps {
+    if step.from == step.to or not members.has(step.from) { continue }
+    if links.add((min(step.from, step.to), max(step.from, step.to))) {
+      neighbors[step.from] += 1
+      neighbors[step.to] += 1
+    }
+  }
+
+  if neighbors.any(count => count > 2) { return none }
+  neighbors.find(1)
 }
 
 // What enters `state`, minus what leaves it. The unknowns are the weights of the group's states.

@@ -65,3 +65,11 @@ test "the shares match the model's" (sample: SampleMechanism, point: Point) {
     expect found.equals(share) and found.bottom.sign() == 1
   }
 }
+
+test "only a row of states has an end, whatever drains into it or runs beside its steps" {
+  row = "states: B, A, C\nA <-> B + P : k, j\nB <-> C : k, j\nB -> A : i\nB -> B : i\n"
+  expect end_of_row(parse(row), [0, 1, 2]) == 1
+  expect end_of_row(parse("{row}states: X\nX -> B : k"), [0, 1, 2]) == 1
+  expect end_of_row(parse("{row}C -> A : k"), [0, 1, 2]) is none
+  expect end_of_row(parse("{row}states: X\nX <-> B : k, j"), [0, 1, 2, 3]) is none
+}
