@@ -31,7 +31,7 @@ pub fn Point.product(self, monomial: Monomial, is_chosen: fn(Symbol) -> Bool) ->
 }
 
 fn Point.value_without(self, term: Term, kept: Symbol) -> Residue {
-  Budget.spend(40 + 4 * term.limbs())
+  Budget.spend(40 + 2 * term.limbs())
   @field.times(
     @field.residue_of(term.coefficient),
     @product(term.monomial, symbol => symbol != kept),

@@ -43,7 +43,7 @@ pub fn rebuild(
     scale = try field.reciprocal(field.residue_of(place_value))
     limbs = terms.size * place_value.magnitude.limbs.size
     budget.need_room(8 * limbs)
-    Budget.spend(150 * terms.size + 8 * limbs)
+    Budget.spend(150 * terms.size + 5 * limbs)
 
     var is_settled = true
     for at, edit term in terms {

@@ -1,6 +1,7 @@
 // Arithmetic modulo a prime that's drawn at random.
 import big { Integer }
 import random { Rng }
+import u128 { U128 }
 import ./budget { Budget }
 
 // A remainder, so it's less than its field's prime.
@@ -79,13 +80,14 @@ pub fn Field.residue_of(self, number: Integer) -> Residue {
   // Dividing at each limb would be slow. Multiplying by these keeps the rest within two limbs.
   base = u64(1).div_wide(0, @prime).1
   base_squared = @times(base, base)
-  var high: u64 = 0, low: u64 = 0
+  var rest = u128.zero
   for limb in reverse number.magnitude.limbs {
-    rest = i128(high) * base_squared + i128(low) * base + limb
-    (high, low) = (u64(rest >> 64), u64.wrap(rest))
+    // Each product is below 2^126, so these sums never wrap.
+    products = u128.mul_wide(rest.high, base_squared).wrapping_add(u128.mul_wide(rest.low, base))
+    rest = products.wrapping_add(U128 { low: limb })
   }
 
-  residue = (high % @prime).div_wide(low, @prime).1
+  residue = (rest.high % @prime).div_wide(rest.low, @prime).1
   if number.negative { @minus(0, residue) } else { residue }
 }
 
