@@ -19,6 +19,8 @@ grow() {
 
 grow sites distinct 3 4
 grow sites same 4 5 6
+grow row same 200 250 300
+grow twins same 10 12 14 16 20
 grow complete distinct 7 8 9
 grow grid same 5 6 7 8
 grow grid ones 8 9 10 11

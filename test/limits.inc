@@ -21,7 +21,7 @@ mechanism() {
     }
     BEGIN {
       print "product: P"
-      if (shape !~ /^(sites|row|inhibitors|activators|displacers|substrates)$/) print "E0 + S -> E0 + P : k"
+      if (shape !~ /^(sites|row|twins|inhibitors|activators|displacers|substrates)$/) print "E0 + S -> E0 + P : k"
       if (shape == "sites") {
         states(2 ^ n)
         for (s = 0; s < 2 ^ n; s++) for (i = 0; i < n; i++) if (int(s / 2 ^ i) % 2 == 0) {
@@ -34,6 +34,18 @@ mechanism() {
         for (i = 0; i < n; i++) {
           print "E" i " + S <-> E" i + 1 " : " n - i "*a, " i + 1 "*b"
           print "E" i + 1 " -> E" i " + P : " i + 1 "*c"
+        }
+      } else if (shape == "twins") {
+        # Two identical branches leave E0 and come back to it, and cross over on the way.
+        states(2 * n + 1)
+        for (own = 1; own <= 2; own++) {
+          print "E0 + S <-> E" own " : a0, b0"
+          print "E" 2 * (n - 1) + own " <-> E0 + P : a1, b1"
+          for (i = 0; i < n - 1; i++) {
+            from = "E" 2 * i + own
+            print from repeat(" + S", i % 2) " <-> E" 2 * (i + 1) + own " : a" i % 2 ", b" i % 2
+            if (i % 2 == 0 && i < n - 2) print from " <-> E" 2 * (i + 2) + 3 - own " + P : a1, b0"
+          }
         }
       } else if (shape == "complete") {
         states(n)
