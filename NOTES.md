@@ -38,12 +38,12 @@ None.
 - A list's rate is unbounded only if it grows however the substances compare. What it grows as keeps each term that leads at some speeds, so it may have sums, as [A] [B] / ([A] + [B]) does. If one product of the listed concentrations in its numerator has only plus signs and another only minus signs, as in k1 [S] - k-1 [P], the rate is said to depend on how they compare. If the signs turn on other values, the formula is given, and holds except where its terms cancel or nearly do.
 - Whether a list has a limit goes by the formulas, and not by what happens at particular values.
 - `--plentiful` ignores spaces around a single name too. `--without` and `--vary` take a name exactly as it's given, so a comma or a space there is a mistake.
-- Lines may come in any order, and there may be several `states:` lines. Only the first mistake found is reported.
+- Lines may come in any order, and there may be several `states:` lines. Symbols and shares are printed in the input's order. Only the first mistake found is reported.
 - A line ends with LF or CR LF. Any other line break that has text on both sides, such as a lone CR or U+2028, is a mistake, even in a comment.
 - Names start with a letter, and are compared exactly, so case matters and the micro sign isn't a Greek mu. They may have digits, `_` and `'`. A state or a substance may also have `*`, `.`, `·` and `-`, and end with plus signs.
 - `<=>` and `⇌` mean the same as `<->`, and `→` the same as `->`.
 - Output is wrapped between terms at 80 columns. A longer term isn't split, and nor is a heading, a sentence or the line that lists what's left out.
 - No particular number makes a mechanism far slower than its neighbors do.
-- The limit on time outranks the one on memory, so a mechanism that needs under 500 MB is still refused if it needs too much work. Work is counted and not timed, so that refusal comes after anything from one minute to two. Some mechanisms of a dozen states that share two or three constants are like this, since canceling their law is slow.
+- The limit on time outranks the one on memory, so a mechanism that needs under 500 MB is still refused if it needs too much work. Work is counted and not timed, so that refusal comes after anything from one minute to two.
 - Work on multipliers with tens of thousands of digits is counted at its worst. So a ring of eight states with patterned 90,000-digit multipliers is refused, although it would take only 300 MB and 20 seconds.
 - The whole input is always read, since only that tells whether there are several trapped groups. With more than a million states or so, that can pass 2 GB. Reading a number with millions of digits isn't limited either.

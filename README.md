@@ -132,6 +132,8 @@ The count depends on the input and the options alone, so a mechanism gets the sa
 | Identical sites, with a state for each number filled, as in examples/two-sites.txt | 250 sites | 300 |
 | A ring of reversible steps, each with its own constants | 200 states | 250 |
 
+The 250 identical sites are solved in any order of their lines and states, and so are dimers of eight or nine states whose two sites are identical. For other mechanisms, the order can still decide whether they're too large. The order of the states matters most: for a large one with many branches or loops, it can change the work tenfold. If yours is refused, list the free enzyme first, and then follow each branch or cycle in turn, so that states with a step between them stay close together. If that isn't enough, try another state first, or the steps in another order.
+
 A mechanism with no single steady state has its groups shown however large it is. So reading a mechanism, leaving out steps and finding its groups aren't limited. For a million states, they take a few seconds and up to about 1.3 GB.
 
 ## How sure it is
@@ -166,6 +168,6 @@ Only tested:
 - Splitting a list at its commas, and acting on the options: that the chosen substances are left out, that their limits and constants are printed once each and in order, and that a substance can't be both left out and asked about.
 - That a rate which equals kcat [S] / (Km + [S]) always gets its constants, and a linear inhibitor its own. The proofs go by how a ratio is written, so this relies on its being in lowest terms.
 - Writing the kinetic constants or the reason that there are none, choosing which substances to list and naming each inhibitor's kind. Tests read them back, and compare them with a model that takes the printed rate at a few concentrations and draws straight lines through the results.
-- That the counts of memory and work are near the real ones, and so that a run keeps to 2 GB and two minutes, and that a small mechanism isn't called too large. test/too_large.sh tries a few mechanisms, and slow/growth.sh grows each of eighteen kinds until it's refused. A test also draws budgets, and finds that the derivation is either whole or refused.
+- That the counts of memory and work are near the real ones, and so that a run keeps to 2 GB and two minutes, and that a small mechanism isn't called too large. test/too_large.sh tries a few mechanisms, and slow/growth.sh grows each of twenty kinds until it's refused. Tests draw small dimers, identical branches and rows of states in shuffled orders, and numbers for a constant, and check how much work each takes. A test also draws budgets, and finds that the derivation is either whole or refused.
 - That no share is negative, that the shares lose their common factors, and that the rate law, its limits and the kinetic constants are in lowest terms.
-- That the solver and the search for outgrown terms always find an answer that passes the checks.
+- That the solver, the search for a common factor and the search for outgrown terms always find an answer that passes the checks.
