@@ -1,20 +1,9 @@
 // These tests run the real main on a simulated machine.
 import server/scenarios { CommandResult, run_command, start_command }
-
-const michaelis_menten = "states: E, ES\nE + S <-> ES : k1, k-1\nES -> E + P : k2\n"
-
-const inhibited = michaelis_menten + "states: EI\nE + I <-> EI : k3, k-3"
-
-const reversible = "states: E, ES\nE + S <-> ES : k1, k-1\nES <-> E + P : k2, k-2\n"
-
-const reversible_ping_pong = """
-  states: E, EA, F, FB
-  product: Q
-  E + A <-> EA : k1, k-1
-  EA <-> F + P : k2, k-2
-  F + B <-> FB : k3, k-3
-  FB <-> E + Q : k4, k-4
-  """
+import ./mechanisms {
+  competitive_inhibition, example, michaelis_menten, ordered_bi_bi, ping_pong, reversible,
+  reversible_inhibited, reversible_ping_pong,
+}
 
 const michaelis_menten_output = """
   Rate law (v is the net release of P, and [E]t is the total enzyme)
@@ -37,7 +26,7 @@ const michaelis_menten_output = """
   """
 
 fn with_tool(scene: fn()) {
-  scenarios.run(main, autostart: false, files: [("in", michaelis_menten)], scene)
+  scenarios.run(main, autostart: false, files: [("in", example("michaelis-menten"))], scene)
 }
 
 fn bad_input(message: Str) -> CommandResult {
@@ -55,8 +44,8 @@ test "derives the Michaelis-Menten law, from a file or standard input" with scen
 
 test "gives the limit for the chosen substance, or else for each that binds" with scenarios {
   with_tool(() => {
-    expect run_command("", input: inhibited).stdout.count("Limiting rate") == 2
-    chosen = run_command("--plentiful I", input: inhibited).stdout
+    expect run_command("", input: competitive_inhibition).stdout.count("Limiting rate") == 2
+    chosen = run_command("--plentiful I", input: competitive_inhibition).stdout
     expect chosen.count("Limiting rate") == 1
     expect chosen.ends_with("Limiting rate when I is plentiful\n\n  v/[E]t -> 0\n")
     expect run_command("in -p ES") == bad_input("--plentiful: ES isn't a substance in any step")
@@ -64,8 +53,6 @@ test "gives the limit for the chosen substance, or else for each that binds" wit
 }
 
 test "gives a limit for each substance that's named, in the order given" with scenarios {
-  ping_pong = "states: E, EA, F, FB\nproduct: Q\nE + A <-> EA : k1, k-1\nEA -> F + P : k2\n"
-    + "F + B <-> FB : k3, k-3\nFB -> E + Q : k4\n"
   with_tool(() => {
     expect run_command("-p B --plentiful A", input: ping_pong).stdout.cut_text("Limiting").1 == """
        rate when B is plentiful
@@ -81,7 +68,8 @@ test "gives a limit for each substance that's named, in the order given" with sc
                   k2 (k-3 + k4) + k3 (k2 + k4) [B]
 
       """
-    expect run_command("-p I -p S -p I", input: inhibited).stdout.cut_text("Limiting").1
+    expect run_command("-p I -p S -p I", input: competitive_inhibition).stdout
+        .cut_text("Limiting").1
       == " rate when I is plentiful\n\n  v/[E]t -> 0\n\n"
         + "Limiting rate when S is plentiful\n\n  v/[E]t -> k2\n"
     expect run_command("in -p Zn -p S")
@@ -101,7 +89,8 @@ type Questions = List<Asked> where 1 <= it.size <= 4
 
 test "naming several substances gives what naming each does" (asked: Questions) with scenarios {
   with_tool(() => {
-    outcome = run_command(asked.map(name => "-p {name.word}").join(" "), input: inhibited)
+    outcome =
+      run_command(asked.map(name => "-p {name.word}").join(" "), input: competitive_inhibition)
     if asked.first_where(name => not name.is_substance) is some(name) {
       expect outcome == bad_input("--plentiful: {name.word} isn't a substance in any step")
       return
@@ -109,7 +98,7 @@ test "naming several substances gives what naming each does" (asked: Questions) 
 
     var stdout = ""
     for name in asked {
-      alone = run_command("-p {name.word}", input: inhibited).stdout
+      alone = run_command("-p {name.word}", input: competitive_inhibition).stdout
       (start, some(limit)) = alone.cut_text("\nLimiting") else panic("there's no limit")
       if stdout.is_empty() { stdout.add(start) }
       if not stdout.contains(limit) { stdout.add("\nLimiting{limit}") }
@@ -339,7 +328,7 @@ test "a competitive inhibitor has a Kic" with scenarios {
 
     """
   with_tool(() => {
-    expect run_command("--vary S", input: inhibited) == CommandResult { stdout }
+    expect run_command("--vary S", input: competitive_inhibition) == CommandResult { stdout }
   })
 }
 
@@ -561,14 +550,6 @@ test "each varied substance has constants when each other named one is plentiful
 }
 
 test "a product's kind of inhibition can change when a substrate is plentiful" with scenarios {
-  input = """
-    states: E, EA, EAB, EQ
-    product: P
-    E + A <-> EA : k1, k-1
-    EA + B <-> EAB : k2, k-2
-    EAB <-> EQ + P : k3, k-3
-    EQ <-> E + Q : k4, k-4
-    """
   stdout = """
     With [Q] = 0
 
@@ -658,13 +639,14 @@ test "a product's kind of inhibition can change when a substrate is plentiful" w
 
     """
   with_tool(() => {
-    expect run_command("--vary A --without Q -p B", input: input) == CommandResult { stdout }
+    expect run_command("--vary A --without Q -p B", input: ordered_bi_bi)
+      == CommandResult { stdout }
   })
 }
 
 test "a limit that's zero or unbounded has no constants" with scenarios {
   // In the second, what the rate grows as does have the form.
-  input = each(inhibited, "{michaelis_menten}ES + I -> ES + I + P : k3\nproduct: P")
+  input = each(competitive_inhibition, "{michaelis_menten}ES + I -> ES + I + P : k3\nproduct: P")
   with_tool(() => {
     expect run_command("--vary S -p I", input: input).stdout.ends_with(
       "\n\nKinetic constants for S when I is plentiful\n\n"
@@ -882,15 +864,6 @@ test "a reader that goes away ends the tool with 141" with scenarios {
 
 // Several substances that are plentiful together.
 
-const ping_pong_bi_bi = """
-  states: E, EA, F, FB
-  product: Q
-  E + A <-> EA : k1, k-1
-  EA -> F + P : k2
-  F + B <-> FB : k3, k-3
-  FB -> E + Q : k4
-  """
-
 const three_substrates = """
   states: E, EA, EAB, EABC, EQ
   product: P
@@ -958,7 +931,7 @@ test "a list has one section, and repeated names and lists count once" with scen
     """
 
   with_tool(() => {
-    expect run_command("-p B,A -p A,A --plentiful 'A, B' -p A", input: ping_pong_bi_bi)
+    expect run_command("-p B,A -p A,A --plentiful 'A, B' -p A", input: ping_pong)
       == CommandResult { stdout }
   })
 }
@@ -1224,7 +1197,7 @@ test "a list whose limit is zero has no constants" with scenarios {
 test "a list whose rate depends on how they compare says so, and the rest is as usual"
     with scenarios {
   with_tool(() => {
-    input = inhibited + "\nES + A -> E + P + A : k4\nproduct: P"
+    input = competitive_inhibition + "ES + A -> E + P + A : k4\nproduct: P"
     usual = run_command("-p S --vary A", input: input).stdout
     stdout = usual
       .replace(
@@ -1256,15 +1229,7 @@ test "a list whose rate depends on how they compare says so, and the rest is as 
 
 test "a list whose rate depends on how they compare has no constants for that reason"
     with scenarios {
-  input = """
-    states: E, EA, EAB, EQ, EAI
-    product: P
-    E + A  <-> EA     : k1, k-1
-    EA + B <-> EAB    : k2, k-2
-    EAB    <-> EQ + P : k3, k-3
-    EQ     <-> E + Q  : k4, k-4
-    EA + I <-> EAI    : k5, k-5
-    """
+  input = "{ordered_bi_bi}states: EAI\nEA + I <-> EAI : k5, k-5"
 
   stdout = """
     With [P] = 0, [Q] = 0
@@ -1366,19 +1331,18 @@ test "the advice follows that reason too" with scenarios {
     """
 
   with_tool(() => {
-    expect run_command("-p P,I --vary S", input: "{reversible}states: EI\nE + I <-> EI : k3, k-3")
-      == CommandResult { stdout }
+    expect run_command("-p P,I --vary S", input: reversible_inhibited) == CommandResult { stdout }
   })
 }
 
 test "each name in a list is checked, and none may be empty" with scenarios {
   with_tool(() => {
-    expect run_command("-p A,Zn", input: ping_pong_bi_bi)
+    expect run_command("-p A,Zn", input: ping_pong)
       == bad_input("--plentiful: Zn isn't a substance in any step")
     expect run_command("--without Q -p A,Q", input: three_substrates)
       == bad_input("--plentiful: Q is also left out with --without")
     for list in ["A,", ",A", "A, ,B", ""] {
-      expect run_command("-p '{list}'", input: ping_pong_bi_bi)
+      expect run_command("-p '{list}'", input: ping_pong)
         == bad_input("--plentiful: a name is empty in \"{list}\"")
     }
   })

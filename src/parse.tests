@@ -1,6 +1,5 @@
+import ./mechanisms { michaelis_menten }
 import ./samples { symbol }
-
-const michaelis_menten = "states: E, ES\nE + S <-> ES : k1, k-1\nES -> E + P : k2\n"
 
 fn error_in(text: Str) -> Text {
   _ = parse(text) catch e { return e.text() }

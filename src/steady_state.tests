@@ -1,8 +1,7 @@
+import ./mechanisms { michaelis_menten }
 import ./model { Fraction, Point, SampleMechanism }
 import ./parse { parse }
 import ./samples { evaluate, symbol }
-
-const michaelis_menten = "states: E, ES\nE + S <-> ES : k1, k-1\nES -> E + P : k2\n"
 
 test "solves the Michaelis-Menten mechanism" {
   (free, bound) = (symbol(2).plus(symbol(4)), symbol(1).times(symbol(0)))

@@ -1,16 +1,13 @@
 // Rate laws that are known from textbooks, as the command prints them.
+import ./mechanisms {
+  competitive_inhibition, michaelis_menten, ordered_bi_bi, ping_pong, two_sites,
+}
 import ./parse { parse }
 import ./report
 
-const michaelis_menten: [u8] = embed "../examples/michaelis-menten.txt"
-const competitive_inhibition: [u8] = embed "../examples/competitive-inhibition.txt"
-const ordered_bi_bi: [u8] = embed "../examples/ordered-bi-bi.txt"
-const ping_pong: [u8] = embed "../examples/ping-pong.txt"
-const two_sites: [u8] = embed "../examples/two-sites.txt"
-
 // Returns the output on one line, with a slash for each fraction's bar.
-fn derive(file: [u8], more_lines: Str = "") -> Text {
-  mechanism = parse(file.utf8_lossy() + more_lines)
+fn derive(text: Str, more_lines: Str = "") -> Text {
+  mechanism = parse(text + more_lines)
   on_one_line(report.derivation(mechanism, report.each_alone(mechanism.binding_substances())))
 }
 
@@ -20,14 +17,14 @@ fn on_one_line(text: Str) -> Text {
 }
 
 // The same, with the kinetic constants for S at its end.
-fn derive_constants(file: [u8], more_lines: Str = "") -> Text {
-  mechanism = parse(file.utf8_lossy() + more_lines)
+fn derive_constants(text: Str, more_lines: Str = "") -> Text {
+  mechanism = parse(text + more_lines)
   substrate = mechanism.substance_named("S") else panic("there's no S")
   on_one_line(report.derivation(mechanism, [], [substrate]))
 }
 
 test "Vmax is the rate when both substrates are plentiful" {
-  mechanism = parse(ordered_bi_bi.utf8_lossy())
+  mechanism = parse(ordered_bi_bi)
   substrates = ["A", "B"].filter_map(name => mechanism.substance_named(name))
   expect on_one_line(report.derivation(mechanism, [substrates]))
     .ends_with("when A and B are plentiful k3 k4 / (k3 + k4) + k-3 [P]")
