@@ -2,6 +2,7 @@
 import big { Integer }
 import random { Rng }
 import ./budget { Allowance, Budget }
+import ./cases { case }
 import ./parse { parse }
 import ./report
 
@@ -22,11 +23,10 @@ fn derive(text: Str, asked: [Text] = []) -> Derived {
   Derived { text: printed, steps: small.steps - allowance.steps }
 }
 
-const large_constant: Str = embed "cases/large-constant.txt"
-const large_constant_output: Str = embed "cases/large-constant.out"
+const large_constant = case("large-constant.txt")
 
 test "seven states with the largest 32-bit integer as a constant are derived" {
-  expect derive(large_constant).text == large_constant_output
+  expect derive(large_constant).text == case("large-constant.out")
 }
 
 fn steps_with(number: Integer) -> Int {
@@ -49,23 +49,20 @@ test "no number next to a power of two takes far more work than its neighbor" {
   expect_like_its_neighbor(Integer.from_int(2).pow(each(1..=65)).sub_int(1))
 }
 
-const dimer: Str = embed "cases/dimer.txt"
-const dimer_output: Str = embed "cases/dimer.out"
-const shuffled_dimer: Str = embed "cases/shuffled-dimer.txt"
-const shuffled_dimer_output: Str = embed "cases/shuffled-dimer.out"
-const branches: Str = embed "cases/branches.txt"
-const branches_output: Str = embed "cases/branches.out"
+const dimer = case("dimer.txt")
+const shuffled_dimer = case("shuffled-dimer.txt")
+const branches = case("branches.txt")
 
 test "a concerted dimer is derived with the steps between R and T last" {
-  expect derive(dimer).text == dimer_output
+  expect derive(dimer).text == case("dimer.out")
 }
 
 test "a shuffled dimer has its symbols and shares printed in the input's order" {
-  expect derive(shuffled_dimer, ["S"]).text == shuffled_dimer_output
+  expect derive(shuffled_dimer, ["S"]).text == case("shuffled-dimer.out")
 }
 
 test "seven states with four constants and two identical branches are derived" {
-  expect derive(branches).text == branches_output
+  expect derive(branches).text == case("branches.out")
 }
 
 data Written { states: List<Text>, steps: List<Text> = [] }

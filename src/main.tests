@@ -1,33 +1,17 @@
 // These tests run the real main on a simulated machine.
 import server/scenarios { CommandResult, run_command, start_command }
+import ./cases { case }
 import ./mechanisms {
   competitive_inhibition, example, michaelis_menten, ordered_bi_bi, ping_pong, reversible,
   reversible_inhibited, reversible_ping_pong,
 }
 
-const michaelis_menten_output = """
-  Rate law (v is the net release of P, and [E]t is the total enzyme)
-
-             k1 k2 [S]
-    v/[E]t = -------------------
-             (k-1 + k2) + k1 [S]
-
-  Share of the enzyme in each state
-
-    E  = (k-1 + k2) / D
-    ES = k1 [S] / D
-
-    D  = (k-1 + k2) + k1 [S]
-
-  Limiting rate when S is plentiful
-
-    v/[E]t -> k2
-
-  """
-
 fn with_tool(scene: fn()) {
   scenarios.run(main, autostart: false, files: [("in", example("michaelis-menten"))], scene)
 }
+
+// A run that succeeds, and prints just what this file in src/cases has.
+fn prints(file: Str) -> CommandResult { CommandResult { stdout: case(file) } }
 
 fn bad_input(message: Str) -> CommandResult {
   CommandResult { exit_code: 2, stderr: "ratelaw: {message}\n" }
@@ -35,7 +19,7 @@ fn bad_input(message: Str) -> CommandResult {
 
 test "derives the Michaelis-Menten law, from a file or standard input" with scenarios {
   with_tool(() => {
-    expected = CommandResult { stdout: michaelis_menten_output }
+    expected = prints("michaelis-menten.out")
     expect run_command("in") == expected
     expect run_command("", input: michaelis_menten) == expected
     expect run_command("-", input: michaelis_menten) == expected
@@ -125,7 +109,7 @@ test "each substance that binds gets one limit, in the order in which they bind"
 
 test "without the product, its release stays and its binding goes" with scenarios {
   with_tool(() => {
-    expected = CommandResult { stdout: "With [P] = 0\n\n{michaelis_menten_output}" }
+    expected = CommandResult { stdout: "With [P] = 0\n\n{case("michaelis-menten.out")}" }
     expect run_command("--without P", input: reversible) == expected
     expect run_command("in --without P") == expected
   })
@@ -178,84 +162,21 @@ test "only a substance can be left out, and then it can't be plentiful" with sce
 }
 
 test "a rate that runs both ways has no kcat or Km, and there's advice" with scenarios {
-  stdout = """
-    Rate law (v is the net release of P, and [E]t is the total enzyme)
-
-               k1 k2 [S] - k-1 k-2 [P]
-      v/[E]t = -----------------------------
-               (k-1 + k2) + k1 [S] + k-2 [P]
-
-    Share of the enzyme in each state
-
-      E  = (k-1 + k2) / D
-      ES = (k1 [S] + k-2 [P]) / D
-
-      D  = (k-1 + k2) + k1 [S] + k-2 [P]
-
-    Limiting rate when S is plentiful
-
-      v/[E]t -> k2
-
-    Limiting rate when P is plentiful
-
-      v/[E]t -> - k-1
-
-    Kinetic constants for S
-
-      There are none, since the rate isn't kcat [S] / (Km + [S]).
-      For an initial rate, leave out a product with --without.
-
-    """
   with_tool(() => {
-    expect run_command("--vary S", input: reversible) == CommandResult { stdout }
+    expect run_command("--vary S", input: reversible) == prints("reversible-vary-s.out")
   })
 }
 
 test "kcat is negative for the backward reaction" with scenarios {
-  stdout = """
-    With [S] = 0
-
-    Rate law (v is the net release of P, and [E]t is the total enzyme)
-
-               - k-1 k-2 [P]
-      v/[E]t = --------------------
-               (k-1 + k2) + k-2 [P]
-
-    Share of the enzyme in each state
-
-      E  = (k-1 + k2) / D
-      ES = k-2 [P] / D
-
-      D  = (k-1 + k2) + k-2 [P]
-
-    Limiting rate when P is plentiful
-
-      v/[E]t -> - k-1
-
-    Kinetic constants for P
-
-      v/[E]t = kcat [P] / (Km + [P])
-
-      kcat = - k-1
-
-           (k-1 + k2)
-      Km = ----------
-           k-2
-
-                - k-1 k-2
-      kcat/Km = ----------
-                (k-1 + k2)
-
-    """
   with_tool(() => {
-    expect run_command("--without S --vary P", input: reversible) == CommandResult { stdout }
+    expect run_command("--without S --vary P", input: reversible) == prints("backward-reaction.out")
   })
 }
 
 test "there's no advice if all of the law's terms have one sign" with scenarios {
   with_tool(() => {
     expect run_command("in --vary P") == CommandResult {
-      stdout: "{michaelis_menten_output}\nKinetic constants for P\n\n"
+      stdout: "{case("michaelis-menten.out")}\nKinetic constants for P\n\n"
         + "  There are none, since the rate isn't kcat [P] / (Km + [P]).\n",
     }
 
@@ -283,52 +204,9 @@ test "only a substance can be varied, and not one that's left out" with scenario
 }
 
 test "a competitive inhibitor has a Kic" with scenarios {
-  stdout = """
-    Rate law (v is the net release of P, and [E]t is the total enzyme)
-
-               k1 k2 k-3 [S]
-      v/[E]t = -----------------------------------------------
-               k-3 (k-1 + k2) + k1 k-3 [S] + k3 (k-1 + k2) [I]
-
-    Share of the enzyme in each state
-
-      E  = k-3 (k-1 + k2) / D
-      ES = k1 k-3 [S] / D
-      EI = k3 (k-1 + k2) [I] / D
-
-      D  = k-3 (k-1 + k2) + k1 k-3 [S] + k3 (k-1 + k2) [I]
-
-    Limiting rate when S is plentiful
-
-      v/[E]t -> k2
-
-    Limiting rate when I is plentiful
-
-      v/[E]t -> 0
-
-    Kinetic constants for S
-
-      v/[E]t = kcat [S] / (Km + [S])
-
-      kcat = k2
-
-           k-3 (k-1 + k2) + k3 (k-1 + k2) [I]
-      Km = ----------------------------------
-           k1 k-3
-
-                k1 k2 k-3
-      kcat/Km = ----------------------------------
-                k-3 (k-1 + k2) + k3 (k-1 + k2) [I]
-
-      I is a competitive inhibitor
-
-            k-3
-      Kic = ---
-            k3
-
-    """
   with_tool(() => {
-    expect run_command("--vary S", input: competitive_inhibition) == CommandResult { stdout }
+    expect run_command("--vary S", input: competitive_inhibition)
+      == prints("competitive-inhibitor.out")
   })
 }
 
@@ -341,65 +219,9 @@ test "a noncompetitive inhibitor has both, and each varied substance has one sec
     E + I <-> EI : k3, k-3
     ES + I <-> ESI : k3, k-3
     """
-  stdout = """
-    Rate law (v is the net release of P, and [E]t is the total enzyme)
-
-               k1 kcat k-3 [S]
-      v/[E]t = -------------------------------------------------------------------
-               k-3 (k-1 + kcat) + k1 k-3 [S] + k3 (k-1 + kcat) [I] + k1 k3 [S] [I]
-
-    Share of the enzyme in each state
-
-      E   = k-3 (k-1 + kcat) / D
-      ES  = k1 k-3 [S] / D
-      EI  = k3 (k-1 + kcat) [I] / D
-      ESI = k1 k3 [S] [I] / D
-
-      D   = k-3 (k-1 + kcat) + k1 k-3 [S] + k3 (k-1 + kcat) [I] + k1 k3 [S] [I]
-
-    Limiting rate when S is plentiful
-
-                kcat k-3
-      v/[E]t -> ------------
-                k-3 + k3 [I]
-
-    Limiting rate when I is plentiful
-
-      v/[E]t -> 0
-
-    Kinetic constants for S
-
-      v/[E]t = kcat' [S] / (Km + [S])
-
-              kcat k-3
-      kcat' = ------------
-              k-3 + k3 [I]
-
-           (k-1 + kcat)
-      Km = ------------
-           k1
-
-                 k1 kcat k-3
-      kcat'/Km = --------------------------------------
-                 k-3 (k-1 + kcat) + k3 (k-1 + kcat) [I]
-
-      I is a noncompetitive inhibitor
-
-            k-3
-      Kic = ---
-            k3
-
-            k-3
-      Kiu = ---
-            k3
-
-    Kinetic constants for I
-
-      There are none, since the rate isn't kcat' [I] / (Km + [I]).
-
-    """
   with_tool(() => {
-    expect run_command("--vary S --vary I --vary S", input: input) == CommandResult { stdout }
+    expect run_command("--vary S --vary I --vary S", input: input)
+      == prints("noncompetitive-inhibitor.out")
   })
 }
 
@@ -442,205 +264,18 @@ test "inhibitors come in the order in which the input first names them" with sce
 }
 
 test "each varied substance has constants when each other named one is plentiful" with scenarios {
-  stdout = """
-    With [Q] = 0, [P] = 0
-
-    Rate law (v is the net release of Q, and [E]t is the total enzyme)
-
-               k1 k2 k3 k4 [A] [B]
-      v/[E]t = ---------------------------------------------------------------------
-               k1 k2 (k-3 + k4) [A] + k3 k4 (k-1 + k2) [B] + k1 k3 (k2 + k4) [A] [B]
-
-    Share of the enzyme in each state
-
-      E  = k3 k4 (k-1 + k2) [B] / D
-      EA = k1 k3 k4 [A] [B] / D
-      F  = k1 k2 (k-3 + k4) [A] / D
-      FB = k1 k2 k3 [A] [B] / D
-
-      D  = k1 k2 (k-3 + k4) [A] + k3 k4 (k-1 + k2) [B] + k1 k3 (k2 + k4) [A] [B]
-
-    Limiting rate when B is plentiful
-
-                k1 k2 k4 [A]
-      v/[E]t -> --------------------------------
-                k4 (k-1 + k2) + k1 (k2 + k4) [A]
-
-    Limiting rate when A is plentiful
-
-                k2 k3 k4 [B]
-      v/[E]t -> --------------------------------
-                k2 (k-3 + k4) + k3 (k2 + k4) [B]
-
-    Kinetic constants for A
-
-      v/[E]t = kcat [A] / (Km + [A])
-
-             k2 k3 k4 [B]
-      kcat = --------------------------------
-             k2 (k-3 + k4) + k3 (k2 + k4) [B]
-
-           k3 k4 (k-1 + k2) [B]
-      Km = --------------------------------------
-           k1 k2 (k-3 + k4) + k1 k3 (k2 + k4) [B]
-
-                k1 k2
-      kcat/Km = ----------
-                (k-1 + k2)
-
-      B affects the rate, but isn't a linear inhibitor
-
-    Kinetic constants for A when B is plentiful
-
-      v/[E]t = kcat [A] / (Km + [A])
-
-             k2 k4
-      kcat = ---------
-             (k2 + k4)
-
-           k4 (k-1 + k2)
-      Km = -------------
-           k1 (k2 + k4)
-
-                k1 k2
-      kcat/Km = ----------
-                (k-1 + k2)
-
-    Kinetic constants for B
-
-      v/[E]t = kcat [B] / (Km + [B])
-
-             k1 k2 k4 [A]
-      kcat = --------------------------------
-             k4 (k-1 + k2) + k1 (k2 + k4) [A]
-
-           k1 k2 (k-3 + k4) [A]
-      Km = --------------------------------------
-           k3 k4 (k-1 + k2) + k1 k3 (k2 + k4) [A]
-
-                k3 k4
-      kcat/Km = ----------
-                (k-3 + k4)
-
-      A affects the rate, but isn't a linear inhibitor
-
-    Kinetic constants for B when A is plentiful
-
-      v/[E]t = kcat [B] / (Km + [B])
-
-             k2 k4
-      kcat = ---------
-             (k2 + k4)
-
-           k2 (k-3 + k4)
-      Km = -------------
-           k3 (k2 + k4)
-
-                k3 k4
-      kcat/Km = ----------
-                (k-3 + k4)
-
-    """
   with_tool(() => {
     expect run_command(
       "--without Q --without P --vary A --vary B -p B -p A",
       input: reversible_ping_pong,
-    ) == CommandResult { stdout }
+    ) == prints("ping-pong-vary-both.out")
   })
 }
 
 test "a product's kind of inhibition can change when a substrate is plentiful" with scenarios {
-  stdout = """
-    With [Q] = 0
-
-    Rate law (v is the net release of P, and [E]t is the total enzyme)
-
-               k1 k2 k3 k4 [A] [B]
-      v/[E]t = -------------------------
-               k-1 k4 (k-2 + k3)
-               + k1 k4 (k-2 + k3) [A]
-               + k2 k3 k4 [B]
-               + k-1 k-2 k-3 [P]
-               + k1 k2 (k3 + k4) [A] [B]
-               + k1 k-2 k-3 [A] [P]
-               + k1 k2 k-3 [A] [B] [P]
-
-    Share of the enzyme in each state
-
-      E   = (k-1 k4 (k-2 + k3) + k2 k3 k4 [B] + k-1 k-2 k-3 [P]) / D
-      EA  = (k1 k4 (k-2 + k3) [A] + k1 k-2 k-3 [A] [P]) / D
-      EAB = (k1 k2 k4 [A] [B] + k1 k2 k-3 [A] [B] [P]) / D
-      EQ  = k1 k2 k3 [A] [B] / D
-
-      D   = k-1 k4 (k-2 + k3)
-            + k1 k4 (k-2 + k3) [A]
-            + k2 k3 k4 [B]
-            + k-1 k-2 k-3 [P]
-            + k1 k2 (k3 + k4) [A] [B]
-            + k1 k-2 k-3 [A] [P]
-            + k1 k2 k-3 [A] [B] [P]
-
-    Limiting rate when B is plentiful
-
-                k1 k3 k4 [A]
-      v/[E]t -> -----------------------------------------
-                k3 k4 + k1 (k3 + k4) [A] + k1 k-3 [A] [P]
-
-    Kinetic constants for A
-
-      v/[E]t = kcat [A] / (Km + [A])
-
-             k2 k3 k4 [B]
-      kcat = ---------------------------------------------------------------
-             k4 (k-2 + k3) + k2 (k3 + k4) [B] + k-2 k-3 [P] + k2 k-3 [B] [P]
-
-           k-1 k4 (k-2 + k3) + k2 k3 k4 [B] + k-1 k-2 k-3 [P]
-      Km = --------------------------------------------------
-           k1 k4 (k-2 + k3)
-           + k1 k2 (k3 + k4) [B]
-           + k1 k-2 k-3 [P]
-           + k1 k2 k-3 [B] [P]
-
-                k1 k2 k3 k4 [B]
-      kcat/Km = --------------------------------------------------
-                k-1 k4 (k-2 + k3) + k2 k3 k4 [B] + k-1 k-2 k-3 [P]
-
-      B affects the rate, but isn't a linear inhibitor
-
-      P is a mixed inhibitor
-
-            k-1 k4 (k-2 + k3) + k2 k3 k4 [B]
-      Kic = --------------------------------
-            k-1 k-2 k-3
-
-            k4 (k-2 + k3) + k2 (k3 + k4) [B]
-      Kiu = --------------------------------
-            k-2 k-3 + k2 k-3 [B]
-
-    Kinetic constants for A when B is plentiful
-
-      v/[E]t = kcat [A] / (Km + [A])
-
-             k3 k4
-      kcat = -------------------
-             (k3 + k4) + k-3 [P]
-
-           k3 k4
-      Km = -------------------------
-           k1 (k3 + k4) + k1 k-3 [P]
-
-      kcat/Km = k1
-
-      P is an uncompetitive inhibitor
-
-            (k3 + k4)
-      Kiu = ---------
-            k-3
-
-    """
   with_tool(() => {
     expect run_command("--vary A --without Q -p B", input: ordered_bi_bi)
-      == CommandResult { stdout }
+      == prints("product-inhibition.out")
   })
 }
 
@@ -774,53 +409,15 @@ test "a sum of constants isn't taken for a name" with scenarios {
 test "a sign may follow a constant's one letter, and any marks on it" with scenarios {
   input = "states: E, ES\nproduct: P\nE + S <-> ES : k+1, k'-1\nES -> E + P : k+2*a\n"
     + "ES -> E + S : k_-1a\n"
-  stdout = """
-    Rate law (v is the net release of P, and [E]t is the total enzyme)
-
-               k+1 k+2 a [S]
-      v/[E]t = --------------------------------
-               (k'-1 + k+2 a + k_-1a) + k+1 [S]
-
-    Share of the enzyme in each state
-
-      E  = (k'-1 + k+2 a + k_-1a) / D
-      ES = k+1 [S] / D
-
-      D  = (k'-1 + k+2 a + k_-1a) + k+1 [S]
-
-    Limiting rate when S is plentiful
-
-      v/[E]t -> k+2 a
-
-    """
   with_tool(() => {
-    expect run_command("", input: input) == CommandResult { stdout }
+    expect run_command("", input: input) == prints("signs-in-constants.out")
   })
 }
 
 test "two steps give a sum of constants" with scenarios {
   input = michaelis_menten.replace("k2", "ka\nES -> E + P : 2*kb")
-  stdout = """
-    Rate law (v is the net release of P, and [E]t is the total enzyme)
-
-               k1 (ka + 2 kb) [S]
-      v/[E]t = --------------------------
-               (k-1 + ka + 2 kb) + k1 [S]
-
-    Share of the enzyme in each state
-
-      E  = (k-1 + ka + 2 kb) / D
-      ES = k1 [S] / D
-
-      D  = (k-1 + ka + 2 kb) + k1 [S]
-
-    Limiting rate when S is plentiful
-
-      v/[E]t -> (ka + 2 kb)
-
-    """
   with_tool(() => {
-    expect run_command("", input: input) == CommandResult { stdout }
+    expect run_command("", input: input) == prints("sum-of-constants.out")
   })
 }
 
@@ -900,297 +497,36 @@ const two_inhibitors = """
   """
 
 test "a list has one section, and repeated names and lists count once" with scenarios {
-  stdout = """
-    Rate law (v is the net release of Q, and [E]t is the total enzyme)
-
-               k1 k2 k3 k4 [A] [B]
-      v/[E]t = ---------------------------------------------------------------------
-               k1 k2 (k-3 + k4) [A] + k3 k4 (k-1 + k2) [B] + k1 k3 (k2 + k4) [A] [B]
-
-    Share of the enzyme in each state
-
-      E  = k3 k4 (k-1 + k2) [B] / D
-      EA = k1 k3 k4 [A] [B] / D
-      F  = k1 k2 (k-3 + k4) [A] / D
-      FB = k1 k2 k3 [A] [B] / D
-
-      D  = k1 k2 (k-3 + k4) [A] + k3 k4 (k-1 + k2) [B] + k1 k3 (k2 + k4) [A] [B]
-
-    Limiting rate when B and A are plentiful
-
-                k2 k4
-      v/[E]t -> ---------
-                (k2 + k4)
-
-    Limiting rate when A is plentiful
-
-                k2 k3 k4 [B]
-      v/[E]t -> --------------------------------
-                k2 (k-3 + k4) + k3 (k2 + k4) [B]
-
-    """
-
   with_tool(() => {
     expect run_command("-p B,A -p A,A --plentiful 'A, B' -p A", input: ping_pong)
-      == CommandResult { stdout }
+      == prints("ping-pong-repeated-lists.out")
   })
 }
 
 test "a list has kinetic constants unless the varied substance is in it" with scenarios {
-  stdout = """
-    Rate law (v is the net release of P, and [E]t is the total enzyme)
-
-               k1 k2 k3 k4 k5 [A] [B] [C]
-      v/[E]t = --------------------------------
-               k-1 k-2 k4 k5
-               + k1 k-2 k4 k5 [A]
-               + k-1 k3 k4 k5 [C]
-               + k-1 k-2 k4 k-5 [Q]
-               + k1 k2 k4 k5 [A] [B]
-               + k1 k3 k4 k5 [A] [C]
-               + k2 k3 k4 k5 [B] [C]
-               + k-1 k3 k4 k-5 [C] [Q]
-               + k1 k2 k3 (k4 + k5) [A] [B] [C]
-               + k2 k3 k4 k-5 [B] [C] [Q]
-
-    Share of the enzyme in each state
-
-      E    = (k-1 k-2 k4 k5 + k-1 k3 k4 k5 [C] + k2 k3 k4 k5 [B] [C]) / D
-      EA   = (k1 k-2 k4 k5 [A] + k1 k3 k4 k5 [A] [C]) / D
-      EAB  = k1 k2 k4 k5 [A] [B] / D
-      EABC = k1 k2 k3 k5 [A] [B] [C] / D
-      EQ   = (k-1 k-2 k4 k-5 [Q]
-             + k-1 k3 k4 k-5 [C] [Q]
-             + k1 k2 k3 k4 [A] [B] [C]
-             + k2 k3 k4 k-5 [B] [C] [Q]) / D
-
-      D    = k-1 k-2 k4 k5
-             + k1 k-2 k4 k5 [A]
-             + k-1 k3 k4 k5 [C]
-             + k-1 k-2 k4 k-5 [Q]
-             + k1 k2 k4 k5 [A] [B]
-             + k1 k3 k4 k5 [A] [C]
-             + k2 k3 k4 k5 [B] [C]
-             + k-1 k3 k4 k-5 [C] [Q]
-             + k1 k2 k3 (k4 + k5) [A] [B] [C]
-             + k2 k3 k4 k-5 [B] [C] [Q]
-
-    Limiting rate when A, B and C are plentiful
-
-                k4 k5
-      v/[E]t -> ---------
-                (k4 + k5)
-
-    Limiting rate when B and C are plentiful
-
-                k1 k4 k5 [A]
-      v/[E]t -> -------------------------------------
-                k4 k5 + k1 (k4 + k5) [A] + k4 k-5 [Q]
-
-    Kinetic constants for A
-
-      v/[E]t = kcat [A] / (Km + [A])
-
-             k2 k3 k4 k5 [B] [C]
-      kcat = -----------------------------------------------------------------
-             k-2 k4 k5 + k2 k4 k5 [B] + k3 k4 k5 [C] + k2 k3 (k4 + k5) [B] [C]
-
-           k-1 k-2 k4 k5
-           + k-1 k3 k4 k5 [C]
-           + k-1 k-2 k4 k-5 [Q]
-           + k2 k3 k4 k5 [B] [C]
-           + k-1 k3 k4 k-5 [C] [Q]
-           + k2 k3 k4 k-5 [B] [C] [Q]
-      Km = ----------------------------
-           k1 k-2 k4 k5
-           + k1 k2 k4 k5 [B]
-           + k1 k3 k4 k5 [C]
-           + k1 k2 k3 (k4 + k5) [B] [C]
-
-                k1 k2 k3 k5 [B] [C]
-      kcat/Km = -----------------------
-                k-1 k-2 k5
-                + k-1 k3 k5 [C]
-                + k-1 k-2 k-5 [Q]
-                + k2 k3 k5 [B] [C]
-                + k-1 k3 k-5 [C] [Q]
-                + k2 k3 k-5 [B] [C] [Q]
-
-      B affects the rate, but isn't a linear inhibitor
-
-      C affects the rate, but isn't a linear inhibitor
-
-      Q is a competitive inhibitor
-
-            k5
-      Kic = ---
-            k-5
-
-    Kinetic constants for A when B and C are plentiful
-
-      v/[E]t = kcat [A] / (Km + [A])
-
-             k4 k5
-      kcat = ---------
-             (k4 + k5)
-
-           k4 k5 + k4 k-5 [Q]
-      Km = ------------------
-           k1 (k4 + k5)
-
-                k1 k5
-      kcat/Km = ------------
-                k5 + k-5 [Q]
-
-      Q is a competitive inhibitor
-
-            k5
-      Kic = ---
-            k-5
-
-    """
-
   with_tool(() => {
     expect run_command("--vary A -p A,B,C -p B,C", input: three_substrates)
-      == CommandResult { stdout }
+      == prints("three-substrates.out")
   })
 }
 
 test "substrates that bind in either order have a limit together" with scenarios {
-  stdout = """
-    Rate law (v is the net release of P, and [E]t is the total enzyme)
-
-               k (a b' c + a' b d) [A] [B] + a c d k [A]^2 [B] + b c d k [A] [B]^2
-      v/[E]t = -------------------------------------------------------------------
-               a' b' k
-               + k (a b' + a' d) [A]
-               + k (a' b + b' c) [B]
-               + a d k [A]^2
-               + (a b' c + a' b d + c d k) [A] [B]
-               + b c k [B]^2
-               + a c d [A]^2 [B]
-               + b c d [A] [B]^2
-
-    Share of the enzyme in each state
-
-      E   = (a' b' k + a' d k [A] + b' c k [B] + c d k [A] [B]) / D
-      EA  = (a b' k [A] + a d k [A]^2) / D
-      EB  = (a' b k [B] + b c k [B]^2) / D
-      EAB = ((a b' c + a' b d) [A] [B] + a c d [A]^2 [B] + b c d [A] [B]^2) / D
-
-      D   = a' b' k
-            + k (a b' + a' d) [A]
-            + k (a' b + b' c) [B]
-            + a d k [A]^2
-            + (a b' c + a' b d + c d k) [A] [B]
-            + b c k [B]^2
-            + a c d [A]^2 [B]
-            + b c d [A] [B]^2
-
-    Limiting rate when A and B are plentiful
-
-      v/[E]t -> k
-
-    """
-
   with_tool(() => {
-    expect run_command("-p A,B", input: random_order) == CommandResult { stdout }
+    expect run_command("-p A,B", input: random_order) == prints("random-order.out")
   })
 }
 
 test "a list may never saturate the enzyme" with scenarios {
-  stdout = """
-    Rate law (v is the net release of P, and [E]t is the total enzyme)
-
-               k1 k-2 [A] [B]
-      v/[E]t = --------------
-               k-2 + k2 [I]
-
-    Share of the enzyme in each state
-
-      E  = k-2 / D
-      EI = k2 [I] / D
-
-      D  = k-2 + k2 [I]
-
-    Limiting rate when A and B are plentiful
-
-      There is none, since A and B never saturate the enzyme. The rate grows as
-
-               k1 k-2 [A] [B]
-      v/[E]t ~ --------------
-               k-2 + k2 [I]
-
-    """
-
   with_tool(() => {
-    expect run_command("-p A,B", input: never_saturated) == CommandResult { stdout }
+    expect run_command("-p A,B", input: never_saturated) == prints("never-saturated.out")
   })
 }
 
 test "a list whose limit is zero has no constants" with scenarios {
-  stdout = """
-    Rate law (v is the net release of P, and [E]t is the total enzyme)
-
-               k1 k2 k-3 k-4 [S]
-      v/[E]t = -----------------------
-               k-3 k-4 (k-1 + k2)
-               + k1 k-3 k-4 [S]
-               + k3 k-4 (k-1 + k2) [I]
-               + k-3 k4 (k-1 + k2) [J]
-
-    Share of the enzyme in each state
-
-      E  = k-3 k-4 (k-1 + k2) / D
-      ES = k1 k-3 k-4 [S] / D
-      EI = k3 k-4 (k-1 + k2) [I] / D
-      EJ = k-3 k4 (k-1 + k2) [J] / D
-
-      D  = k-3 k-4 (k-1 + k2)
-           + k1 k-3 k-4 [S]
-           + k3 k-4 (k-1 + k2) [I]
-           + k-3 k4 (k-1 + k2) [J]
-
-    Limiting rate when I and J are plentiful
-
-      v/[E]t -> 0
-
-    Kinetic constants for S
-
-      v/[E]t = kcat [S] / (Km + [S])
-
-      kcat = k2
-
-           k-3 k-4 (k-1 + k2) + k3 k-4 (k-1 + k2) [I] + k-3 k4 (k-1 + k2) [J]
-      Km = ------------------------------------------------------------------
-           k1 k-3 k-4
-
-                k1 k2 k-3 k-4
-      kcat/Km = ------------------------------------------------------------------
-                k-3 k-4 (k-1 + k2) + k3 k-4 (k-1 + k2) [I] + k-3 k4 (k-1 + k2) [J]
-
-      I is a competitive inhibitor
-
-            k-3 k-4 + k-3 k4 [J]
-      Kic = --------------------
-            k3 k-4
-
-      J is a competitive inhibitor
-
-            k-3 k-4 + k3 k-4 [I]
-      Kic = --------------------
-            k-3 k4
-
-    Kinetic constants for S when I and J are plentiful
-
-      There are none, since the rate isn't kcat [S] / (Km + [S]).
-
-    """
-
   with_tool(() => {
-    expect run_command("-p I,J --vary S", input: two_inhibitors) == CommandResult { stdout }
+    expect run_command("-p I,J --vary S", input: two_inhibitors) == prints("two-inhibitors.out")
     expect run_command("-p J,I --vary S", input: two_inhibitors)
-      == CommandResult { stdout: stdout.replace("I and J", "J and I") }
+      == CommandResult { stdout: case("two-inhibitors.out").replace("I and J", "J and I") }
   })
 }
 
@@ -1231,107 +567,16 @@ test "a list whose rate depends on how they compare has no constants for that re
     with scenarios {
   input = "{ordered_bi_bi}states: EAI\nEA + I <-> EAI : k5, k-5"
 
-  stdout = """
-    With [P] = 0, [Q] = 0
-
-    Rate law (v is the net release of P, and [E]t is the total enzyme)
-
-               k1 k2 k3 k4 k-5 [A] [B]
-      v/[E]t = -----------------------------
-               k-1 k4 k-5 (k-2 + k3)
-               + k1 k4 k-5 (k-2 + k3) [A]
-               + k2 k3 k4 k-5 [B]
-               + k1 k2 k-5 (k3 + k4) [A] [B]
-               + k1 k4 k5 (k-2 + k3) [A] [I]
-
-    Share of the enzyme in each state
-
-      E   = (k-1 k4 k-5 (k-2 + k3) + k2 k3 k4 k-5 [B]) / D
-      EA  = k1 k4 k-5 (k-2 + k3) [A] / D
-      EAB = k1 k2 k4 k-5 [A] [B] / D
-      EQ  = k1 k2 k3 k-5 [A] [B] / D
-      EAI = k1 k4 k5 (k-2 + k3) [A] [I] / D
-
-      D   = k-1 k4 k-5 (k-2 + k3)
-            + k1 k4 k-5 (k-2 + k3) [A]
-            + k2 k3 k4 k-5 [B]
-            + k1 k2 k-5 (k3 + k4) [A] [B]
-            + k1 k4 k5 (k-2 + k3) [A] [I]
-
-    Limiting rate when B and I are plentiful
-
-      There is none, since the rate depends on how B and I compare as they grow.
-
-    Kinetic constants for A
-
-      v/[E]t = kcat [A] / (Km + [A])
-
-             k2 k3 k4 k-5 [B]
-      kcat = ---------------------------------------------------------------
-             k4 k-5 (k-2 + k3) + k2 k-5 (k3 + k4) [B] + k4 k5 (k-2 + k3) [I]
-
-           k-1 k4 k-5 (k-2 + k3) + k2 k3 k4 k-5 [B]
-      Km = ------------------------------------------------------------------------
-           k1 k4 k-5 (k-2 + k3) + k1 k2 k-5 (k3 + k4) [B] + k1 k4 k5 (k-2 + k3) [I]
-
-                k1 k2 k3 [B]
-      kcat/Km = --------------------------
-                k-1 (k-2 + k3) + k2 k3 [B]
-
-      B affects the rate, but isn't a linear inhibitor
-
-      I is an uncompetitive inhibitor
-
-            k4 k-5 (k-2 + k3) + k2 k-5 (k3 + k4) [B]
-      Kiu = ----------------------------------------
-            k4 k5 (k-2 + k3)
-
-    Kinetic constants for A when B and I are plentiful
-
-      There are none, since the rate depends on how B and I compare as they grow.
-
-    """
-
   with_tool(() => {
     expect run_command("--without P --without Q -p B,I --vary A", input: input)
-      == CommandResult { stdout }
+      == prints("depends-on-speeds.out")
   })
 }
 
 test "the advice follows that reason too" with scenarios {
-  stdout = """
-    Rate law (v is the net release of P, and [E]t is the total enzyme)
-
-               k1 k2 k-3 [S] - k-1 k-2 k-3 [P]
-      v/[E]t = -------------------------------------------------------------
-               k-3 (k-1 + k2) + k1 k-3 [S] + k-2 k-3 [P] + k3 (k-1 + k2) [I]
-
-    Share of the enzyme in each state
-
-      E  = k-3 (k-1 + k2) / D
-      ES = (k1 k-3 [S] + k-2 k-3 [P]) / D
-      EI = k3 (k-1 + k2) [I] / D
-
-      D  = k-3 (k-1 + k2) + k1 k-3 [S] + k-2 k-3 [P] + k3 (k-1 + k2) [I]
-
-    Limiting rate when P and I are plentiful
-
-      There is none, since the rate depends on how P and I compare as they grow.
-
-    Kinetic constants for S
-
-      There are none, since the rate isn't kcat [S] / (Km + [S]).
-      For an initial rate, leave out a product with --without.
-
-    Kinetic constants for S when P and I are plentiful
-
-      There are none, since the rate depends on how P and I compare as they grow.
-      For an initial rate, leave out a product with --without.
-
-    """
-
   with_tool(() => {
-    expect run_command("-p P,I --vary S", input: reversible_inhibited) == CommandResult { stdout }
+    expect run_command("-p P,I --vary S", input: reversible_inhibited)
+      == prints("depends-on-speeds-with-advice.out")
   })
 }
 
@@ -1350,7 +595,7 @@ test "each name in a list is checked, and none may be empty" with scenarios {
 
 test "only --plentiful takes a list, or ignores spaces" with scenarios {
   with_tool(() => {
-    expect run_command("in -p ' S '") == CommandResult { stdout: michaelis_menten_output }
+    expect run_command("in -p ' S '") == prints("michaelis-menten.out")
     for option in ["--without", "--vary"] {
       for name in ["S,P", " S"] {
         expect run_command("in {option} '{name}'")
