@@ -1,19 +1,20 @@
-// These tests run the real main on a simulated machine.
+// These tests run the real main on a simulated machine. So do those in command/, which has a file
+// for each option, and uses the helpers here.
 import server/scenarios { CommandResult, run_command, start_command }
 import ./cases { case }
 import ./mechanisms {
-  competitive_inhibition, example, michaelis_menten, ordered_bi_bi, ping_pong, reversible,
-  reversible_inhibited, reversible_ping_pong,
+  competitive_inhibition, example, michaelis_menten, ordered_bi_bi, reversible,
+  reversible_ping_pong,
 }
 
-fn with_tool(scene: fn()) {
+pub fn with_tool(scene: fn()) {
   scenarios.run(main, autostart: false, files: [("in", example("michaelis-menten"))], scene)
 }
 
 // A run that succeeds, and prints just what this file in src/cases has.
-fn prints(file: Str) -> CommandResult { CommandResult { stdout: case(file) } }
+pub fn prints(file: Str) -> CommandResult { CommandResult { stdout: case(file) } }
 
-fn bad_input(message: Str) -> CommandResult {
+pub fn bad_input(message: Str) -> CommandResult {
   CommandResult { exit_code: 2, stderr: "ratelaw: {message}\n" }
 }
 
@@ -23,87 +24,6 @@ test "derives the Michaelis-Menten law, from a file or standard input" with scen
     expect run_command("in") == expected
     expect run_command("", input: michaelis_menten) == expected
     expect run_command("-", input: michaelis_menten) == expected
-  })
-}
-
-test "gives the limit for the chosen substance, or else for each that binds" with scenarios {
-  with_tool(() => {
-    expect run_command("", input: competitive_inhibition).stdout.count("Limiting rate") == 2
-    chosen = run_command("--plentiful I", input: competitive_inhibition).stdout
-    expect chosen.count("Limiting rate") == 1
-    expect chosen.ends_with("Limiting rate when I is plentiful\n\n  v/[E]t -> 0\n")
-    expect run_command("in -p ES") == bad_input("--plentiful: ES isn't a substance in any step")
-  })
-}
-
-test "gives a limit for each substance that's named, in the order given" with scenarios {
-  with_tool(() => {
-    expect run_command("-p B --plentiful A", input: ping_pong).stdout.cut_text("Limiting").1 == """
-       rate when B is plentiful
-
-                  k1 k2 k4 [A]
-        v/[E]t -> --------------------------------
-                  k4 (k-1 + k2) + k1 (k2 + k4) [A]
-
-      Limiting rate when A is plentiful
-
-                  k2 k3 k4 [B]
-        v/[E]t -> --------------------------------
-                  k2 (k-3 + k4) + k3 (k2 + k4) [B]
-
-      """
-    expect run_command("-p I -p S -p I", input: competitive_inhibition).stdout
-        .cut_text("Limiting").1
-      == " rate when I is plentiful\n\n  v/[E]t -> 0\n\n"
-        + "Limiting rate when S is plentiful\n\n  v/[E]t -> k2\n"
-    expect run_command("in -p Zn -p S")
-      == bad_input("--plentiful: Zn isn't a substance in any step")
-  })
-}
-
-table Asked | word: Str | is_substance: Bool {
-  substrate | "S"       | true
-  inhibitor | "I"       | true
-  product   | "P"       | true
-  state     | "ES"      | false
-  unknown   | "Zn"      | false
-}
-
-type Questions = List<Asked> where 1 <= it.size <= 4
-
-test "naming several substances gives what naming each does" (asked: Questions) with scenarios {
-  with_tool(() => {
-    outcome =
-      run_command(asked.map(name => "-p {name.word}").join(" "), input: competitive_inhibition)
-    if asked.first_where(name => not name.is_substance) is some(name) {
-      expect outcome == bad_input("--plentiful: {name.word} isn't a substance in any step")
-      return
-    }
-
-    var stdout = ""
-    for name in asked {
-      alone = run_command("-p {name.word}", input: competitive_inhibition).stdout
-      (start, some(limit)) = alone.cut_text("\nLimiting") else panic("there's no limit")
-      if stdout.is_empty() { stdout.add(start) }
-      if not stdout.contains(limit) { stdout.add("\nLimiting{limit}") }
-    }
-
-    expect outcome == CommandResult { stdout }
-  })
-}
-
-test "each substance that binds gets one limit, in the order in which they bind" with scenarios {
-  input = "states: E\nproduct: Q\nE + B + A + B -> E + P + Q : k\nE + B -> E : j"
-  with_tool(() => {
-    headings = run_command("", input: input).stdout
-      .lines()
-      .filter(line => line.starts_with("Rate law") or line.starts_with("Limiting"))
-      .join("\n")
-    expect headings == """
-      Rate law (v is the net release of Q, and [E]t is the total enzyme)
-      Limiting rate when B is plentiful
-      Limiting rate when A is plentiful
-      """
   })
 }
 
@@ -313,14 +233,6 @@ test "a limit may have constants although the law has none" with scenarios {
   })
 }
 
-test "says so if the rate has no limit" with scenarios {
-  with_tool(() => {
-    expect run_command("", input: "states: E\nE + S -> E + P : k").stdout.ends_with(
-      "  There is none, since S never saturates the enzyme. The rate grows as\n\n  v/[E]t ~ k [S]\n"
-    )
-  })
-}
-
 test "refuses a mechanism with no single steady state, and shows its groups" with scenarios {
   input = "{michaelis_menten}states: X, Y, Z\nE -> Z : k3\nES -> X : k4\nX <-> Y : k5, k-5"
   stderr = """
@@ -456,151 +368,5 @@ test "a reader that goes away ends the tool with 141" with scenarios {
     process = start_command("in")
     process.close_output()
     expect process.wait_for_exit(1m) == 141
-  })
-}
-
-// Several substances that are plentiful together.
-
-const three_substrates = """
-  states: E, EA, EAB, EABC, EQ
-  product: P
-  E + A <-> EA : k1, k-1
-  EA + B <-> EAB : k2, k-2
-  EAB + C -> EABC : k3
-  EABC -> EQ + P : k4
-  EQ <-> E + Q : k5, k-5
-  """
-
-const random_order = """
-  states: E, EA, EB, EAB
-  E + A <-> EA : a, a'
-  E + B <-> EB : b, b'
-  EA + B -> EAB : c
-  EB + A -> EAB : d
-  EAB -> E + P : k
-  """
-
-const never_saturated = """
-  states: E, EI
-  product: P
-  E + A + B -> E + P : k1
-  E + I <-> EI : k2, k-2
-  """
-
-const two_inhibitors = """
-  states: E, ES, EI, EJ
-  product: P
-  E + S <-> ES : k1, k-1
-  ES -> E + P : k2
-  E + I <-> EI : k3, k-3
-  E + J <-> EJ : k4, k-4
-  """
-
-test "a list has one section, and repeated names and lists count once" with scenarios {
-  with_tool(() => {
-    expect run_command("-p B,A -p A,A --plentiful 'A, B' -p A", input: ping_pong)
-      == prints("ping-pong-repeated-lists.out")
-  })
-}
-
-test "a list has kinetic constants unless the varied substance is in it" with scenarios {
-  with_tool(() => {
-    expect run_command("--vary A -p A,B,C -p B,C", input: three_substrates)
-      == prints("three-substrates.out")
-  })
-}
-
-test "substrates that bind in either order have a limit together" with scenarios {
-  with_tool(() => {
-    expect run_command("-p A,B", input: random_order) == prints("random-order.out")
-  })
-}
-
-test "a list may never saturate the enzyme" with scenarios {
-  with_tool(() => {
-    expect run_command("-p A,B", input: never_saturated) == prints("never-saturated.out")
-  })
-}
-
-test "a list whose limit is zero has no constants" with scenarios {
-  with_tool(() => {
-    expect run_command("-p I,J --vary S", input: two_inhibitors) == prints("two-inhibitors.out")
-    expect run_command("-p J,I --vary S", input: two_inhibitors)
-      == CommandResult { stdout: case("two-inhibitors.out").replace("I and J", "J and I") }
-  })
-}
-
-test "a list whose rate depends on how they compare says so, and the rest is as usual"
-    with scenarios {
-  with_tool(() => {
-    input = competitive_inhibition + "ES + A -> E + P + A : k4\nproduct: P"
-    usual = run_command("-p S --vary A", input: input).stdout
-    stdout = usual
-      .replace(
-        "Limiting rate when S",
-        """
-          Limiting rate when I and S are plentiful
-
-            There is none, since the rate depends on how I and S compare as they grow.
-
-          Limiting rate when S
-          """,
-      )
-      .replace(
-        "Kinetic constants for A when S",
-        """
-          Kinetic constants for A when I and S are plentiful
-
-            There are none, since the rate depends on how I and S compare as they grow.
-
-          Kinetic constants for A when S
-          """,
-      )
-    expect stdout.count("when I and S") == 2
-    expect run_command("-p I,S -p S --vary A", input: input) == CommandResult { stdout }
-    expect run_command("-p S,P", input: reversible).stdout
-      .ends_with("how S and P compare as they grow.\n")
-  })
-}
-
-test "a list whose rate depends on how they compare has no constants for that reason"
-    with scenarios {
-  input = "{ordered_bi_bi}states: EAI\nEA + I <-> EAI : k5, k-5"
-
-  with_tool(() => {
-    expect run_command("--without P --without Q -p B,I --vary A", input: input)
-      == prints("depends-on-speeds.out")
-  })
-}
-
-test "the advice follows that reason too" with scenarios {
-  with_tool(() => {
-    expect run_command("-p P,I --vary S", input: reversible_inhibited)
-      == prints("depends-on-speeds-with-advice.out")
-  })
-}
-
-test "each name in a list is checked, and none may be empty" with scenarios {
-  with_tool(() => {
-    expect run_command("-p A,Zn", input: ping_pong)
-      == bad_input("--plentiful: Zn isn't a substance in any step")
-    expect run_command("--without Q -p A,Q", input: three_substrates)
-      == bad_input("--plentiful: Q is also left out with --without")
-    for list in ["A,", ",A", "A, ,B", ""] {
-      expect run_command("-p '{list}'", input: ping_pong)
-        == bad_input("--plentiful: a name is empty in \"{list}\"")
-    }
-  })
-}
-
-test "only --plentiful takes a list, or ignores spaces" with scenarios {
-  with_tool(() => {
-    expect run_command("in -p ' S '") == prints("michaelis-menten.out")
-    for option in ["--without", "--vary"] {
-      for name in ["S,P", " S"] {
-        expect run_command("in {option} '{name}'")
-          == bad_input("{option}: {name} isn't a substance in any step")
-      }
-    }
   })
 }
