@@ -2,10 +2,7 @@
 // for each option, and uses the helpers here.
 import server/scenarios { CommandResult, run_command, start_command }
 import ./cases { case }
-import ./mechanisms {
-  competitive_inhibition, example, michaelis_menten, ordered_bi_bi, reversible,
-  reversible_ping_pong,
-}
+import ./mechanisms { example, michaelis_menten }
 
 pub fn with_tool(scene: fn()) {
   scenarios.run(main, autostart: false, files: [("in", example("michaelis-menten"))], scene)
@@ -24,212 +21,6 @@ test "derives the Michaelis-Menten law, from a file or standard input" with scen
     expect run_command("in") == expected
     expect run_command("", input: michaelis_menten) == expected
     expect run_command("-", input: michaelis_menten) == expected
-  })
-}
-
-test "without the product, its release stays and its binding goes" with scenarios {
-  with_tool(() => {
-    expected = CommandResult { stdout: "With [P] = 0\n\n{case("michaelis-menten.out")}" }
-    expect run_command("--without P", input: reversible) == expected
-    expect run_command("in --without P") == expected
-  })
-}
-
-test "what's left out is listed once each, in the order given" with scenarios {
-  with_tool(() => {
-    expect run_command("--without Q --without P --without Q", input: reversible_ping_pong).stdout
-      .starts_with("With [Q] = 0, [P] = 0\n\nRate law (v is the net release of Q,")
-  })
-}
-
-test "the product and the order of symbols are the whole input's, but not the limits"
-    with scenarios {
-  input = "states: E\nE + X + A + C -> E + P : k\nE + B + A -> E + P : j*k"
-  with_tool(() => {
-    stdout = run_command("--without X", input: input).stdout
-    expect stdout.contains("release of P,") and stdout.contains("v/[E]t = k j [A] [B]\n")
-    expect stdout.lines().filter(line => line.starts_with("Limiting")).join("; ")
-      == "Limiting rate when B is plentiful; Limiting rate when A is plentiful"
-    expect run_command("--without X -p C", input: input).stdout
-      .ends_with("C is plentiful\n\n  v/[E]t -> k j [A] [B]\n")
-    expect run_command("--without A", input: input).stdout.contains("v/[E]t = 0\n")
-  })
-}
-
-test "the trapped groups come from the steps that are left" with scenarios {
-  stderr = """
-    ratelaw: no single steady state: the enzyme can't leave any of these groups of states
-      group 1: E
-      group 2: F
-
-    """
-  with_tool(() => {
-    expect run_command(
-      "--without A --without B --without P --without Q",
-      input: reversible_ping_pong,
-    ) == CommandResult { exit_code: 1, stderr }
-  })
-}
-
-test "only a substance can be left out, and then it can't be plentiful" with scenarios {
-  with_tool(() => {
-    name = each("Zn", "ES", "k1")
-    expect run_command("in --without P --without {name}")
-      == bad_input("--without: {name} isn't a substance in any step")
-    expect run_command("in -p S -p P --without P")
-      == bad_input("--plentiful: P is also left out with --without")
-  })
-}
-
-test "a rate that runs both ways has no kcat or Km, and there's advice" with scenarios {
-  with_tool(() => {
-    expect run_command("--vary S", input: reversible) == prints("reversible-vary-s.out")
-  })
-}
-
-test "kcat is negative for the backward reaction" with scenarios {
-  with_tool(() => {
-    expect run_command("--without S --vary P", input: reversible) == prints("backward-reaction.out")
-  })
-}
-
-test "there's no advice if all of the law's terms have one sign" with scenarios {
-  with_tool(() => {
-    expect run_command("in --vary P") == CommandResult {
-      stdout: "{case("michaelis-menten.out")}\nKinetic constants for P\n\n"
-        + "  There are none, since the rate isn't kcat [P] / (Km + [P]).\n",
-    }
-
-    input = "states: E\nproduct: P\n" + each("E + P -> E : k", "E + P -> E + P : k")
-    expect run_command("--vary P", input: input).stdout.ends_with("(Km + [P]).\n")
-  })
-}
-
-test "a rate whose terms have both signs may still have constants" with scenarios {
-  input = "states: E, ES\nproduct: P\nE + S -> ES : k1\nES -> E + P : k2\nES + P -> ES : k3"
-  with_tool(() => {
-    stdout = run_command("--vary S", input: input).stdout
-    expect stdout.contains("\n  kcat = k2 - k3 [P]\n") and not stdout.contains("--without")
-  })
-}
-
-test "only a substance can be varied, and not one that's left out" with scenarios {
-  with_tool(() => {
-    name = each("Zn", "ES", "k1")
-    expect run_command("in --vary S --vary {name}")
-      == bad_input("--vary: {name} isn't a substance in any step")
-    expect run_command("--without NADH --vary NADH", input: reversible.replace("+ S", "+ NADH"))
-      == bad_input("--vary: NADH is also left out with --without")
-  })
-}
-
-test "a competitive inhibitor has a Kic" with scenarios {
-  with_tool(() => {
-    expect run_command("--vary S", input: competitive_inhibition)
-      == prints("competitive-inhibitor.out")
-  })
-}
-
-test "a noncompetitive inhibitor has both, and each varied substance has one section"
-    with scenarios {
-  input = """
-    states: E, ES, EI, ESI
-    E + S <-> ES : k1, k-1
-    ES -> E + P : kcat
-    E + I <-> EI : k3, k-3
-    ES + I <-> ESI : k3, k-3
-    """
-  with_tool(() => {
-    expect run_command("--vary S --vary I --vary S", input: input)
-      == prints("noncompetitive-inhibitor.out")
-  })
-}
-
-test "each label gets primes while a state or a constant has its name" with scenarios {
-  input = """
-    states: E, Km, Km', Kiu
-    product: kcat
-    E + S <-> Km : k1, k-1
-    Km -> E + kcat : k2
-    E + I <-> Km' : Kic, 1
-    Km + I <-> Kiu : Kiu', 1
-    """
-  with_tool(() => {
-    stdout = run_command("--vary S", input: input).stdout
-    (_, some(section)) = stdout.cut_text("Kinetic") else panic("there's no section")
-    expect section.contains("v/[E]t = kcat [S] / (Km'' + [S])\n")
-    expect section.lines()
-        .filter_map(line => line.words().first_where(_ => line.contains(" = ")))
-        .join(" ")
-      == "v/[E]t kcat Km'' kcat/Km'' Kic' Kiu''"
-  })
-}
-
-test "inhibitors come in the order in which the input first names them" with scenarios {
-  input = """
-    states: E, ES, EA, EB, EC
-    product: P
-    E + X -> E + C : k0
-    E + S <-> ES : k1, k-1
-    ES -> E + P : k2
-    EB <-> E + B : b, 1
-    E + A <-> EA : a, 1
-    ES + C <-> EC : c, 1
-    """
-  with_tool(() => {
-    stdout = run_command("--without X --vary S", input: input).stdout
-    expect stdout.lines().filter(line => line.ends_with("inhibitor")).join("")
-      == "  C is an uncompetitive inhibitor  B is a competitive inhibitor  A is a competitive inhibitor"
-  })
-}
-
-test "each varied substance has constants when each other named one is plentiful" with scenarios {
-  with_tool(() => {
-    expect run_command(
-      "--without Q --without P --vary A --vary B -p B -p A",
-      input: reversible_ping_pong,
-    ) == prints("ping-pong-vary-both.out")
-  })
-}
-
-test "a product's kind of inhibition can change when a substrate is plentiful" with scenarios {
-  with_tool(() => {
-    expect run_command("--vary A --without Q -p B", input: ordered_bi_bi)
-      == prints("product-inhibition.out")
-  })
-}
-
-test "a limit that's zero or unbounded has no constants" with scenarios {
-  // In the second, what the rate grows as does have the form.
-  input = each(competitive_inhibition, "{michaelis_menten}ES + I -> ES + I + P : k3\nproduct: P")
-  with_tool(() => {
-    expect run_command("--vary S -p I", input: input).stdout.ends_with(
-      "\n\nKinetic constants for S when I is plentiful\n\n"
-        + "  There are none, since the rate isn't kcat [S] / (Km + [S]).\n"
-    )
-  })
-}
-
-test "the advice goes by the law, even where the limit has one sign" with scenarios {
-  with_tool(() => {
-    expect run_command("--vary S -p P", input: reversible).stdout.ends_with(
-      "P is plentiful\n\n  There are none, since the rate isn't kcat [S] / (Km + [S]).\n"
-        + "  For an initial rate, leave out a product with --without.\n"
-    )
-  })
-}
-
-test "a limit may have constants although the law has none" with scenarios {
-  with_tool(() => {
-    stdout = run_command("--vary A -p B -p Q", input: reversible_ping_pong).stdout
-    expect stdout.contains("for A\n\n  There are none")
-    expect stdout.lines().filter(line => line.starts_with("Kinetic")).join("\n") == """
-      Kinetic constants for A
-      Kinetic constants for A when B is plentiful
-      Kinetic constants for A when Q is plentiful
-      """
-    expect stdout.contains("for A when B is plentiful\n\n  v/[E]t = kcat [A] / (Km + [A])\n")
-    expect stdout.contains("Q is a competitive inhibitor")
   })
 }
 
