@@ -18,6 +18,16 @@ test "two steps give a sum of constants" with scenarios {
   })
 }
 
+test "other arrows, charges, CR LF and late states are read, and a repeated step counts twice"
+    with scenarios {
+  input = "# The same step twice counts twice.\r\nE + NAD+ ⇌ E·NAD+ : k1, k-1\r\n"
+    + "E·NAD+ → E + NADH : k2  # release\r\nE·NAD+ → E + NADH : k2\r\n"
+    + "\r\nstates: E\r\nstates: E·NAD+\r\n"
+  with_tool(() => {
+    expect run_command("-", input: input) == prints("repeated-step.out")
+  })
+}
+
 test "reports input that can't be read or understood" with scenarios {
   with_tool(() => {
     expect run_command("missing") == bad_input("\"missing\": no such file or folder")

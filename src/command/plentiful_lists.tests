@@ -49,6 +49,17 @@ test "a list may never saturate the enzyme" with scenarios {
   })
 }
 
+test "what a list's rate grows as may have a sum in it" with scenarios {
+  input = """
+    states: E, F
+    E + A -> F : k1
+    F + B -> E + P : k2
+    """
+  with_tool(() => {
+    expect run_command("-p A,B", input: input) == prints("growth-with-a-sum.out")
+  })
+}
+
 test "a list whose rate depends on how they compare says so, and the rest is as usual"
     with scenarios {
   with_tool(() => {
@@ -147,5 +158,20 @@ test "a list whose rate depends on how they compare still gets the advice to lea
   with_tool(() => {
     expect run_command("-p P,I --vary S", input: reversible_inhibited)
       == prints("depends-on-speeds-with-advice.out")
+  })
+}
+
+test "each of a limit's three outcomes gives its own reason for having no constants"
+    with scenarios {
+  input = """
+    states: E, EA, EAI
+    product: P
+    E + A <-> EA : k1, k-1
+    EA + B -> E + P : k2
+    EA + I <-> EAI : k3, k-3
+    EA + C -> EA + P : k4
+    """
+  with_tool(() => {
+    expect run_command("--vary A -p I,B -p C -p B", input: input) == prints("three-outcomes.out")
   })
 }

@@ -1,6 +1,6 @@
 // Mechanisms that have no single steady state, or are too large.
 import server/scenarios { CommandResult, run_command }
-import ../main { with_tool }
+import ../main { bad_input, prints, with_tool }
 import ../mechanisms { michaelis_menten }
 
 test "refuses a mechanism with no single steady state, and shows its groups" with scenarios {
@@ -21,6 +21,26 @@ test "a refusal shows every state of every group" with scenarios {
   with_tool(() => {
     expect run_command("", input: input).stderr
       .ends_with("states\n  group 1: A, C, F\n  group 2: D\n  group 3: E\n")
+  })
+}
+
+test "a mistake in an option's names is reported ahead of the trapped groups" with scenarios {
+  input = "{michaelis_menten}states: X"
+  with_tool(() => {
+    expect run_command("--vary Zn", input: input)
+      == bad_input("--vary: Zn isn't a substance in any step")
+  })
+}
+
+test "one trapped group isn't refused, and takes all of the enzyme" with scenarios {
+  input = """
+    states: E, ES, EI
+    E + S <-> ES : k1, k-1
+    ES -> E + P : k2
+    E + I -> EI : k3
+    """
+  with_tool(() => {
+    expect run_command("", input: input) == prints("one-trap.out")
   })
 }
 

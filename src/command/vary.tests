@@ -42,6 +42,19 @@ test "each label gets primes while a state or a constant has its name" with scen
   })
 }
 
+test "a label gets primes in every section, while the input's name stays as it is" with scenarios {
+  input = """
+    states: E, D, EI
+    product: P
+    E + S <-> D : k1, Km
+    D -> E + P : kcat
+    E + I <-> EI : Kic, Kic'
+    """
+  with_tool(() => {
+    expect run_command("--vary S", input: input) == prints("primed-labels.out")
+  })
+}
+
 // A rate that has no constants.
 
 test "a rate that runs both ways has no kcat or Km, and there's advice" with scenarios {
@@ -138,6 +151,20 @@ test "a limit that's zero or unbounded has no constants" with scenarios {
       "\n\nKinetic constants for S when I is plentiful\n\n"
         + "  There are none, since the rate isn't kcat [S] / (Km + [S]).\n"
     )
+  })
+}
+
+test "an activator that never saturates is part of kcat, and its limit has no constants"
+    with scenarios {
+  input = """
+    states: E, ES
+    product: P
+    E + S <-> ES : k1, k-1
+    ES -> E + P : k2
+    ES + A -> ES + P : k3
+    """
+  with_tool(() => {
+    expect run_command("-p A --vary S", input: input) == prints("unbounded-activator.out")
   })
 }
 
