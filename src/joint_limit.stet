@@ -8,13 +8,18 @@ import ./budget { Budget }
 import ./growth { Rivals }
 import ./monomial { Monomial, Symbol }
 import ./polynomial { Polynomial, Term }
-import ./rate_law { Limit, Ratio, lowest_terms }
+import ./rate_law { Ratio, lowest_terms }
+
+// What a rate comes to when some substances are plentiful.
+pub type Outcome =
+  | finite(Ratio)
+  | unbounded(growth: Ratio?)  // What it grows as can be long, so that's dropped once it's written.
+  | depends_on_speeds          // It depends on how the concentrations compare as they grow.
 
 // What each product of the plentiful concentrations is multiplied by.
 type Collected = Map<Monomial, Polynomial>
 
-// Returns none if the rate depends on how the concentrations compare as they grow.
-pub fn limit(law: Ratio, substances: [Symbol]) -> Limit? {
+pub fn limit(law: Ratio, substances: [Symbol]) -> Outcome {
   // Collecting copies the terms twice.
   held = 2 * (law.numerator.bytes() + law.denominator.bytes())
   Budget.hold(held)
@@ -29,7 +34,7 @@ pub fn limit(law: Ratio, substances: [Symbol]) -> Limit? {
   found
 }
 
-fn limit_of_collected(take above: Collected, take below: Collected) -> Limit? {
+fn limit_of_collected(take above: Collected, take below: Collected) -> Outcome {
   Budget.spend(500 * (above.size + below.size))
   denominator = Rivals.of(below.keys())
   below.retain((product, _) => not denominator.outgrow(product))
@@ -42,10 +47,10 @@ fn limit_of_collected(take above: Collected, take below: Collected) -> Limit? {
 
   // There's no finite limit. The rate is unbounded only if it is at all speeds.
   numerator = Rivals.of(above.keys())
-  if not below.all((product, _) => numerator.outgrow(product)) { return none }
+  if not below.all((product, _) => numerator.outgrow(product)) { return :depends_on_speeds }
 
   above.retain((product, _) => not numerator.outgrow(product))
-  if pulls_both_ways(above) { return none }
+  if pulls_both_ways(above) { return :depends_on_speeds }
   :unbounded(lowest_terms(expanded(above), expanded(below)))
 }
 

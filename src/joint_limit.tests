@@ -15,7 +15,7 @@ fn ratio(above: Str, below: Str) -> Ratio {
 }
 
 // A and B are plentiful.
-fn limit_of(above: Str, below: Str) -> Limit? { limit(ratio(above, below), [0, 1]) }
+fn limit_of(above: Str, below: Str) -> Outcome { limit(ratio(above, below), [0, 1]) }
 
 test "a term that outgrows all others decides the limit" {
   expect limit_of("2 k C A B + A", "2 j A B + A + B + 1") == :finite(ratio("k C", "j"))
@@ -24,18 +24,19 @@ test "a term that outgrows all others decides the limit" {
 
 test "terms that take turns to lead give a limit only if they agree" {
   expect limit_of("k A + k C B + j", "j A + j C B + 1") == :finite(ratio("k", "j"))
-  expect limit_of(each("k A + j B", "k A", "A + -1 B", "A + B + A A"), "A + B + 1") is none
+  expect limit_of(each("k A + j B", "k A", "A + -1 B", "A + B + A A"), "A + B + 1")
+    == :depends_on_speeds
 }
 
 test "a limit that's the same in either order may still depend on the speeds" {
-  expect limit_of("A B", "A A + B B") is none
-  expect limit_of("A A + j A B + B B", "A A + k A B + B B") is none
+  expect limit_of("A B", "A A + B B") == :depends_on_speeds
+  expect limit_of("A A + j A B + B B", "A A + k A B + B B") == :depends_on_speeds
   expect limit_of("A B", "A A + B B B") == :finite(ratio("0", "1"))
 }
 
 test "a limit that's the same in any fixed proportion may still depend on the speeds" {
-  expect limit_of("A", "A + B B") is none
-  expect limit_of("A A", "B") is none
+  expect limit_of("A", "A + B B") == :depends_on_speeds
+  expect limit_of("A A", "B") == :depends_on_speeds
 }
 
 // Canceling A + B from A^3 + B^3 leaves this denominator.
@@ -52,7 +53,7 @@ test "an unbounded rate keeps each term that leads at some speeds, in lowest ter
 }
 
 test "a rate whose leading terms pull both ways isn't said to grow" {
-  expect limit_of("k A + -1 j B", "1") is none
+  expect limit_of("k A + -1 j B", "1") == :depends_on_speeds
   expect limit_of("k A + -1 j A B", "1") == :unbounded(ratio("-1 j A B", "1"))
   expect limit_of("A + -1 C A + B", "1") == :unbounded(ratio("A + -1 C A + B", "1"))
 }
@@ -68,7 +69,10 @@ fn positive(sample: Sample) -> Polynomial {
 test "one substance gives its usual limit" (above: Sample, below: Sample) {
   law = Ratio { numerator: polynomial_of(above), denominator: positive(below) }
   if law.denominator.is_zero() { return }
-  expect limit(law, [0]) == rate_law.limit(law, 0)
+  match rate_law.limit(law, 0) {
+    :finite(rate) => expect limit(law, [0]) == :finite(rate)
+    :unbounded(growth) => expect limit(law, [0]) == :unbounded(growth)
+  }
 }
 
 // The values of a ratio's two sides.
@@ -111,17 +115,17 @@ test "the verdict is what the rate does far out, in every direction" (
   is_huge = rates.all(((top, bottom)) => is_close(bottom, Integer.from_int(0), top))
 
   found = limit(law, [0, 1])
-  expect (found is some(:unbounded(_))) == is_huge
+  expect (found is :unbounded(_)) == is_huge
   match found {
-    some(:finite(value)) => for (top, bottom) in rates {
+    :finite(value) => for (top, bottom) in rates {
       (limit_top, limit_bottom) = sides(value, points[0])
       expect is_close(top.mul(limit_bottom), limit_top.mul(bottom), bottom.mul(limit_bottom))
     }
-    some(:unbounded(growth)) => for at, (top, bottom) in rates {
-      (growth_top, growth_bottom) = sides(growth, points[at])
+    :unbounded(growth) => for at, (top, bottom) in rates {
+      (growth_top, growth_bottom) = sides(growth else panic("it's missing"), points[at])
       expect is_close(top.mul(growth_bottom), growth_top.mul(bottom), growth_top.mul(bottom))
     }
-    none => {
+    :depends_on_speeds => {
       (first_top, first_bottom) = rates[0]
       expect not rates.all(((top, bottom)) => {
         is_close(top.mul(first_bottom), first_top.mul(bottom), bottom.mul(first_bottom))

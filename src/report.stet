@@ -3,13 +3,13 @@ part report_kinetics
 
 import unicode
 import ./budget { Budget }
-import ./joint_limit
+import ./joint_limit { Outcome }
 import ./kinetics { Constants, Inhibition }
 import ./mechanism { Mechanism, Quantity, State }
 import ./monomial { Symbol }
 import ./notation { Formula, keep }
 import ./polynomial { Polynomial }
-import ./rate_law { Limit, Ratio }
+import ./rate_law { Ratio }
 import ./steady_state { SteadyState }
 import ./trapping
 
@@ -33,14 +33,10 @@ pub fn derivation(mechanism: Mechanism, plentiful: [List<Symbol>], varied: [Symb
   }
 
   for substances in growing {
-    limit: Limit? = match substances {
-      [substance] => rate_law.limit(law, substance)
-      else => joint_limit.limit(law, substances)
-    }
-
-    limit_sections.push(limit_section(mechanism, limit, substances))
+    outcome = outcome_of(law, substances)
+    limit_sections.push(limit_section(mechanism, outcome, substances))
     if not plentiful.is_empty() and varied.any(other => not substances.has(other)) {
-      saturated.push(Saturated.of(substances, limit, mechanism.symbols))
+      saturated.push(Saturated.of(substances, outcome, mechanism.symbols))
     }
   }
 
@@ -51,6 +47,15 @@ pub fn derivation(mechanism: Mechanism, plentiful: [List<Symbol>], varied: [Symb
   }
 
   sections.join("\n")
+}
+
+// One substance has a method of its own, which is proved.
+fn outcome_of(law: Ratio, substances: [Symbol]) -> Outcome {
+  [substance] = substances else return joint_limit.limit(law, substances)
+  match rate_law.limit(law, substance) {
+    :finite(rate) => :finite(rate)
+    :unbounded(growth) => :unbounded(growth)
+  }
 }
 
 pub fn each_alone(substances: [Symbol]) -> List<List<Symbol>> {
@@ -94,15 +99,15 @@ fn shares_section(mechanism: Mechanism, steady: SteadyState) -> Text {
     + equation("  {unicode.pad_end(total, widest)} = ", Formula.of(steady.total, mechanism.symbols))
 }
 
-fn limit_section(mechanism: Mechanism, limit: Limit?, substances: [Symbol]) -> Text {
+fn limit_section(mechanism: Mechanism, outcome: Outcome, substances: [Symbol]) -> Text {
   names = listed(substances, mechanism.symbols)
   saturate = if substances.size == 1 { "saturates" } else { "saturate" }
-  body = match limit {
-    some(:finite(ratio)) => fraction("  v/[E]t -> ", ratio, mechanism.symbols)
-    some(:unbounded(ratio)) =>
+  body = match outcome {
+    :finite(rate) => fraction("  v/[E]t -> ", rate, mechanism.symbols)
+    :unbounded(growth) =>
       "  There is none, since {names} never {saturate} the enzyme. The rate grows as\n\n"
-        + fraction("  v/[E]t ~ ", ratio, mechanism.symbols)
-    none => "  There is none, since {depends_on_speeds(names)}.\n"
+        + fraction("  v/[E]t ~ ", growth else panic("it's only dropped later"), mechanism.symbols)
+    :depends_on_speeds => "  There is none, since {depends_on_speeds(names)}.\n"
   }
 
   "Limiting rate {when_plentiful(substances, mechanism.symbols)}\n\n{body}"

@@ -23,22 +23,19 @@ fn Wording.of(mechanism: Mechanism, law: Ratio) -> Wording {
   }
 }
 
-// What the rate comes to when some substances are plentiful. `when` ends a heading.
-data Saturated { substances: Set<Symbol>, when: Text, outcome: Outcome }
-type Outcome = finite(Ratio) | unbounded | no_limit(reason: Text)
+// A limit that's kept for its kinetic constants, since it can be slow to work out again. Its
+// substances are listed in `names`, and `when` ends a heading.
+data Saturated { substances: Set<Symbol>, names: Text, when: Text, outcome: Outcome }
 
-// It's kept to the end of the run, since a limit can be slow to work out again.
-fn Saturated.of(plentiful: [Symbol], take limit: Limit?, symbols: [Quantity]) -> Saturated {
-  outcome: Outcome = match take limit {
-    some(:finite(rate)) => {
-      _ = rate.hold()
-      :finite(rate)
-    }
-    some(:unbounded(_)) => :unbounded
-    none => :no_limit(depends_on_speeds(listed(plentiful, symbols)))
+// Only a finite rate is needed again, so it's the only formula that's kept and counted.
+fn Saturated.of(plentiful: [Symbol], take outcome: Outcome, symbols: [Quantity]) -> Saturated {
+  if outcome is :finite(rate) { _ = rate.hold() }
+  Saturated {
+    substances: Set.of(plentiful),
+    names: listed(plentiful, symbols),
+    when: when_plentiful(plentiful, symbols),
+    outcome: if outcome is :unbounded(_) { :unbounded(none) } else { outcome },
   }
-
-  Saturated { substances: Set.of(plentiful), when: when_plentiful(plentiful, symbols), outcome }
 }
 
 fn kinetic_sections(
@@ -58,8 +55,8 @@ fn kinetic_sections(
       if limit.substances.has(substance) { continue }
       body = match limit.outcome {
         :finite(rate) => wording.constants(rate, substance, symbols)
-        :unbounded => wording.wrong_form(symbols[substance].label())
-        :no_limit(reason) => wording.no_constants(reason)
+        :unbounded(_) => wording.wrong_form(symbols[substance].label())
+        :depends_on_speeds => wording.no_constants(depends_on_speeds(limit.names))
       }
 
       sections.push(keep("{heading} {limit.when}\n\n") + body)
