@@ -24,29 +24,55 @@ pub fn derivation(mechanism: Mechanism, plentiful: [List<Symbol>], varied: [Symb
   steady = steady_state.solve(mechanism)
   law = rate_law.rate_law(mechanism, steady)
   _ = law.hold()
+  limits = Limits.of(mechanism, law, plentiful, varied)
 
-  var limit_sections = List<Text>(), saturated = List<Saturated>()
-  growing = if plentiful.is_empty() {
-    each_alone(mechanism.binding_substances())
+  var sections = List<Text>()
+  if not mechanism.absent.is_empty() { sections.push(absent_section(mechanism)) }
+  sections.push(law_section(mechanism, law))
+  sections.push(shares_section(mechanism, steady))
+  sections.append(take limits.sections)
+  sections.append(kinetic_sections(mechanism, law, limits.saturated, varied))
+  sections.join("\n")
+}
+
+// A section for each limit, and those limits that get kinetic constants too.
+data Limits { sections: List<Text> = [], saturated: List<Saturated> = [] }
+
+fn Limits.of(
+  mechanism: Mechanism,
+  law: Ratio,
+  plentiful: [List<Symbol>],
+  varied: [Symbol],
+) -> Limits {
+  if plentiful.is_empty() {
+    // Nobody asked about these, so they get no kinetic constants.
+    Limits.for_each(mechanism, law, each_alone(mechanism.binding_substances()), varied: [])
   } else {
-    copy plentiful
+    Limits.for_each(mechanism, law, plentiful, varied)
   }
+}
 
-  for substances in growing {
+fn Limits.for_each(
+  mechanism: Mechanism,
+  law: Ratio,
+  lists: [List<Symbol>],
+  varied: [Symbol],
+) -> Limits {
+  var limits = Limits {}
+  for substances in lists {
     outcome = outcome_of(law, substances)
-    limit_sections.push(limit_section(mechanism, outcome, substances))
-    if not plentiful.is_empty() and varied.any(other => not substances.has(other)) {
-      saturated.push(Saturated.of(substances, outcome, mechanism.symbols))
+    limits.sections.push(limit_section(mechanism, outcome, substances))
+    if gets_constants(substances, varied) {
+      limits.saturated.push(Saturated.of(substances, outcome, mechanism.symbols))
     }
   }
 
-  var sections = [law_section(mechanism, law), shares_section(mechanism, steady)] + limit_sections
-  if not mechanism.absent.is_empty() { sections.insert(0, absent_section(mechanism)) }
-  if not varied.is_empty() {
-    sections.append(kinetic_sections(mechanism, law, saturated, varied))
-  }
+  limits
+}
 
-  sections.join("\n")
+// A substance can't be varied while it's plentiful, so a list's constants are for the others.
+fn gets_constants(list: [Symbol], varied: [Symbol]) -> Bool {
+  varied.any(substance => not list.has(substance))
 }
 
 // One substance has a method of its own, which is proved.

@@ -44,6 +44,8 @@ fn kinetic_sections(
   saturated: [Saturated],
   varied: [Symbol],
 ) -> List<Text> {
+  if varied.is_empty() { return [] }
+
   wording = Wording.of(mechanism, law)
   symbols = mechanism.symbols
 
