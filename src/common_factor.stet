@@ -10,7 +10,6 @@ import ./interpolation
 import ./modular { Dice }
 import ./monomial { Symbol }
 import ./polynomial { Polynomial, common_term }
-import ./shared_degree
 
 // The result's highest term is positive. At least one of the polynomials mustn't be zero.
 pub fn greatest(polynomials: [Polynomial]) -> Polynomial {
@@ -63,7 +62,7 @@ fn greatest_by_images(
     point = Point.draw(symbols, edit dice)
     var bounds = Map<Symbol, Size>()
     for symbol in symbols {
-      bound = shared_degree.upper_bound(a, b, symbol, point)
+      bound = degree_bound(a, b, symbol, point)
       if bound == 0 { return greatest_free_of(a, b, Set.of([symbol])) }
       bounds[symbol] = bound
     }
@@ -80,6 +79,18 @@ fn greatest_by_images(
       return greatest_free_of(a, b, Set.of([symbol])).times(factor)
     }
   }
+}
+
+// A quick bound on the power of `symbol` in the common factor. The images' own common factor has at
+// least that degree. An unlucky point can only make the bound too high, which costs time and can't
+// change an answer.
+fn degree_bound(a: Polynomial, b: Polynomial, symbol: Symbol, point: Point) -> Size {
+  first = image.at(point, a, symbol)
+
+  // If a highest power vanished, the common factor's may have too.
+  if first.size <= a.degree(symbol) { return min(a.degree(symbol), b.degree(symbol)) }
+
+  image.common_factor(first, image.at(point, b, symbol), point.field).size - 1
 }
 
 // Any fixed prime or value would be unlucky for a mechanism that has it as a constant. So they're
