@@ -1,4 +1,4 @@
-import ./common_factor
+import ./factoring/common_factor
 import ./elimination
 import ./joint_limit
 import ./parse { parse }

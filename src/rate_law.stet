@@ -2,7 +2,7 @@
 part proofs/limit
 
 import ./budget { Budget }
-import ./common_factor
+import ./factoring/common_factor
 import ./division
 import ./mechanism { Mechanism }
 import ./monomial { Symbol, Values, product_splits }

@@ -2,7 +2,7 @@
 part proofs/absence
 
 import ./budget { Budget }
-import ./common_factor
+import ./factoring/common_factor
 import ./division
 import ./elimination { Equation }
 import ./meaning { is_described_by, directions_in, has_rate, is_step_for, runs_at }

@@ -1,15 +1,21 @@
-// Finds the greatest common divisor of polynomials.
+// Finds the greatest common divisor of polynomials. `greatest` is the only way into this folder.
 //
 // Euclid's algorithm won't do for the polynomials themselves, since its remainders can be vastly
 // longer than they are. It's only run on their images, and the factor is rebuilt from the results.
+// That gives a guess, which this file checks by exact division. The other files do the steps:
+//
+// - image.stet puts in numbers for all symbols but one, and finds two images' common factor.
+// - interpolation.stet rebuilds a polynomial from a series of such images.
+// - power_sums.stet solves the equations that rebuilding leads to.
+// - modular.stet has the arithmetic modulo a prime, which all of them use.
 import random { Rng }
-import ./budget { Budget }
-import ./division
+import ../budget { Budget }
+import ../division
 import ./image { Point }
 import ./interpolation
 import ./modular { Dice }
-import ./monomial { Symbol }
-import ./polynomial { Polynomial, common_term }
+import ../monomial { Symbol }
+import ../polynomial { Polynomial, common_term }
 
 // The result's highest term is positive. At least one of the polynomials mustn't be zero.
 pub fn greatest(polynomials: [Polynomial]) -> Polynomial {

@@ -1,5 +1,5 @@
 import random
-import ./samples { Sample, polynomial_of, symbol }
+import ../samples { Sample, polynomial_of, symbol }
 
 fn rebuilt(whole: Polynomial, kept: Symbol, seed: u64) -> Polynomial? {
   var dice = Dice { rng: random.new(seed) }

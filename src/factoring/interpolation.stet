@@ -3,11 +3,11 @@
 // First it finds which terms there are, by adding one symbol at a time, and then it finds their
 // coefficients. The work goes by the terms that the polynomial has, and not by those that it might.
 import big { Integer }
-import ./budget { Budget, TooLarge }
+import ../budget { Budget, TooLarge }
 import ./image { Image, Point }
 import ./modular { Dice, Residue, product_steps }
-import ./monomial { Monomial, Symbol }
-import ./polynomial { Polynomial, Term }
+import ../monomial { Monomial, Symbol }
+import ../polynomial { Polynomial, Term }
 import ./power_sums
 
 // Gives what `image.series` would for the unknown polynomial, or none at an unlucky point.
@@ -19,7 +19,7 @@ data Shape { power: Size, others: Monomial }
 
 // `degrees` has a bound on the power of each symbol, including the one that the images keep. Bad
 // luck nearly always gives none, but it can give a wrong answer, so the caller has to check.
-pub fn rebuild(
+internal fn rebuild(
   kept: Symbol,
   degrees: Map<Symbol, Size>,
   edit dice: Dice,

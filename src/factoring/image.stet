@@ -1,24 +1,24 @@
 // A polynomial's image is what's left of it once numbers are put in for all of its symbols but one,
 // modulo a prime. Images are short, and their coefficients never grow, so they're quick to work on.
-import ./budget { Budget }
+import ../budget { Budget }
 import ./modular { Dice, Field, Residue, product_steps }
-import ./monomial { Monomial, Symbol }
-import ./polynomial { Polynomial, Term }
+import ../monomial { Monomial, Symbol }
+import ../polynomial { Polynomial, Term }
 
 // A prime, and the number that's put in for each symbol.
-pub data Point { field: Field, values: Map<Symbol, Residue> }
+internal data Point { field: Field, values: Map<Symbol, Residue> }
 
-pub fn Point.draw(symbols: [Symbol], edit dice: Dice) -> Point {
+internal fn Point.draw(symbols: [Symbol], edit dice: Dice) -> Point {
   field = dice.field()
   Point { field, values: Map.of(symbols, symbol => (symbol, dice.residue(field))) }
 }
 
-pub fn Point.of(self, symbol: Symbol) -> Residue {
+internal fn Point.of(self, symbol: Symbol) -> Residue {
   @values.get(symbol) else panic("each symbol has a value")
 }
 
 // The product of the monomial's chosen factors.
-pub fn Point.product(self, monomial: Monomial, is_chosen: fn(Symbol) -> Bool) -> Residue {
+internal fn Point.product(self, monomial: Monomial, is_chosen: fn(Symbol) -> Bool) -> Residue {
   var product: Residue = 1
   for run in monomial.factors.chunks_by(symbol => symbol) {
     Budget.spend(3 * product_steps + run.size)
@@ -39,9 +39,9 @@ fn Point.value_without(self, term: Term, kept: Symbol) -> Residue {
 }
 
 // The coefficients, from the lowest power up. The last isn't zero.
-pub type Image = List<Residue>
+internal type Image = List<Residue>
 
-pub fn at(point: Point, polynomial: Polynomial, kept: Symbol) -> Image {
+internal fn at(point: Point, polynomial: Polynomial, kept: Symbol) -> Image {
   Budget.spend(polynomial.words())
   var coefficients = List<Residue>.filled(polynomial.degree(kept) + 1, 0)
   for term in polynomial.terms {
@@ -55,7 +55,7 @@ pub fn at(point: Point, polynomial: Polynomial, kept: Symbol) -> Image {
 
 // Images at `count` points. The first is `point`, and from each to the next, every `moving` symbol
 // is multiplied by its first value. That takes only one product for each term.
-pub fn series(
+internal fn series(
   point: Point,
   polynomial: Polynomial,
   kept: Symbol,
@@ -86,7 +86,7 @@ pub fn series(
 data MovingTerm { power: Size, value: Residue, ratio: Residue }
 
 // Euclid's algorithm. Any multiple of the result would do as well.
-pub fn common_factor(take a: Image, take b: Image, field: Field) -> Image {
+internal fn common_factor(take a: Image, take b: Image, field: Field) -> Image {
   var dividend = a, divisor = b
   while not divisor.is_empty() {
     _ = divide(edit dividend, divisor, field)
@@ -97,7 +97,7 @@ pub fn common_factor(take a: Image, take b: Image, field: Field) -> Image {
 }
 
 // Returns the quotient, and leaves the remainder in `dividend`.
-pub fn divide(edit dividend: Image, divisor: Image, field: Field) -> Image {
+internal fn divide(edit dividend: Image, divisor: Image, field: Field) -> Image {
   scale = field.reciprocal(divisor[divisor.size - 1]) else panic("an image doesn't end with zero")
   var quotient = List<Residue>.filled(max(dividend.size - divisor.size + 1, 0), 0)
   while dividend.size >= divisor.size {

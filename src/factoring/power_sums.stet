@@ -2,7 +2,7 @@
 //
 // Some ratios each have an amount. The first sum adds up each amount times its ratio, the second
 // each amount times its ratio's square, and so on.
-import ./budget { Budget }
+import ../budget { Budget }
 import ./modular { Field, Residue, product_steps }
 
 // The coefficients of a polynomial, from the highest power down. The first is 1. If its roots are
@@ -11,7 +11,7 @@ type Recurrence = List<Residue>
 
 // Finds each ratio's amount, given one more sum than there are ratios. Returns none if no amounts
 // give those sums, or if a ratio is zero or is repeated.
-pub fn amounts(ratios: [Residue], sums: [Residue], field: Field) -> List<Residue>? {
+internal fn amounts(ratios: [Residue], sums: [Residue], field: Field) -> List<Residue>? {
   require sums.size == ratios.size + 1
 
   Budget.spend(3 * product_steps * sums.size * sums.size)
@@ -36,7 +36,7 @@ pub fn amounts(ratios: [Residue], sums: [Residue], field: Field) -> List<Residue
 
 // The ratios are powers of `base`, up to the `highest`, and this finds which. For n of them, it
 // takes 2n + 1 sums to tell, and with fewer it returns none.
-pub fn exponents(base: Residue, highest: Size, sums: [Residue], field: Field) -> List<Size>? {
+internal fn exponents(base: Residue, highest: Size, sums: [Residue], field: Field) -> List<Size>? {
   rule = shortest_recurrence(sums, field)
   count = rule.size - 1
   if sums.size <= 2 * count { return none }

@@ -2,22 +2,22 @@
 import big { Integer }
 import random { Rng }
 import u128 { U128 }
-import ./budget { Budget }
+import ../budget { Budget }
 
 // A remainder, so it's less than its field's prime.
-pub type Residue = u64
+internal type Residue = u64
 
 // The whole numbers modulo `prime`, which is small enough for a sum of residues to fit in a u64.
-pub type Field { pub readonly prime: u64 } where 3 <= prime < 1 << 62
+internal type Field { internal readonly prime: u64 } where 3 <= prime < 1 << 62
 
 // The steps for a product of residues, and a sum to go with it. Loops count these themselves.
-pub const product_steps = 5
+internal const product_steps = 5
 
 // With primes of the full size, bad luck is too rare to meet. Tests ask for small ones to meet it.
-pub data Dice { rng: Rng, prime_bits: PrimeBits = 62 }
+internal data Dice { rng: Rng, prime_bits: PrimeBits = 62 }
 type PrimeBits = Int where 2 <= it <= 62
 
-pub fn Dice.field(edit self) -> Field {
+internal fn Dice.field(edit self) -> Field {
   Budget.spend(4000 * product_steps)
   loop {
     odd = @rng.between(1 << (@prime_bits - 1), (1 << @prime_bits) - 1) | 1
@@ -25,7 +25,7 @@ pub fn Dice.field(edit self) -> Field {
   }
 }
 
-pub fn Dice.residue(edit self, field: Field) -> Residue { u64(@rng.below(Int(field.prime))) }
+internal fn Dice.residue(edit self, field: Field) -> Residue { u64(@rng.below(Int(field.prime))) }
 
 // No composite number below 2^64 passes Miller and Rabin's test for all of these.
 const witnesses = [2, 3, 5, 7, 11, 13, 17, 19, 23, 29, 31, 37]
@@ -48,17 +48,17 @@ fn is_prime(number: Int) -> Bool {
   })
 }
 
-pub fn Field.plus(self, a: Residue, b: Residue) -> Residue {
+internal fn Field.plus(self, a: Residue, b: Residue) -> Residue {
   if a + b >= @prime { a + b - @prime } else { a + b }
 }
 
-pub fn Field.minus(self, a: Residue, b: Residue) -> Residue { @plus(a, @prime - b) }
+internal fn Field.minus(self, a: Residue, b: Residue) -> Residue { @plus(a, @prime - b) }
 
-pub fn Field.times(self, a: Residue, b: Residue) -> Residue {
+internal fn Field.times(self, a: Residue, b: Residue) -> Residue {
   a.mul_high(b).div_wide(a *% b, @prime).1
 }
 
-pub fn Field.power(self, base: Residue, exponent: Int) -> Residue {
+internal fn Field.power(self, base: Residue, exponent: Int) -> Residue {
   require exponent >= 1
 
   var product = base
@@ -71,12 +71,12 @@ pub fn Field.power(self, base: Residue, exponent: Int) -> Residue {
 }
 
 // Zero has none.
-pub fn Field.reciprocal(self, a: Residue) -> Residue? {
+internal fn Field.reciprocal(self, a: Residue) -> Residue? {
   Budget.spend(150 * product_steps)
   if a == 0 { none } else { @power(a, Int(@prime) - 2) }
 }
 
-pub fn Field.residue_of(self, number: Integer) -> Residue {
+internal fn Field.residue_of(self, number: Integer) -> Residue {
   // Dividing at each limb would be slow. Multiplying by these keeps the rest within two limbs.
   base = u64(1).div_wide(0, @prime).1
   base_squared = @times(base, base)
@@ -92,6 +92,6 @@ pub fn Field.residue_of(self, number: Integer) -> Residue {
 }
 
 // Of the whole numbers with this residue, the one that's nearest to zero.
-pub fn Field.number_of(self, a: Residue) -> Int {
+internal fn Field.number_of(self, a: Residue) -> Int {
   if a > @prime / 2 { Int(a) - Int(@prime) } else { Int(a) }
 }

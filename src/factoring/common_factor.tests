@@ -1,4 +1,4 @@
-import ./samples { Sample, polynomial_of, symbol }
+import ../samples { Sample, polynomial_of, symbol }
 
 test "finds numbers, symbols and sums that are shared" {
   (x, y, z) = (symbol(0), symbol(1), symbol(2))
