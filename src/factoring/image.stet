@@ -30,12 +30,18 @@ internal fn Point.product(self, monomial: Monomial, is_chosen: fn(Symbol) -> Boo
   product
 }
 
-fn Point.value_without(self, term: Term, kept: Symbol) -> Residue {
+// What's left of one term: `value` times this power of the kept symbol.
+data TermImage { power: Size, value: Residue }
+
+fn Point.image_of(self, term: Term, kept: Symbol) -> TermImage {
   Budget.spend(40 + 2 * term.limbs())
-  @field.times(
-    @field.residue_of(term.coefficient),
-    @product(term.monomial, symbol => symbol != kept),
-  )
+  TermImage {
+    power: term.monomial.power_of(kept),
+    value: @field.times(
+      @field.residue_of(term.coefficient),
+      @product(term.monomial, symbol => symbol != kept),
+    ),
+  }
 }
 
 // The coefficients, from the lowest power up. The last isn't zero.
@@ -43,14 +49,9 @@ internal type Image = List<Residue>
 
 internal fn at(point: Point, polynomial: Polynomial, kept: Symbol) -> Image {
   Budget.spend(polynomial.words())
-  var coefficients = List<Residue>.filled(polynomial.degree(kept) + 1, 0)
-  for term in polynomial.terms {
-    edit total = coefficients[term.monomial.power_of(kept)]
-    total = point.field.plus(total, point.value_without(term, kept))
-  }
-
-  trim(edit coefficients)
-  coefficients
+  sum_of(polynomial.terms.size, polynomial.degree(kept) + 1, point.field, index => {
+    point.image_of(polynomial.terms[index], kept)
+  })
 }
 
 // Images at `count` points. The first is `point`, and from each to the next, every `moving` symbol
@@ -66,24 +67,40 @@ internal fn series(
   budget.need_room(count * (40 + 8 * size))
   Budget.spend(polynomial.words() + count * (50 + size + product_steps * polynomial.terms.size))
   var terms = polynomial.terms.map(term => MovingTerm {
-    power: term.monomial.power_of(kept),
-    value: point.value_without(term, kept),
+    image: point.image_of(term, kept),
     ratio: point.product(term.monomial, symbol => moving.has(symbol)),
   })
 
   List.filled_by(count, _ => {
-    var coefficients = List<Residue>.filled(size, 0)
-    for edit term in terms {
-      coefficients[term.power] = point.field.plus(coefficients[term.power], term.value)
-      term.value = point.field.times(term.value, term.ratio)
-    }
-
-    trim(edit coefficients)
-    coefficients
+    sum_of(terms.size, size, point.field, index => terms[index].advance(point.field))
   })
 }
 
-data MovingTerm { power: Size, value: Residue, ratio: Residue }
+data MovingTerm { image: TermImage, ratio: Residue }
+
+// Returns its image at this point, and moves on to the next.
+fn MovingTerm.advance(edit self, field: Field) -> TermImage {
+  here = @image
+  @image.value = field.times(here.value, @ratio)
+  here
+}
+
+// Adds up `count` terms, whose powers are all below `size`.
+fn sum_of<E>(
+  count: Size,
+  size: Size,
+  field: Field,
+  term_at: fn(Size) -> TermImage fails E,
+) -> Image {
+  var coefficients = List<Residue>.filled(size, 0)
+  for index in 0..count {
+    term = term_at(index)
+    coefficients[term.power] = field.plus(coefficients[term.power], term.value)
+  }
+
+  trim(edit coefficients)
+  coefficients
+}
 
 // Euclid's algorithm. Any multiple of the result would do as well.
 internal fn common_factor(take a: Image, take b: Image, field: Field) -> Image {
