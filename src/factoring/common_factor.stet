@@ -11,9 +11,9 @@
 import random { Rng }
 import ../budget { Budget }
 import ../division
-import ./image { Point }
+import ./image { Image, Point }
 import ./interpolation
-import ./modular { Dice }
+import ./modular { Dice, Field }
 import ../monomial { Symbol }
 import ../polynomial { Polynomial, common_term }
 
@@ -145,7 +145,7 @@ fn likely_factor(
     if bound == b.degree(symbol) { return (symbol, factors_with(b, symbol)) }
   }
 
-  kept = bounds.keys().min_by(symbol => effort(a, symbol))
+  kept = bounds.keys().min_by(symbol => interpolation_cost(a, symbol))
     else panic("without symbols both are 1, and 1 divides 1")
   whole = factors_with(a, kept)
   held = whole.hold()
@@ -156,7 +156,7 @@ fn likely_factor(
 
 // Roughly how the work of interpolating compares, if the images keep this symbol. What's rebuilt
 // grows with the multiplier of its highest power, and the work on each image with that power.
-fn effort(whole: Polynomial, kept: Symbol) -> F64 {
+fn interpolation_cost(whole: Polynomial, kept: Symbol) -> F64 {
   degree = whole.degree(kept)
   F64(whole.coefficient(kept, degree).terms.size)
     * (F64(whole.terms.size) / F64(degree) + F64(degree))
@@ -172,28 +172,41 @@ fn interpolated_factor(
   edit dice: Dice,
 ) -> Polynomial? {
   degrees = Map.of(bounds.keys(), symbol => (symbol, whole.degree(symbol)))
-  is_mostly_shared = 2 * bounds.values().sum() > degrees.values().sum()
+  split = Split {
+    whole_degree: degrees.get(kept) else panic("each symbol has a degree"),
+    shared_degree: bounds.get(kept) else panic("each symbol has a bound"),
+    wants_unshared: 2 * bounds.values().sum() > degrees.values().sum(),
+  }
+
   scaled = try interpolation.rebuild(kept, degrees, edit dice, (point, moving, count) => {
-    field = point.field
     others = image.series(point, other, kept, moving, count)
-    var parts = image.series(point, whole, kept, moving, count)
-    for at, edit part in parts {
-      if degrees.get(kept) != part.size - 1 { return none }
-      leading = part[part.size - 1]
-      shared = image.common_factor(part, others[at], field)
-      if bounds.get(kept) != shared.size - 1 { return none }
-
-      // Images only give a part up to a multiple. It's scaled to lead as `whole` does, which
-      // multiplies it by a polynomial that's free of the kept symbol.
-      part = if is_mostly_shared { image.divide(edit part, shared, field) } else { shared }
-      scale = field.times(leading, try field.reciprocal(part[part.size - 1]))
-      for edit coefficient in part { coefficient = field.times(coefficient, scale) }
-    }
-
-    parts
+    split.parts_of(image.series(point, whole, kept, moving, count), others, point.field)
   })
 
   if scaled.is_zero() { return none }
   part = factors_with(scaled, kept)
-  if is_mostly_shared { division.quotient(whole, part) } else { part }
+  if split.wants_unshared { division.quotient(whole, part) } else { part }
+}
+
+// How a polynomial should split into the part that it shares and the rest, and which is wanted. The
+// degrees are those of the kept symbol.
+data Split { whole_degree: Size, shared_degree: Size, wants_unshared: Bool }
+
+// Turns images of the whole into those of the wanted part, given the other polynomial's at the same
+// points. Returns none if a degree is wrong, which shows that a point was unlucky.
+fn Split.parts_of(self, take images: List<Image>, others: [Image], field: Field) -> List<Image>? {
+  for at, edit part in images {
+    if part.size - 1 != @whole_degree { return none }
+    leading = part[part.size - 1]
+    shared = image.common_factor(part, others[at], field)
+    if shared.size - 1 != @shared_degree { return none }
+
+    // Images only give a part up to a multiple. It's scaled to lead as the whole does, which
+    // multiplies it by a polynomial that's free of the kept symbol.
+    part = if @wants_unshared { image.divide(edit part, shared, field) } else { shared }
+    scale = field.times(leading, try field.reciprocal(part[part.size - 1]))
+    for edit coefficient in part { coefficient = field.times(coefficient, scale) }
+  }
+
+  images
 }
