@@ -4,11 +4,14 @@ import random { Rng }
 import u128 { U128 }
 import ../budget { Budget }
 
-// A remainder, so it's less than its field's prime.
+// A remainder modulo some field's prime.
 internal type Residue = u64
 
 // The whole numbers modulo `prime`, which is small enough for a sum of residues to fit in a u64.
 internal type Field { internal readonly prime: u64 } where 3 <= prime < 1 << 62
+
+// Every residue that a field makes is one of its own, if those that it's given are.
+internal spec fn Field.has(self, a: Residue) -> Bool { a < @prime }
 
 // The steps for a product of residues, and a sum to go with it. Loops count these themselves.
 internal const product_steps = 5
@@ -25,7 +28,11 @@ internal fn Dice.field(edit self) -> Field {
   }
 }
 
-internal fn Dice.residue(edit self, field: Field) -> Residue { u64(@rng.below(Int(field.prime))) }
+internal fn Dice.residue(edit self, field: Field) -> Residue {
+  claim field.has(result)
+
+  u64(@rng.below(Int(field.prime)))
+}
 
 // No composite number below 2^64 passes Miller and Rabin's test for all of these.
 const witnesses = [2, 3, 5, 7, 11, 13, 17, 19, 23, 29, 31, 37]
@@ -49,17 +56,26 @@ fn is_prime(number: Int) -> Bool {
 }
 
 internal fn Field.plus(self, a: Residue, b: Residue) -> Residue {
+  claim if @has(a) and @has(b) { @has(result) }
+
   if a + b >= @prime { a + b - @prime } else { a + b }
 }
 
-internal fn Field.minus(self, a: Residue, b: Residue) -> Residue { @plus(a, @prime - b) }
+internal fn Field.minus(self, a: Residue, b: Residue) -> Residue {
+  claim if @has(a) and @has(b) { @has(result) }
+
+  @plus(a, @prime - b)
+}
 
 internal fn Field.times(self, a: Residue, b: Residue) -> Residue {
+  claim @has(result)
+
   a.mul_high(b).div_wide(a *% b, @prime).1
 }
 
 internal fn Field.power(self, base: Residue, exponent: Int) -> Residue {
   require exponent >= 1
+  claim if @has(base) { @has(result) }
 
   var product = base
   for bit in reverse 0..exponent.bit_width() - 1 {
@@ -72,11 +88,15 @@ internal fn Field.power(self, base: Residue, exponent: Int) -> Residue {
 
 // Zero has none.
 internal fn Field.reciprocal(self, a: Residue) -> Residue? {
+  claim if succeeds and @has(a) and result is some(found) { @has(found) }
+
   Budget.spend(150 * product_steps)
   if a == 0 { none } else { @power(a, Int(@prime) - 2) }
 }
 
 internal fn Field.residue_of(self, number: Integer) -> Residue {
+  claim @has(result)
+
   // Dividing at each limb would be slow. Multiplying by these keeps the rest within two limbs.
   base = u64(1).div_wide(0, @prime).1
   base_squared = @times(base, base)
