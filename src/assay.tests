@@ -5,8 +5,8 @@ import big { Integer }
 import random
 import ./model { Fraction, SampleMechanism }
 import ./parse { parse }
+import ./printout { binding_in, derive, law_in, section, substances_in, when_plentiful }
 import ./readback { evaluate_fraction }
-import ./report
 import ./steady_state
 
 // A value for each constant and each concentration.
@@ -89,49 +89,30 @@ fn expected_effect(rate: Str, other: Str, conditions: Conditions) -> List<Expect
   [Expected.words("  {other} is {kind} inhibitor")] + constants
 }
 
-// The paragraphs below a heading, as far as the next one.
-fn section(printed: Str, heading: Str) -> List<Text> {
-  rest = printed.cut_text("{heading}\n\n").1 else panic("a section is missing")
-  paragraphs = rest.trim_end().split_text("\n\n").map(paragraph => copy paragraph)
-  end = paragraphs.find_where(paragraph => not paragraph.starts_with(" ")) else paragraphs.size
-  copy paragraphs[..end]
-}
-
 // Varies s, with the law and with the other substances plentiful, both alone and as a pair.
 fn check_constants(text: Str, without_product: Bool, seed: u64) {
-  var mechanism = parse(text)
-  if without_product { mechanism.leave_out([mechanism.product]) }
+  without: List<Text> = if without_product { ["p"] } else { [] }
+  var plentiful = binding_in(text, without).filter(name => name != "s")
+  if plentiful.size > 1 { plentiful.push(plentiful[..2].join(",")) }
 
-  varied = mechanism.substance_named("s") else panic("there's no s")
-  binding = mechanism.binding_substances().filter(substance => substance != varied)
-  var plentiful = report.each_alone(binding)
-  if binding.size > 1 { plentiful.push(binding[..2]) }
-
-  printed = report.derivation(mechanism, plentiful, [
-    varied,
-  ]) catch steady_state.NoSingleSteadyState(_) {
+  printed = derive(text, plentiful, ["s"], without) catch steady_state.NoSingleSteadyState(_) {
     return
   }
 
   var rng = random.new(seed)
-  names = mechanism.symbols.map(quantity => copy quantity.label())
+  names = parse(text).symbols.map(quantity => copy quantity.label())
   conditions = Map.of(names, name => (name, rng.between(1, 1_000_000_000_000)))
-  others = names.filter(name => name != "s" and mechanism.symbols.has(:concentration(name)))
+  others = substances_in(text).filter(name => name != "s")
 
-  law = section(printed, "total enzyme)")[0]
   check_section(
     section(printed, "constants for s"),
-    expected_section(law, others, conditions),
+    expected_section(law_in(printed), others, conditions),
     wrong_form,
     conditions,
   )
 
   for list in plentiful {
-    when = match list {
-      [a, b] => "when {names[a]} and {names[b]} are plentiful"
-      else => "when {names[list[0]]} is plentiful"
-    }
-
+    when = when_plentiful(list)
     limit = section(printed, "Limiting rate {when}")[0]
     expected = if limit.contains("There is none") {
       none

@@ -3,34 +3,28 @@ import big { Integer }
 import random { Rng }
 import ./budget { Allowance, Budget }
 import ./cases { case }
-import ./parse { parse }
-import ./report
+import ./printout { derive }
 
 data Derived { text: Text, steps: Int }
 
 // This is a fiftieth of the real limits or less, so a derivation that fits is nowhere near them.
 const small = Allowance { bytes: 20_000_000, steps: 1_000_000_000 }
 
-// Each substance in `asked` is both plentiful and varied.
-fn derive(text: Str, asked: [Text] = []) -> Derived {
-  mechanism = parse(text)
-  substances = asked.map(name => mechanism.substance_named(name) else panic("no such substance"))
+// Fails unless the derivation fits in that.
+fn measure(text: Str, plentiful: [Text] = [], vary: [Text] = []) -> Derived {
   var allowance = small
-  printed = with Budget = edit allowance {
-    report.derivation(mechanism, report.each_alone(substances), substances)
-  }
-
+  printed = with Budget = edit allowance { derive(text, plentiful, vary) }
   Derived { text: printed, steps: small.steps - allowance.steps }
 }
 
 const large_constant = case("large-constant.txt")
 
 test "seven states with the largest 32-bit integer as a constant are derived" {
-  expect derive(large_constant).text == case("large-constant.out")
+  expect measure(large_constant).text == case("large-constant.out")
 }
 
 fn steps_with(number: Integer) -> Int {
-  derive(large_constant.replace("2147483647", "{number}")).steps
+  measure(large_constant.replace("2147483647", "{number}")).steps
 }
 
 fn expect_like_its_neighbor(number: Integer) {
@@ -54,15 +48,15 @@ const shuffled_dimer = case("shuffled-dimer.txt")
 const branches = case("branches.txt")
 
 test "a concerted dimer is derived with the steps between R and T last" {
-  expect derive(dimer).text == case("dimer.out")
+  expect measure(dimer).text == case("dimer.out")
 }
 
 test "a shuffled dimer has its symbols and shares printed in the input's order" {
-  expect derive(shuffled_dimer, ["S"]).text == case("shuffled-dimer.out")
+  expect measure(shuffled_dimer, plentiful: ["S"], vary: ["S"]).text == case("shuffled-dimer.out")
 }
 
 test "seven states with four constants and two identical branches are derived" {
-  expect derive(branches).text == case("branches.out")
+  expect measure(branches).text == case("branches.out")
 }
 
 data Written { states: List<Text>, steps: List<Text> = [] }
@@ -79,8 +73,8 @@ fn Written.shuffled(take self, edit rng: Rng) -> Written {
 
 // A factor that's canceled in one order and missed in another would change the count of constants.
 fn expect_derived_in_any_order(written: Written, edit rng: Rng) {
-  expect derive(written.shuffled(edit rng).text()).text.count("k")
-    == derive(written.text()).text.count("k")
+  expect measure(written.shuffled(edit rng).text()).text.count("k")
+    == measure(written.text()).text.count("k")
 }
 
 test "each of those mechanisms is derived in any order" (seed: u64) {
@@ -179,5 +173,5 @@ test "a row of states takes about the same work in any order" (sites: SiteCount,
   }
 
   var rng = random.new(seed)
-  expect 2 * derive(written.shuffled(edit rng).text()).steps <= 3 * derive(written.text()).steps
+  expect 2 * measure(written.shuffled(edit rng).text()).steps <= 3 * measure(written.text()).steps
 }

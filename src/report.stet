@@ -17,7 +17,7 @@ const page_width = 80
 
 // Has a limiting rate for each list in `plentiful`, or if there are none, for each substance that
 // binds. Ends with the kinetic constants for each in `varied`.
-pub fn derivation(mechanism: Mechanism, plentiful: [List<Symbol>], varied: [Symbol] = []) -> Text {
+pub fn derivation(mechanism: Mechanism, plentiful: [List<Symbol>], varied: [Symbol]) -> Text {
   // The groups come first, so a mechanism is never called too large in place of showing them.
   claim (fails steady_state.NoSingleSteadyState) == not trapping.has_common_destination(mechanism)
 
@@ -46,7 +46,8 @@ fn Limits.of(
 ) -> Limits {
   if plentiful.is_empty() {
     // Nobody asked about these, so they get no kinetic constants.
-    Limits.for_each(mechanism, law, each_alone(mechanism.binding_substances()), varied: [])
+    each_alone: List<List<Symbol>> = mechanism.binding_substances().map(substance => [substance])
+    Limits.for_each(mechanism, law, each_alone, varied: [])
   } else {
     Limits.for_each(mechanism, law, plentiful, varied)
   }
@@ -82,10 +83,6 @@ fn outcome_of(law: Ratio, substances: [Symbol]) -> Outcome {
     :finite(rate) => :finite(rate)
     :unbounded(growth) => :unbounded(growth)
   }
-}
-
-pub fn each_alone(substances: [Symbol]) -> List<List<Symbol>> {
-  substances.map(substance => [substance])
 }
 
 pub fn refusal(mechanism: Mechanism, groups: [List<State>]) -> Text {

@@ -4,14 +4,8 @@ import random
 import ./budget { Allowance, Budget, TooLarge }
 import ./model { Fraction, Point, SampleMechanism, Substance }
 import ./parse { parse }
+import ./printout { binding_in, derive, law_in, limit_in, shares_in, substances_in }
 import ./readback { evaluate_fraction, evaluate_text }
-
-// Returns what's printed, split at its blank lines.
-fn paragraphs(text: Str, plentiful: Str) -> List<Text> {
-  mechanism = parse(text)
-  substance = mechanism.substance_named(plentiful) else panic("no such substance")
-  derivation(mechanism, [[substance]]).split_text("\n\n").map(paragraph => copy paragraph)
-}
 
 fn value_at(point: Point, formula: Str) -> Integer {
   evaluate_text(formula, name => point.value_of(name))
@@ -23,16 +17,18 @@ fn read_fraction(paragraph: Str, point: Point) -> Fraction {
 
 test "the printed rate law and shares match the model" (sample: SampleMechanism, point: Point) {
   expected_shares = model.shares(sample, point) else {
-    expect paragraphs(sample.text(), "s") fails steady_state.NoSingleSteadyState { .. }
+    expect derive(sample.text(), ["s"]) fails steady_state.NoSingleSteadyState { .. }
     return
   }
 
-  [_, law, _, shares, total, ..] = paragraphs(sample.text(), "s") else panic("too few paragraphs")
-  expect model.rate(sample, point) is some(rate) and read_fraction(law, point).equals(rate)
-  expect_shares(shares, total, expected_shares, point)
+  printed = derive(sample.text(), ["s"])
+  expect model.rate(sample, point) is some(rate)
+    and read_fraction(law_in(printed), point).equals(rate)
+  expect_shares(printed, expected_shares, point)
 }
 
-fn expect_shares(shares: Str, total: Str, expected_shares: [Fraction], point: Point) {
+fn expect_shares(printed: Str, expected_shares: [Fraction], point: Point) {
+  (shares, total) = shares_in(printed)
   bottom = value_at(point, total.replace("D  =", ""))
   for state, expected in expected_shares {
     share = shares.cut_text("E{state} = ").1 else panic("a state is missing")
@@ -50,35 +46,36 @@ test "without some substances, the law and shares match the model's with none of
   second: Substance,
 ) {
   absent = Set.of([first, second]).keys()
-  var mechanism = parse(sample.text())
-  mechanism.leave_out(absent.filter_map(substance => mechanism.substance_named(substance.name)))
+  without = those_in(sample, absent.map(substance => copy substance.name))
   expected_shares = model.shares(sample, point, absent) else {
-    expect derivation(mechanism, []) fails steady_state.NoSingleSteadyState { .. }
+    expect derive(sample.text(), without: without) fails steady_state.NoSingleSteadyState { .. }
     return
   }
 
-  from_law = derivation(mechanism, []).cut_text("Rate law").1 else panic("there's no law")
+  printed = derive(sample.text(), without: without)
+  from_law = printed.cut_text("Rate law").1 else panic("there's no law")
   expect absent.all(substance => not from_law.contains("[{substance.name}]"))
-
-  [_, law, _, shares, total, ..] =
-    from_law.split_text("\n\n").map(paragraph => copy paragraph) else panic("too few paragraphs")
-  expect model.rate(sample, point, absent) is some(rate) and read_fraction(law, point).equals(rate)
-  expect_shares(shares, total, expected_shares, point)
+  expect model.rate(sample, point, absent) is some(rate)
+    and read_fraction(law_in(printed), point).equals(rate)
+  expect_shares(printed, expected_shares, point)
 }
 
-// Each substance that binds, and then all of them together.
-fn alone_and_together(mechanism: Mechanism) -> List<List<Symbol>> {
-  binding = mechanism.binding_substances()
-  each_alone(binding) + [binding]
+// A sample needn't have every substance, and naming one that it lacks is a mistake.
+fn those_in(sample: SampleMechanism, names: [Text]) -> List<Text> {
+  substances = substances_in(sample.text())
+  names.filter(name => substances.has(name))
 }
 
-// Returns the derivation, or none if it doesn't fit.
-fn derivation_within(take allowance: Allowance, mechanism: Mechanism, varied: [Symbol]) -> Text? {
+// Each substance that binds is plentiful, and then all of them together. They may be varied too.
+fn full_derivation(sample: SampleMechanism, vary: Bool) -> Text {
+  binding = binding_in(sample.text())
+  derive(sample.text(), binding + [binding.join(",")], binding.filter(_ => vary))
+}
+
+// Returns none if it doesn't fit.
+fn derivation_within(take allowance: Allowance, sample: SampleMechanism, vary: Bool) -> Text? {
   with Budget = edit allowance {
-    text = derivation(mechanism, alone_and_together(mechanism), varied) catch TooLarge(_) {
-      return none
-    }
-
+    text = full_derivation(sample, vary) catch TooLarge(_) { return none }
     text
   }
 }
@@ -91,22 +88,16 @@ test "whatever the budget, a derivation is whole or it's refused" (
   step_doublings: Doublings,
   vary: Bool,
 ) {
-  mechanism = parse(sample.text())
-  varied = mechanism.binding_substances().filter(_ => vary)
   allowance = Allowance { bytes: 1 << byte_doublings, steps: 1 << step_doublings }
-  whole = derivation(
-    mechanism,
-    alone_and_together(mechanism),
-    varied,
-  ) catch steady_state.NoSingleSteadyState(trapped) {
-    expect derivation_within(allowance, mechanism, varied) fails steady_state.NoSingleSteadyState {
+  whole = full_derivation(sample, vary) catch steady_state.NoSingleSteadyState(trapped) {
+    expect derivation_within(allowance, sample, vary) fails steady_state.NoSingleSteadyState {
       groups,
     } and groups == trapped.groups
 
     return
   }
 
-  if derivation_within(allowance, mechanism, varied) is some(text) {
+  if derivation_within(allowance, sample, vary) is some(text) {
     // Neither the memory nor the work can be less than it takes to write the text.
     expect text == whole and text.size <= min(allowance.bytes, allowance.steps)
   }
@@ -126,13 +117,12 @@ test "the printed limit is what the model's rate approaches" (
 
   rate = model.rate(sample, point) else return
 
-  printed = paragraphs(sample.text(), substance.name)
-  last = printed[printed.size - 1]
-  limit = read_fraction(last, point)
+  formula = limit_in(derive(sample.text(), [substance.name]), substance.name)
+  limit = read_fraction(formula, point)
 
   // A finite limit doesn't depend on the concentration, and any other does.
-  power = power_in(last, substance)
-  expect (power > 0) == last.contains("v/[E]t ~")
+  power = power_in(formula, substance)
+  expect (power > 0) == formula.contains("v/[E]t ~")
 
   // They differ by less than 10^-60 of the limit, or of the concentration's power. The second is
   // for a limit that's zero at this point.
@@ -154,29 +144,27 @@ test "a list's printed limit is what the printed law approaches, at any speeds" 
   speeds: [Speed; 3],
   seed: u64,
 ) {
-  mechanism = parse(sample.text())
   names: List<Text> = each(["s", "p"], ["i", "s"], ["p", "i", "s"])
-  list = names.filter_map(name => mechanism.substance_named(name))
-  text = derivation(mechanism, [list]) catch steady_state.NoSingleSteadyState(_) { return }
-  printed = text.split_text("\n\n").map(paragraph => copy paragraph)
-  last = printed[printed.size - 1]
-  if last.contains("compare as they grow") { return }
+  list = those_in(sample, names).join(",")
+  printed = derive(sample.text(), [list]) catch steady_state.NoSingleSteadyState(_) { return }
+  formula = limit_in(printed, list)
+  if formula.contains("compare as they grow") { return }
 
   // The values are random, so that terms only cancel if their formulas do.
   var rng = random.new(seed), values = Map<Text, Integer>()
-  for quantity in mechanism.symbols {
+  for quantity in parse(sample.text()).symbols {
     power = if names.find(quantity.label()) is some(at) { 300 * speeds[at] } else { 0 }
     values[quantity.label()] =
       Integer.from_int(10).pow(power).mul_int(rng.between(1, 1_000_000_000))
   }
 
-  rate = evaluate_fraction(printed[1], name => values.get(name) else panic("unknown name"))
-  limit = evaluate_fraction(last, name => values.get(name) else panic("unknown name"))
+  rate = evaluate_fraction(law_in(printed), name => values.get(name) else panic("unknown name"))
+  limit = evaluate_fraction(formula, name => values.get(name) else panic("unknown name"))
   gap = rate.minus(limit)
-  if last.contains("v/[E]t ~") {
+  if formula.contains("v/[E]t ~") {
     expect is_tiny(rate.reciprocal()) and is_tiny(gap.over(limit))
   } else {
-    expect is_tiny(gap) and names.all(name => not last.contains("[{name}]"))
+    expect is_tiny(gap) and names.all(name => not formula.contains("[{name}]"))
   }
 }
 
@@ -191,15 +179,14 @@ fn power_in(formula: Str, substance: Substance) -> Size {
 }
 
 test "the growth is given for all values, though at some it's zero and lower terms take over" {
-  printed = paragraphs("states: E\nproduct: P\nE -> E + P : b\nE + S <-> E + S + P : 1, 1", "S")
-  expect printed[1] == "  v/[E]t = b + [S] - [P] [S]"
-  expect printed[printed.size - 1] == "  v/[E]t ~ [S] - [P] [S]\n"
+  printed = derive("states: E\nproduct: P\nE -> E + P : b\nE + S <-> E + S + P : 1, 1", ["S"])
+  expect law_in(printed) == "  v/[E]t = b + [S] - [P] [S]"
+  expect limit_in(printed, "S") == "  v/[E]t ~ [S] - [P] [S]"
 }
 
 test "the shares' denominator gets a name that isn't taken" {
-  printed = paragraphs("states: C, D\nC + S -> D : k\nD -> C + P : D'", "S")
-  expect printed[3] == "  C   = D' / D''\n  D   = k [S] / D''"
-  expect printed[4] == "  D'' = D' + k [S]"
+  printed = derive("states: C, D\nC + S -> D : k\nD -> C + P : D'", ["S"])
+  expect shares_in(printed) == ("  C   = D' / D''\n  D   = k [S] / D''", "  D'' = D' + k [S]")
 }
 
 // A Greek letter is one column wide, and takes two bytes.
@@ -207,8 +194,8 @@ test "wraps between terms, and lines things up by their width" {
   var text = "states: Eα, EαS\nEα + S -> EαS : k\n"
   for n in 0..8 { text.add("EαS -> Eα + P : κ{n}\nEαS -> Eα : λ{n}\n") }
 
-  printed = paragraphs(text, "S")
-  expect "\n{printed[1]}\n{printed[3]}" == """
+  printed = derive(text, ["S"])
+  expect "\n{law_in(printed)}\n{shares_in(printed).0}" == """
 
                k (κ0 + κ1 + κ2 + κ3 + κ4 + κ5 + κ6 + κ7) [S]
       v/[E]t = --------------------------------------------------------------------
@@ -222,7 +209,7 @@ test "wraps between terms, and lines things up by their width" {
 }
 
 fn law_with(constant: Str) -> Text {
-  paragraphs("states: E\nE -> E + P : {constant}\nE + S -> E + P : k", "S")[1]
+  law_in(derive("states: E\nE -> E + P : {constant}\nE + S -> E + P : k", ["S"]))
 }
 
 test "a line may fill 80 columns, and only a single term goes past them" {
@@ -234,6 +221,6 @@ test "a line may fill 80 columns, and only a single term goes past them" {
 }
 
 test "the bar is as wide as the numerator, if that's the wider" {
-  expect paragraphs("states: E, F\nE <-> F : a, b\nE + S -> E + P : kcat", "S")[1]
+  expect law_in(derive("states: E, F\nE <-> F : a, b\nE + S -> E + P : kcat", ["S"]))
     == "           b kcat [S]\n  v/[E]t = ----------\n           (a + b)"
 }
