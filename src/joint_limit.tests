@@ -1,6 +1,7 @@
 import big { Integer }
+import ./model { Fraction }
 import ./rate_law
-import ./samples { Sample, SampleTerm, evaluate, polynomial_of }
+import ./samples { Sample, SampleTerm, evaluate, polynomial_of, ratio }
 
 // Reads a sum such as "2 A A + -1 k B". A, B and C are symbols 0 to 2.
 fn written(sum: Str) -> Polynomial {
@@ -10,20 +11,18 @@ fn written(sum: Str) -> Polynomial {
   }))
 }
 
-fn ratio(above: Str, below: Str) -> Ratio {
-  Ratio { numerator: written(above), denominator: written(below) }
-}
+fn written_ratio(above: Str, below: Str) -> Ratio { ratio(written(above), written(below)) }
 
 // A and B are plentiful.
-fn limit_of(above: Str, below: Str) -> Outcome { limit(ratio(above, below), [0, 1]) }
+fn limit_of(above: Str, below: Str) -> Outcome { limit(written_ratio(above, below), [0, 1]) }
 
 test "a term that outgrows all others decides the limit" {
-  expect limit_of("2 k C A B + A", "2 j A B + A + B + 1") == :finite(ratio("k C", "j"))
-  expect limit_of(each("0", "k", "A + B"), "A B + 1") == :finite(ratio("0", "1"))
+  expect limit_of("2 k C A B + A", "2 j A B + A + B + 1") == :finite(written_ratio("k C", "j"))
+  expect limit_of(each("0", "k", "A + B"), "A B + 1") == :finite(written_ratio("0", "1"))
 }
 
 test "terms that take turns to lead give a limit only if they agree" {
-  expect limit_of("k A + k C B + j", "j A + j C B + 1") == :finite(ratio("k", "j"))
+  expect limit_of("k A + k C B + j", "j A + j C B + 1") == :finite(written_ratio("k", "j"))
   expect limit_of(each("k A + j B", "k A", "A + -1 B", "A + B + A A"), "A + B + 1")
     == :depends_on_speeds
 }
@@ -31,7 +30,7 @@ test "terms that take turns to lead give a limit only if they agree" {
 test "a limit that's the same in either order may still depend on the speeds" {
   expect limit_of("A B", "A A + B B") == :depends_on_speeds
   expect limit_of("A A + j A B + B B", "A A + k A B + B B") == :depends_on_speeds
-  expect limit_of("A B", "A A + B B B") == :finite(ratio("0", "1"))
+  expect limit_of("A B", "A A + B B B") == :finite(written_ratio("0", "1"))
 }
 
 test "a limit that's the same in any fixed proportion may still depend on the speeds" {
@@ -41,25 +40,26 @@ test "a limit that's the same in any fixed proportion may still depend on the sp
 
 // Canceling A + B from A^3 + B^3 leaves this denominator.
 test "a leading term of the denominator may be negative" {
-  expect limit_of("k A A + -1 k A B + k B B + 1", "A A + -1 A B + B B") == :finite(ratio("k", "1"))
+  expect limit_of("k A A + -1 k A B + k B B + 1", "A A + -1 A B + B B")
+    == :finite(written_ratio("k", "1"))
 }
 
 test "an unbounded rate keeps each term that leads at some speeds, in lowest terms" {
-  expect limit_of("k A B + A", "j B + 1") == :unbounded(ratio("k A", "j"))
-  expect limit_of("k A + j B + 1", "C") == :unbounded(ratio("k A + j B", "C"))
-  expect limit_of("A B", "A + B + 1") == :unbounded(ratio("A B", "A + B"))
-  expect limit_of("A A + A B + 1", "A + B + 1") == :unbounded(ratio("A", "1"))
-  expect limit_of("A A + B B B", "A B") == :unbounded(ratio("A A + B B B", "A B"))
+  expect limit_of("k A B + A", "j B + 1") == :unbounded(written_ratio("k A", "j"))
+  expect limit_of("k A + j B + 1", "C") == :unbounded(written_ratio("k A + j B", "C"))
+  expect limit_of("A B", "A + B + 1") == :unbounded(written_ratio("A B", "A + B"))
+  expect limit_of("A A + A B + 1", "A + B + 1") == :unbounded(written_ratio("A", "1"))
+  expect limit_of("A A + B B B", "A B") == :unbounded(written_ratio("A A + B B B", "A B"))
 }
 
 test "a rate whose leading terms pull both ways isn't said to grow" {
   expect limit_of("k A + -1 j B", "1") == :depends_on_speeds
-  expect limit_of("k A + -1 j A B", "1") == :unbounded(ratio("-1 j A B", "1"))
-  expect limit_of("A + -1 C A + B", "1") == :unbounded(ratio("A + -1 C A + B", "1"))
+  expect limit_of("k A + -1 j A B", "1") == :unbounded(written_ratio("-1 j A B", "1"))
+  expect limit_of("A + -1 C A + B", "1") == :unbounded(written_ratio("A + -1 C A + B", "1"))
 }
 
-// Like a law's denominator, it has only positive terms.
-fn positive(sample: Sample) -> Polynomial {
+// Each is made 1, 2 or 3, so that like a law's denominator, it has only positive terms.
+fn with_small_coefficients(sample: Sample) -> Polynomial {
   polynomial_of(sample.map(term => SampleTerm {
     ..term,
     coefficient: i8(Int(term.coefficient).floor_mod(3) + 1),
@@ -67,7 +67,7 @@ fn positive(sample: Sample) -> Polynomial {
 }
 
 test "one substance gives its usual limit" (above: Sample, below: Sample) {
-  law = Ratio { numerator: polynomial_of(above), denominator: positive(below) }
+  law = ratio(polynomial_of(above), with_small_coefficients(below))
   if law.denominator.is_zero() { return }
   match rate_law.limit(law, 0) {
     :finite(rate) => expect limit(law, [0]) == :finite(rate)
@@ -75,14 +75,8 @@ test "one substance gives its usual limit" (above: Sample, below: Sample) {
   }
 }
 
-// The values of a ratio's two sides.
-fn sides(of: Ratio, point: [Integer]) -> (Integer, Integer) {
-  (evaluate(of.numerator, point), evaluate(of.denominator, point))
-}
-
-// The two differ by less than 10^-40 of `unit`.
-fn is_close(a: Integer, b: Integer, unit: Integer) -> Bool {
-  a.sub(b).mul(Integer.from_int(10).pow(40)).magnitude.compare(unit.magnitude) < 0
+fn value_at(point: [Integer], of: Ratio) -> Fraction {
+  Fraction { top: evaluate(of.numerator, point), bottom: evaluate(of.denominator, point) }
 }
 
 // A and B are huge, at each ratio of speeds that could matter for powers up to 2. Their multiples
@@ -104,32 +98,25 @@ test "the verdict is what the rate does far out, in every direction" (
   below: Sample,
   agreeing: Bool,
 ) {
-  denominator = positive(below)
+  denominator = with_small_coefficients(below)
   if denominator.is_zero() { return }
 
   // Random terms seldom agree on a limit, so a multiple of the denominator may be added.
-  numerator = positive(above).plus(denominator.times(written(if agreeing { "C" } else { "0" })))
-  law = Ratio { numerator, denominator }
+  numerator = with_small_coefficients(above)
+    .plus(denominator.times(written(if agreeing { "C" } else { "0" })))
+  law = ratio(numerator, denominator)
   points = far_points()
-  rates = points.map(point => sides(law, point))
-  is_huge = rates.all(((top, bottom)) => is_close(bottom, Integer.from_int(0), top))
+  rates = points.map(point => value_at(point, law))
+  is_huge = rates.all(rate => rate.reciprocal().is_tiny(40))
 
   found = limit(law, [0, 1])
   expect (found is :unbounded(_)) == is_huge
   match found {
-    :finite(value) => for (top, bottom) in rates {
-      (limit_top, limit_bottom) = sides(value, points[0])
-      expect is_close(top.mul(limit_bottom), limit_top.mul(bottom), bottom.mul(limit_bottom))
+    :finite(value) => expect rates.all(rate => rate.minus(value_at(points[0], value)).is_tiny(40))
+    :unbounded(growth) => for at, rate in rates {
+      grown = value_at(points[at], growth else panic("it's missing"))
+      expect rate.minus(grown).over(grown).is_tiny(40)
     }
-    :unbounded(growth) => for at, (top, bottom) in rates {
-      (growth_top, growth_bottom) = sides(growth else panic("it's missing"), points[at])
-      expect is_close(top.mul(growth_bottom), growth_top.mul(bottom), growth_top.mul(bottom))
-    }
-    :depends_on_speeds => {
-      (first_top, first_bottom) = rates[0]
-      expect not rates.all(((top, bottom)) => {
-        is_close(top.mul(first_bottom), first_top.mul(bottom), bottom.mul(first_bottom))
-      })
-    }
+    :depends_on_speeds => expect not rates.all(rate => rate.minus(rates[0]).is_tiny(40))
   }
 }

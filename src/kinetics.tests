@@ -1,20 +1,17 @@
 import ./budget { Allowance }
-import ./samples { Sample, SampleTerm, polynomial_of, symbol }
+import ./samples { Sample, SampleTerm, polynomial_of, ratio, symbol }
 
 // The varied substance is symbol 0 in these tests.
 const varied = 0
 
-// A polynomial in the other symbols. Like a law's denominator, it has no negative term.
-fn positive(sample: Sample) -> Polynomial {
+// Like a law's denominator, it has no negative term. It has only the other symbols, and may be
+// zero.
+fn denominator_in_others(sample: Sample) -> Polynomial {
   polynomial_of(sample.map(term => SampleTerm {
     ..term,
     coefficient: max(term.coefficient, 0),
     x: 0,
   }))
-}
-
-fn ratio(numerator: Polynomial, denominator: Polynomial) -> Ratio {
-  Ratio { numerator, denominator }
 }
 
 test "a rate that's made from kcat and Km gives them back" (
@@ -24,7 +21,11 @@ test "a rate that's made from kcat and Km gives them back" (
   km_below: Sample,
 ) {
   a = polynomial_of(kcat_above.map(term => SampleTerm { ..term, x: 0 }))
-  (b, c, d) = (positive(kcat_below), positive(km_above), positive(km_below))
+  (b, c, d) = (
+    denominator_in_others(kcat_below),
+    denominator_in_others(km_above),
+    denominator_in_others(km_below),
+  )
   if b.is_zero() or d.is_zero() { return }
 
   // This is (a / b) [S] / (c / d + [S]).

@@ -145,6 +145,11 @@ pub fn Fraction.equals(self, other: Fraction) -> Bool {
 
 pub fn Fraction.is_zero(self) -> Bool { @top.is_zero() }
 
+// Its size is below 10^-digits.
+pub fn Fraction.is_tiny(self, digits: Size) -> Bool {
+  @top.abs().mul(Integer.from_int(10).pow(digits)).compare(@bottom.abs()) < 0
+}
+
 pub fn Fraction.minus(self, other: Fraction) -> Fraction {
   Fraction {
     top: @top.mul(other.bottom).sub(other.top.mul(@bottom)),

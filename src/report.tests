@@ -126,14 +126,14 @@ test "the printed limit is what the model's rate approaches" (
 
   // They differ by less than 10^-60 of the limit, or of the concentration's power. The second is
   // for a limit that's zero at this point.
-  gap = rate.top.mul(limit.bottom).sub(limit.top.mul(rate.bottom)).abs()
-  size = if limit.top.is_zero() {
-    limit.bottom.mul(point.value_of(substance.name).pow(power))
+  unit = if limit.is_zero() {
+    Fraction { top: point.value_of(substance.name).pow(power), bottom: Integer.from_int(1) }
   } else {
-    limit.top.abs()
+    limit
   }
 
-  expect gap.mul(Integer.from_int(10).pow(60)).compare(rate.bottom.mul(size)) < 0
+  expect rate.minus(limit).over(unit).is_tiny(60)
+  expect limit.bottom.sign() == 1
 }
 
 type Speed = Int where 1 <= it <= 4
@@ -162,14 +162,10 @@ test "a list's printed limit is what the printed law approaches, at any speeds" 
   limit = evaluate_fraction(formula, name => values.get(name) else panic("unknown name"))
   gap = rate.minus(limit)
   if formula.contains("v/[E]t ~") {
-    expect is_tiny(rate.reciprocal()) and is_tiny(gap.over(limit))
+    expect rate.reciprocal().is_tiny(60) and gap.over(limit).is_tiny(60)
   } else {
-    expect is_tiny(gap) and names.all(name => not formula.contains("[{name}]"))
+    expect gap.is_tiny(60) and names.all(name => not formula.contains("[{name}]"))
   }
-}
-
-fn is_tiny(value: Fraction) -> Bool {
-  value.top.abs().mul(Integer.from_int(10).pow(60)).compare(value.bottom.abs()) < 0
 }
 
 // The power to which the formula first raises the substance's concentration, or 0 if it hasn't it.

@@ -2,6 +2,7 @@
 import big { Integer }
 import ./monomial { Monomial, Symbol }
 import ./polynomial { Polynomial, Term }
+import ./rate_law { Ratio }
 
 // With so few symbols and powers, terms often match.
 type Power = Int where 0 <= it <= 2
@@ -20,6 +21,10 @@ pub fn polynomial_of(sample: [SampleTerm]) -> Polynomial {
 }
 
 pub fn symbol(number: Symbol) -> Polynomial { Polynomial.power(number, 1) }
+
+pub fn ratio(numerator: Polynomial, denominator: Polynomial) -> Ratio {
+  Ratio { numerator, denominator }
+}
 
 // `values` has a value for each symbol.
 pub fn evaluate(polynomial: Polynomial, values: [Integer]) -> Integer {

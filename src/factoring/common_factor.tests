@@ -29,9 +29,9 @@ fn irreducibles() -> List<Polynomial> {
 
 type Power = Int where 0 <= it <= 2
 
-fn product_of(power_at: fn(Int) -> Int) -> Polynomial {
+fn product_of(factors: [Polynomial], power_at: fn(Int) -> Int) -> Polynomial {
   var product = Polynomial.number(1)
-  for at, factor in irreducibles() {
+  for at, factor in factors {
     for _ in 0..power_at(at) { product = product.times(factor) }
   }
 
@@ -39,8 +39,9 @@ fn product_of(power_at: fn(Int) -> Int) -> Polynomial {
 }
 
 test "the factor has the lower power of each irreducible" (a: [Power; 7], b: [Power; 7]) {
-  expect greatest([product_of(at => a[at]), product_of(at => b[at]).negated()])
-    == product_of(at => min(a[at], b[at]))
+  factors = irreducibles()
+  expect greatest([product_of(factors, at => a[at]), product_of(factors, at => b[at]).negated()])
+    == product_of(factors, at => min(a[at], b[at]))
 }
 
 test "the factor divides both, and has any that was put in" (a: Sample, b: Sample, common: Sample) {
@@ -91,30 +92,24 @@ test "a prime isn't drawn again once it's made a coefficient" {
 }
 
 // Each of these has all three symbols, so no shortcut applies to their products.
-fn mixed_product(power_at: fn(Int) -> Int) -> Polynomial {
+fn mixed_factors() -> List<Polynomial> {
   (x, y, z) = (symbol(0), symbol(1), symbol(2))
-  factors = [
+  [
     z.times(x).plus(y),
     z.times(z).minus(x.times(y)),
     x.times(y).times(z).plus(x.times(z)).plus(Polynomial.number(5)),
     z.times(Polynomial.number(1 << 62)).plus(y.times(x)).minus(x.times(Polynomial.number(3))),
   ]
-
-  var product = Polynomial.number(1)
-  for at, factor in factors {
-    for _ in 0..power_at(at) { product = product.times(factor) }
-  }
-
-  product
 }
 
 // With primes of twelve bits, many tries meet bad luck of one kind or another. With far fewer, all
 // of them would, since there are too few primes for these coefficients.
 test "bad luck never changes the factor" (a: [Power; 4], b: [Power; 4], seed: u64) {
-  (left, right) = (mixed_product(at => a[at]), mixed_product(at => b[at]))
+  factors = mixed_factors()
+  (left, right) = (product_of(factors, at => a[at]), product_of(factors, at => b[at]))
   if left.terms.size == 1 or right.terms.size == 1 { return }
 
   var dice = Dice { rng: random.new(seed), prime_bits: each(12, 62) }
   expect greatest_by_images(left, right, [0, 1, 2], edit dice)
-    == mixed_product(at => min(a[at], b[at]))
+    == product_of(factors, at => min(a[at], b[at]))
 }
