@@ -50,5 +50,5 @@ options=
 extra_lines='states: Lost'
 for shape in ring drain star; do
   run_within_limits $shape 300000 distinct
-  [ "$code" = 1 ] && grep -q 'group 2: Lost' err && [ ! -s out ] || unexpected $shape and Lost
+  shows_lost_group || unexpected $shape and Lost
 done

@@ -1,7 +1,7 @@
 # Helpers for scripts that try the built program, $PROGRAM, against its limits on memory and time.
 
-# `mechanism SHAPE N NAMING` prints one of the mechanisms in shapes.awk. The script that calls it may
-# be in test/ or in slow/.
+# `mechanism SHAPE N NAMING` prints one of the mechanisms in shapes.awk. The script that calls it
+# may be in test/ or in slow/.
 mechanism() {
   awk -v shape="$1" -v n="$2" -v naming="$3" -f "$(dirname "$0")/../test/shapes.awk"
 }
@@ -34,6 +34,7 @@ list() { seq -s , -f "$1%g" 0 $(($2 - 1)); }
 
 is_derived() { [ "$code" = 0 ] && grep -q '^Limiting rate' out && [ ! -s err ]; }
 is_too_large() { [ "$code" = 4 ] && grep -q 'too large' err && [ ! -s out ]; }
+shows_lost_group() { [ "$code" = 1 ] && grep -q 'group 2: Lost' err && [ ! -s out ]; }
 
 unexpected() {
   echo "$*: unexpected exit code $code: $(head -c 300 err)"
